@@ -1,0 +1,84 @@
+// The two tests that decide how points are connected. One wrong answer could tangle the mesh, so
+// each uses floats only if rounding can't have changed the sign, and otherwise big integers.
+
+import arrays
+import big { Integer }
+import ./geometry { Point, cross, squared }
+
+// Shewchuk's bounds on the relative error of the two determinants, rounded up.
+const turn_error = 4e-16
+const circle_error = 2e-15
+
+// This is more than a product can lose by underflow.
+const underflow_error = 1e-290
+
+// Returns 1 if c is to the left of the line from a to b, -1 if it's to the right, and 0 if it's on
+// it. The coordinates have to be finite.
+pub fn turn(a: Point, b: Point, c: Point) -> Int {
+  (u, v) = (a - c, b - c)
+  determinant = cross(u, v)
+  error = turn_error * cross_magnitude(u, v) + underflow_error
+  if determinant > error { 1 } else if determinant < -error { -1 } else { whole_turn(a, b, c) }
+}
+
+// Says whether d is strictly inside the circle through a, b and c, which run counterclockwise.
+pub fn is_in_circle(a: Point, b: Point, c: Point, d: Point) -> Bool {
+  (u, v, w) = (a - d, b - d, c - d)
+  (uu, vv, ww) = (squared(u), squared(v), squared(w))
+  determinant = uu * cross(v, w) + vv * cross(w, u) + ww * cross(u, v)
+  magnitude = uu * cross_magnitude(v, w) + vv * cross_magnitude(w, u) + ww * cross_magnitude(u, v)
+  error = circle_error * magnitude + underflow_error * (1.0 + uu + vv + ww)
+  if determinant.abs() > error { determinant > 0.0 } else { is_in_whole_circle(a, b, c, d) }
+}
+
+fn cross_magnitude(u: Point, v: Point) -> F64 { (u.x * v.y).abs() + (u.y * v.x).abs() }
+
+fn whole_turn(a: Point, b: Point, c: Point) -> Int {
+  unit = common_unit([a, b, c])
+  origin = WholePoint(c, unit)
+  WholePoint(a, unit).minus(origin).cross(WholePoint(b, unit).minus(origin)).sign()
+}
+
+fn is_in_whole_circle(a: Point, b: Point, c: Point, d: Point) -> Bool {
+  unit = common_unit([a, b, c, d])
+  origin = WholePoint(d, unit)
+  [u, v, w] = arrays.map([a, b, c], point => WholePoint(point, unit).minus(origin))
+  first_two = u.squared().mul(v.cross(w)).add(v.squared().mul(w.cross(u)))
+  first_two.add(w.squared().mul(u.cross(v))).sign() > 0
+}
+
+// A point whose coordinates count steps of 2^unit.
+type WholePoint { x: Integer, y: Integer }
+
+fn WholePoint.new(point: Point, unit: Int) -> WholePoint {
+  WholePoint { x: in_units(point.x, unit), y: in_units(point.y, unit) }
+}
+
+fn WholePoint.minus(self, other: WholePoint) -> WholePoint {
+  WholePoint { x: @x.sub(other.x), y: @y.sub(other.y) }
+}
+
+fn WholePoint.cross(self, other: WholePoint) -> Integer { @x.mul(other.y).sub(@y.mul(other.x)) }
+
+fn WholePoint.squared(self) -> Integer { @x.mul(@x).add(@y.mul(@y)) }
+
+// Returns the exponent of a power of two that divides every coordinate.
+fn common_unit(points: [Point]) -> Int {
+  var unit = 0
+  for point in points {
+    unit = min(unit, min(decompose(point.x).1, decompose(point.y).1))
+  }
+
+  unit
+}
+
+fn in_units(x: F64, unit: Int) -> Integer {
+  (digits, exponent) = decompose(x)
+  Integer.from_int(digits).shl(exponent - unit)
+}
+
+// Returns the digits and the exponent for which x is digits * 2^exponent.
+fn decompose(x: F64) -> (Int, Int) {
+  (fraction, exponent) = x.frexp()
+  (fraction.ldexp(53).to_int() else panic("coordinates are finite"), exponent - 53)
+}

@@ -1,0 +1,15 @@
+// Points, and measurements that may be rounded. Decisions that mustn't be are in exact.stet.
+
+pub data Point { x: F64, y: F64 }
+
+pub Point is vector
+
+pub fn Point.new(x: F64, y: F64) -> Point { Point { x, y } }
+
+pub fn Point.distance(self, other: Point) -> F64 { squared(other - self).sqrt() }
+
+pub fn dot(u: Point, v: Point) -> F64 { u.x * v.x + u.y * v.y }
+
+pub fn cross(u: Point, v: Point) -> F64 { u.x * v.y - u.y * v.x }
+
+pub fn squared(u: Point) -> F64 { dot(u, u) }
