@@ -1,0 +1,88 @@
+// Triangles that know their neighbors.
+//
+// A vertex is an index of `points`. Triangle t has the half-edges 3t, 3t + 1 and 3t + 2, which run
+// counterclockwise, so a half-edge has its triangle on its left. An edge is *fixed* if it's part
+// of an input segment. Between operations, every other edge is Delaunay: neither of its triangles
+// has the other's far corner inside its circumcircle.
+
+part cavity
+
+import ./exact { is_in_circle, turn }
+import ./geometry { Point }
+
+// The first vertices are the corners of a frame, which holds everything else until it's cut away.
+pub const frame_size = 4
+
+pub data HalfEdge {
+  from: Size,
+  twin: Size? = none,     // The same edge in the triangle across it, if there is one.
+  segment: Size? = none,  // For a fixed edge, the first input segment that ran along it.
+}
+
+pub type Triangulation {
+  pub readonly points: List<Point>,
+  pub readonly edges: List<HalfEdge>,
+  outgoing: List<Size>,  // For each vertex, one of the half-edges that leave it.
+}
+
+pub fn next(edge: Size) -> Size {
+  if edge % 3 == 2 { edge - 2 } else { edge + 1 }
+}
+
+pub fn previous(edge: Size) -> Size {
+  if edge % 3 == 0 { edge + 2 } else { edge - 1 }
+}
+
+// Returns a rectangle of two triangles.
+pub fn Triangulation.frame(low: Point, high: Point) -> Triangulation {
+  Triangulation {
+    points: [low, Point(high.x, low.y), high, Point(low.x, high.y)],
+    edges: [
+      HalfEdge { from: 0 },
+      HalfEdge { from: 1 },
+      HalfEdge { from: 2, twin: 3 },
+      HalfEdge { from: 0, twin: 2 },
+      HalfEdge { from: 2 },
+      HalfEdge { from: 3 },
+    ],
+    outgoing: [0, 1, 2, 5],
+  }
+}
+
+pub fn Triangulation.triangle_count(self) -> Size { @edges.size / 3 }
+
+pub fn Triangulation.from(self, edge: Size) -> Size { @edges[edge].from }
+
+pub fn Triangulation.to(self, edge: Size) -> Size { @from(next(edge)) }
+
+// Returns the corner of the edge's triangle that isn't on the edge.
+pub fn Triangulation.apex(self, edge: Size) -> Size { @from(previous(edge)) }
+
+pub fn Triangulation.is_fixed(self, edge: Size) -> Bool { @edges[edge].segment is not none }
+
+pub fn Triangulation.ends(self, edge: Size) -> (Point, Point) {
+  (@points[@from(edge)], @points[@to(edge)])
+}
+
+pub fn Triangulation.corners(self, triangle: Size) -> [Size; 3] {
+  [@from(3 * triangle), @from(3 * triangle + 1), @from(3 * triangle + 2)]
+}
+
+// Returns 1 if the point is on the same side of the edge as its triangle, -1 if it's on the other,
+// and 0 if it's in line with the edge.
+pub fn Triangulation.side(self, edge: Size, point: Point) -> Int {
+  (from, to) = @ends(edge)
+  turn(from, to, point)
+}
+
+pub fn Triangulation.is_in_circumcircle(self, triangle: Size, point: Point) -> Bool {
+  [a, b, c] = @corners(triangle)
+  is_in_circle(@points[a], @points[b], @points[c], point)
+}
+
+// Stores a half-edge, and points its twin and its vertex at it.
+fn Triangulation.put(edit self, edge: Size, half: HalfEdge) {
+  @edges[edge] = half
+  @outgoing[half.from] = edge
+  if half.twin is some(twin) { @edges[twin].twin = edge }
+}
