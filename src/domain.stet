@@ -1,0 +1,75 @@
+// The shape that a caller wants filled.
+
+import ./geometry { Point }
+
+// One side of an outline or a hole. It ends where the next one starts, and the last one ends where
+// the first one starts.
+pub data Side<Label: Owned + Copy> { from: Point, label: Label }
+
+// A path of straight segments that the mesh has to follow, such as a crack or the border between
+// two materials. To close it, repeat its first point.
+pub data Line<Label: Owned + Copy> { points: List<Point>, label: Label }
+
+// The outline and the holes may run either way around, and may touch at points. Lines may touch,
+// cross and overlap each other, and may end on a side or run along one.
+pub data Domain<Label: Owned + Copy> {
+  outline: List<Side<Label>>,
+  holes: List<List<Side<Label>>> = [],
+  lines: List<Line<Label>> = [],
+}
+
+// A hole or a line is named by its index in the Domain.
+pub type Feature = outline | hole(Size) | line(Size)
+
+// Names the segment that starts at a feature's point number `index`.
+pub data SegmentId { feature: Feature, index: Size }
+
+pub data Segment<Label: Owned + Copy> { id: SegmentId, from: Point, to: Point, label: Label }
+
+pub Feature is Shown {
+  fn text(self) -> Text {
+    match self {
+      :outline => "the outline"
+      :hole(index) => "hole {index}"
+      :line(index) => "line {index}"
+    }
+  }
+}
+
+pub SegmentId is Shown {
+  fn text(self) -> Text { "segment {@index} of {@feature}" }
+}
+
+// Returns an outline or a hole whose sides all have the same label.
+pub fn ring<Label: Owned + Copy>(corners: [Point], label: Label) -> List<Side<Label>> {
+  corners.map(from => Side { from, label })
+}
+
+// Returns the outline's segments in order, then each hole's, and then each line's.
+pub fn Domain.segments(self) -> List<Segment<Label>> {
+  var all = ring_segments(@outline, :outline)
+  for index, hole in @holes { all.append(ring_segments(hole, :hole(index))) }
+  for index, line in @lines { all.append(line_segments(line, :line(index))) }
+  all
+}
+
+fn ring_segments<Label: Owned + Copy>(
+  sides: [Side<Label>],
+  feature: Feature,
+) -> List<Segment<Label>> {
+  List.filled_by(sides.size, index => Segment {
+    id: SegmentId { feature, index },
+    from: sides[index].from,
+    to: sides[(index + 1) % sides.size].from,
+    label: sides[index].label,
+  })
+}
+
+fn line_segments<Label: Owned + Copy>(line: Line<Label>, feature: Feature) -> List<Segment<Label>> {
+  List.filled_by(max(line.points.size - 1, 0), index => Segment {
+    id: SegmentId { feature, index },
+    from: line.points[index],
+    to: line.points[index + 1],
+    label: line.label,
+  })
+}

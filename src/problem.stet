@@ -1,0 +1,22 @@
+// The reasons why there can be no mesh.
+
+import ./domain { Feature, SegmentId }
+
+// The range of a domain's largest coordinate. Measuring a triangle multiplies four lengths, and far
+// outside this range the product would overflow or underflow.
+pub const min_scale = 1e-50
+pub const max_scale = 1e50
+
+pub type Problem = too_few_points(Feature) | not_finite(SegmentId) | scale_out_of_range(F64)
+
+pub Problem is Shown {
+  fn text(self) -> Text {
+    match self {
+      :too_few_points(:line(index)) => "line {index} needs at least 2 points"
+      :too_few_points(feature) => "{feature} needs at least 3 points"
+      :not_finite(segment) => "{segment} has a coordinate that isn't finite"
+      :scale_out_of_range(largest) =>
+        "the largest coordinate is {largest}, and has to be from {min_scale} to {max_scale}"
+    }
+  }
+}

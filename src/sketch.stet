@@ -1,0 +1,75 @@
+// Checks a domain's numbers, and reduces it to distinct points and the segments between them.
+
+import ./domain { Domain, SegmentId }
+import ./geometry { Point }
+import ./problem { Problem, max_scale, min_scale }
+
+// Some fifty times a float's rounding error. A point that a caller computed to be on a side, or to
+// close a circle, is seldom exactly there. Taken literally, it would leave a gap too thin to mesh.
+const relative_tolerance = 1e-14
+
+// An input segment, whose ends are indexes of the sketch's points.
+pub data Stroke { id: SegmentId, from: Size, to: Size }
+
+pub data Sketch {
+  points: List<Point>,
+  strokes: List<Stroke>,  // In the order of `Domain.segments`.
+  tolerance: F64,         // Things that are this close are taken to touch.
+}
+
+pub fn Sketch.of<Label: Owned + Copy>(shape: Domain<Label>) -> Sketch fails Problem {
+  if shape.outline.size < 3 { fail :too_few_points(:outline) }
+  if shape.holes.find_where(hole => hole.size < 3) is some(at) { fail :too_few_points(:hole(at)) }
+  if shape.lines.find_where(line => line.points.size < 2) is some(at) {
+    fail :too_few_points(:line(at))
+  }
+
+  segments = shape.segments()
+  var scale = 0.0
+  for segment in segments {
+    for coordinate in [segment.from.x, segment.from.y, segment.to.x, segment.to.y] {
+      if not coordinate.is_finite() { fail :not_finite(segment.id) }
+      scale = max(scale, coordinate.abs())
+    }
+  }
+
+  if not min_scale <= scale <= max_scale { fail :scale_out_of_range(scale) }
+
+  tolerance = relative_tolerance * scale
+  var distinct = DistinctPoints { tolerance }
+  strokes = segments.map(segment => Stroke {
+    id: segment.id,
+    from: distinct.add(segment.from),
+    to: distinct.add(segment.to),
+  })
+
+  Sketch { points: distinct.points, strokes, tolerance }
+}
+
+// Points that are more than `tolerance` apart, in a grid whose cells are that wide.
+type DistinctPoints {
+  tolerance: F64,
+  points: List<Point> = [],
+  cells: Map<(Int, Int), List<Size>> = Map(),
+}
+
+// Returns the index of a point that's within the tolerance of this one, adding it if there's none.
+fn DistinctPoints.add(edit self, point: Point) -> Size {
+  (column, row) = (@cell_of(point.x), @cell_of(point.y))
+  for x in column - 1..=column + 1 {
+    for y in row - 1..=row + 1 {
+      cell = @cells.get((x, y)) else continue
+      for index in cell {
+        if @points[index].distance(point) <= @tolerance { return index }
+      }
+    }
+  }
+
+  @cells.get_or_insert((column, row), []).push(@points.size)
+  @points.push(point)
+  @points.size - 1
+}
+
+fn DistinctPoints.cell_of(self, coordinate: F64) -> Int {
+  (coordinate / @tolerance).floor().to_int() else panic("the tolerance grows with the coordinates")
+}
