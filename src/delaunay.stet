@@ -2,7 +2,7 @@
 
 import random
 import ./geometry { Point }
-import ./triangulation { Triangulation }
+import ./triangulation { Triangulation, edges_of }
 
 const grid_bits = 30
 
@@ -36,8 +36,7 @@ fn bounding_square(points: [Point]) -> (Point, F64) {
 fn locate(mesh: Triangulation, start: Size, point: Point) -> Size {
   var triangle = start
   loop {
-    edges = [3 * triangle, 3 * triangle + 1, 3 * triangle + 2]
-    exit = edges.first_where(edge => mesh.side(edge, point) < 0) else return triangle
+    exit = edges_of(triangle).first_where(edge => mesh.side(edge, point) < 0) else return triangle
     triangle = (mesh.edges[exit].twin else panic("the frame holds every point")) / 3
   }
 }

@@ -13,3 +13,11 @@ pub fn dot(u: Point, v: Point) -> F64 { u.x * v.x + u.y * v.y }
 pub fn cross(u: Point, v: Point) -> F64 { u.x * v.y - u.y * v.x }
 
 pub fn squared(u: Point) -> F64 { dot(u, u) }
+
+// Says whether the point is inside the circle that has the segment from a to b as its diameter.
+pub fn Point.crowds(self, a: Point, b: Point) -> Bool { dot(a - self, b - self) < 0.0 }
+
+// Says whether the point is between a and b, and within the tolerance of the line through them.
+pub fn Point.touches(self, a: Point, b: Point, tolerance: F64) -> Bool {
+  @crowds(a, b) and cross(b - a, self - a).abs() <= tolerance * a.distance(b)
+}

@@ -7,7 +7,11 @@ import ./domain { Feature, SegmentId }
 pub const min_scale = 1e-50
 pub const max_scale = 1e50
 
-pub type Problem = too_few_points(Feature) | not_finite(SegmentId) | scale_out_of_range(F64)
+pub type Problem =
+  | too_few_points(Feature)
+  | not_finite(SegmentId)
+  | scale_out_of_range(F64)
+  | sides_cross(SegmentId, SegmentId)
 
 pub Problem is Shown {
   fn text(self) -> Text {
@@ -17,6 +21,7 @@ pub Problem is Shown {
       :not_finite(segment) => "{segment} has a coordinate that isn't finite"
       :scale_out_of_range(largest) =>
         "the largest coordinate is {largest}, and has to be from {min_scale} to {max_scale}"
+      :sides_cross(first, second) => "{first} crosses {second}"
     }
   }
 }

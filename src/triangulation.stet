@@ -5,7 +5,7 @@
 // of an input segment. Between operations, every other edge is Delaunay: neither of its triangles
 // has the other's far corner inside its circumcircle.
 
-part cavity
+part cavity, fixing
 
 import ./exact { is_in_circle, turn }
 import ./geometry { Point }
@@ -23,7 +23,10 @@ pub type Triangulation {
   pub readonly points: List<Point>,
   pub readonly edges: List<HalfEdge>,
   outgoing: List<Size>,  // For each vertex, one of the half-edges that leave it.
+  divisions: Map<(Size, Size), Size> = Map(),  // Where each piece of a segment was divided.
 }
+
+pub fn edges_of(triangle: Size) -> [Size; 3] { [3 * triangle, 3 * triangle + 1, 3 * triangle + 2] }
 
 pub fn next(edge: Size) -> Size {
   if edge % 3 == 2 { edge - 2 } else { edge + 1 }

@@ -1,0 +1,113 @@
+// Fixes and flips edges, and remembers which edges each segment has become.
+
+part of triangulation
+
+// Returns the half-edges that leave a vertex, which has to have triangles all around it.
+pub fn Triangulation.spokes(self, vertex: Size) -> List<Size> {
+  var spokes = List<Size>(), edge = @outgoing[vertex]
+  loop {
+    spokes.push(edge)
+    edge = @twin(previous(edge))
+    if edge == spokes[0] { return spokes }
+  }
+}
+
+// Returns the half-edge from a vertex inside the frame to one that's known to be joined to it.
+pub fn Triangulation.edge_between(self, from: Size, to: Size) -> Size {
+  @spokes(from).first_where(edge => @to(edge) == to) else panic("the vertices are joined")
+}
+
+// Returns the twin of a half-edge that's known to have one, as all do that are inside the frame.
+pub fn Triangulation.twin(self, edge: Size) -> Size {
+  @edges[edge].twin else panic("the edge is inside the frame")
+}
+
+// Fixes an edge as a part of the segment, or frees it if that's none.
+fn Triangulation.set_segment(edit self, edge: Size, segment: Size?) {
+  for half in [edge, @twin(edge)] { @edges[half].segment = segment }
+}
+
+// Joins two vertices by a fixed edge. `crossed` lists the edges that are in the way, none of which
+// may be fixed, and there mustn't be a vertex in the way.
+pub fn Triangulation.fix(edit self, from: Size, to: Size, segment: Size, crossed: [Size]) {
+  triangles: List<Size> = crossed.flat_map(edge => [edge / 3, @twin(edge) / 3])
+  @flip_aside(crossed, @points[from], @points[to])
+  edge = @edge_between(from, to)
+  @set_segment(edge, min(segment, @edges[edge].segment else segment))
+  @restore_delaunay(triangles)
+}
+
+// Flips edges until none crosses the line from a to b, by Sloan's method. A flip renumbers
+// half-edges, so the queue names an edge by its ends. The later one is never a corner of the frame.
+fn Triangulation.flip_aside(edit self, crossed: [Size], a: Point, b: Point) {
+  var queue = Deque<(Size, Size)>()
+  for edge in crossed { queue.push_back(in_order(@from(edge), @to(edge))) }
+  while queue.pop_front() is some((earlier, later)) {
+    edge = @edge_between(later, earlier)
+    (left, right) = (@apex(edge), @apex(@twin(edge)))
+    if not @separates(@points[left], @points[right], earlier, later) {
+      queue.push_back((earlier, later))
+      continue
+    }
+
+    @flip(edge)
+    if @separates(a, b, left, right) { queue.push_back(in_order(left, right)) }
+  }
+}
+
+// Says whether the line through a and b passes strictly between two vertices.
+fn Triangulation.separates(self, a: Point, b: Point, one: Size, other: Size) -> Bool {
+  turn(a, b, @points[one]) * turn(a, b, @points[other]) < 0
+}
+
+// Flips each edge of the triangles that isn't Delaunay, and then any that those flips spoil.
+fn Triangulation.restore_delaunay(edit self, take suspects: List<Size>) {
+  while suspects.pop() is some(triangle) {
+    edge = edges_of(triangle).first_where(each => not @is_delaunay(each)) else continue
+    suspects.extend([triangle, @twin(edge) / 3])
+    @flip(edge)
+  }
+}
+
+pub fn Triangulation.is_delaunay(self, edge: Size) -> Bool {
+  twin = @edges[edge].twin else return true
+  @is_fixed(edge) or not @is_in_circumcircle(edge / 3, @points[@apex(twin)])
+}
+
+// Replaces an edge by the other diagonal of its two triangles.
+fn Triangulation.flip(edit self, edge: Size) {
+  twin = @twin(edge)
+  (a, b) = (@edges[next(edge)], @edges[previous(edge)])
+  (c, d) = (@edges[next(twin)], @edges[previous(twin)])
+  @put(edge, HalfEdge { from: d.from, twin })
+  @put(next(edge), b)
+  @put(previous(edge), c)
+  @put(twin, HalfEdge { from: b.from, twin: edge })
+  @put(next(twin), d)
+  @put(previous(twin), a)
+}
+
+// Records that every segment which runs between two vertices does so by way of a third.
+pub fn Triangulation.divide(edit self, from: Size, to: Size, via: Size) {
+  @divisions[in_order(from, to)] = via
+}
+
+pub fn Triangulation.is_divided(self, from: Size, to: Size) -> Bool {
+  @divisions.has(in_order(from, to))
+}
+
+// Returns the vertices along a segment, in order, given those at its ends.
+pub fn Triangulation.chain(self, from: Size, to: Size) -> List<Size> {
+  var chain: List<Size> = [from], ahead: List<Size> = if from == to { [] } else { [to] }
+  while ahead.pop() is some(target) {
+    if @divisions.get(in_order(chain[chain.size - 1], target)) is some(via) {
+      ahead.extend([target, via])
+    } else {
+      chain.push(target)
+    }
+  }
+
+  chain
+}
+
+fn in_order(a: Size, b: Size) -> (Size, Size) { (min(a, b), max(a, b)) }
