@@ -12,6 +12,10 @@ pub type Problem =
   | not_finite(SegmentId)
   | scale_out_of_range(F64)
   | sides_cross(SegmentId, SegmentId)
+  | twisted(Feature)
+  | holes_overlap(Size, Size)
+  | outside(SegmentId)
+  | over_budget(Size)
 
 pub Problem is Shown {
   fn text(self) -> Text {
@@ -22,6 +26,10 @@ pub Problem is Shown {
       :scale_out_of_range(largest) =>
         "the largest coordinate is {largest}, and has to be from {min_scale} to {max_scale}"
       :sides_cross(first, second) => "{first} crosses {second}"
+      :twisted(feature) => "{feature} crosses itself"
+      :holes_overlap(first, second) => "holes {first} and {second} overlap or share a side"
+      :outside(segment) => "part of {segment} has no area to fill on either side of it"
+      :over_budget(max_points) => "the input alone has more points than max_points, {max_points}"
     }
   }
 }

@@ -83,6 +83,23 @@ pub fn Triangulation.is_in_circumcircle(self, triangle: Size, point: Point) -> B
   is_in_circle(@points[a], @points[b], @points[c], point)
 }
 
+// Keeps only the triangles that are marked. Vertices keep their numbers, and triangles don't.
+pub fn Triangulation.retain(edit self, is_kept: [Bool]) {
+  all = replace(edit @edges, [])
+  var moved_to: List<Size?> = List.filled(all.size, none)
+  for edge, half in all {
+    if not is_kept[edge / 3] { continue }
+    moved_to[edge] = @edges.size
+    @edges.push(half)
+
+    // Two twins are linked when the second of them is moved.
+    @put(@edges.size - 1, HalfEdge {
+      ..half,
+      twin: if half.twin is some(twin) { moved_to[twin] } else { none },
+    })
+  }
+}
+
 // Stores a half-edge, and points its twin and its vertex at it.
 fn Triangulation.put(edit self, edge: Size, half: HalfEdge) {
   @edges[edge] = half

@@ -1,0 +1,96 @@
+// Cuts away the triangles that are outside the outline or inside a hole.
+
+import ./constrain { Layout }
+import ./domain { Feature }
+import ./problem { Problem }
+import ./triangulation { edges_of }
+
+// Where a triangle lies.
+type Region { is_in_outline: Bool = false, hole: Size? = none }
+
+// A stroke's use of a half-edge.
+type Border { segment: Size, is_forward: Bool }
+
+// The strokes that run along each half-edge, which is named by its ends.
+type Borders = Map<(Size, Size), List<Border>>
+
+pub fn carve(edit layout: Layout) fails Problem {
+  borders = find_borders(layout)
+  is_kept = find_regions(layout, borders).map(region => region == Region { is_in_outline: true })
+  check_borders(layout, borders, is_kept)
+  layout.mesh.retain(is_kept)
+}
+
+fn find_borders(layout: Layout) -> Borders {
+  var borders: Borders = Map()
+  for segment, stroke in layout.strokes {
+    chain = layout.chain(stroke)
+    for i in 1..chain.size {
+      (from, to) = (chain[i - 1], chain[i])
+      borders.get_or_insert((from, to), []).push(Border { segment, is_forward: true })
+      borders.get_or_insert((to, from), []).push(Border { segment, is_forward: false })
+    }
+  }
+
+  borders
+}
+
+// Spreads inward from the frame, and returns the region of each triangle.
+fn find_regions(layout: Layout, borders: Borders) -> List<Region?> fails Problem {
+  mesh = layout.mesh
+  start = (mesh.edges.find_where(half => half.twin is none) else panic("the frame has sides")) / 3
+  var regions: List<Region?> = List.filled(mesh.triangle_count(), none)
+  var pending: List<(Size, Region)> = [(start, Region {})]
+  while pending.pop() is some((triangle, region)) {
+    if regions[triangle] is not none { continue }
+    regions[triangle] = region
+    for edge in edges_of(triangle) {
+      twin = mesh.edges[edge].twin else continue
+      var beyond = region
+      if borders.get((mesh.from(edge), mesh.to(edge))) is some(crossed) {
+        for border in crossed {
+          beyond = beyond.across(layout.strokes[border.segment].id.feature)
+        }
+      }
+
+      pending.push((twin / 3, beyond))
+    }
+  }
+
+  regions
+}
+
+// Returns the region on the other side of one of the feature's segments.
+fn Region.across(self, feature: Feature) -> Region fails Problem {
+  match feature {
+    :outline => Region { ..self, is_in_outline: not @is_in_outline }
+    :hole(index) => {
+      current = @hole else return Region { ..self, hole: index }
+      if current != index {
+        fail :holes_overlap(min(current, index), max(current, index))
+      }
+
+      Region { ..self, hole: none }
+    }
+    :line(_) => self
+  }
+}
+
+// Checks that no edge of a segment would be cut away, and that the outline and each hole keep the
+// domain on one side all the way around. One that doesn't has crossed itself at a vertex.
+fn check_borders(layout: Layout, borders: Borders, is_kept: [Bool]) fails Problem {
+  mesh = layout.mesh
+  var is_domain_on_left = Map<Feature, Bool>()
+  for edge in 0..mesh.edges.size {
+    along = borders.get((mesh.from(edge), mesh.to(edge))) else continue
+    if is_kept[mesh.twin(edge) / 3] { continue }
+    for border in along {
+      id = layout.strokes[border.segment].id
+      if not is_kept[edge / 3] { fail :outside(id) }
+      if id.feature is :line(_) { continue }
+      if is_domain_on_left.get_or_insert(id.feature, border.is_forward) != border.is_forward {
+        fail :twisted(id.feature)
+      }
+    }
+  }
+}

@@ -1,0 +1,34 @@
+// The mesh that a caller gets back.
+
+import ./domain { SegmentId }
+import ./geometry { Point }
+
+// The edges that an input segment became. `points` has indexes of the mesh's points, from the
+// segment's start to its end, and each is joined to the next by an edge.
+pub data Chain<Label: Owned + Copy> { segment: SegmentId, label: Label, points: List<Int> }
+
+pub data Edge<Label: Owned + Copy> { from: Int, to: Int, label: Label }
+
+pub data Mesh<Label: Owned + Copy> {
+  points: List<Point>,
+  triangles: List<[Int; 3]>,   // Indexes of `points`, counterclockwise.
+  chains: List<Chain<Label>>,  // One for each input segment, in the order of `Domain.segments`.
+}
+
+pub fn Mesh.corners(self, triangle: Size) -> [Point; 3] {
+  [a, b, c] = @triangles[triangle]
+  [@points[a], @points[b], @points[c]]
+}
+
+// Returns every edge of every chain, in its segment's direction. Where segments overlap, an edge is
+// listed once for each of them.
+pub fn Mesh.labeled_edges(self) -> List<Edge<Label>> {
+  var edges = List<Edge<Label>>()
+  for chain in @chains {
+    for i in 1..chain.points.size {
+      edges.push(Edge { from: chain.points[i - 1], to: chain.points[i], label: chain.label })
+    }
+  }
+
+  edges
+}

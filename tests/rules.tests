@@ -1,0 +1,108 @@
+// Checks a mesh against the rules in NOTES.md. Apart from the exact test for a turn, this shares no
+// code with the package, so that one slip can't fool both.
+
+import trimesh { Domain, Feature, Mesh, Point, Segment, SegmentId, Side }
+import /src/exact { turn }
+
+// Meshes a shape, and checks the result before returning it.
+pub fn checked(shape: Domain<Int>, max_points: Size) -> Mesh<Int> {
+  mesh = trimesh.generate(shape, max_points)
+  expect mesh.points.size <= max_points
+  expect_chains(shape, mesh)
+  expect_cover(shape, mesh)
+  mesh
+}
+
+fn expect_chains(shape: Domain<Int>, mesh: Mesh<Int>) {
+  (edges, segments, slack) = (directed_edges(mesh), segments_of(shape), rounding(shape))
+  expect mesh.chains.size == segments.size
+  for at, chain in mesh.chains {
+    Segment { id, from, to, label } = segments[at]
+    path = chain.points.map(index => mesh.points[index])
+    expect chain.segment == id and chain.label == label
+    expect length(path[0], from) <= slack and length(path[path.size - 1], to) <= slack
+    for i in 1..path.size {
+      (a, b) = (chain.points[i - 1], chain.points[i])
+      expect edges.has((a, b)) or edges.has((b, a))
+      expect 2.0 * area([from, to, path[i]]) <= slack * length(from, to)
+      expect length(from, path[i]) > length(from, path[i - 1]) - slack
+    }
+  }
+}
+
+// If all the triangles are counterclockwise, and their unpaired edges are just the boundary, then
+// they cover each place in the shape once.
+fn expect_cover(shape: Domain<Int>, mesh: Mesh<Int>) {
+  edges = directed_edges(mesh)
+  expect edges.size == 3 * mesh.triangles.size
+  expect Set.of(edges.map(edge => edge.0)).size == mesh.points.size
+
+  var boundary = Set<(Int, Int)>(), perimeter = 0.0
+  for chain in mesh.chains {
+    if chain.segment.feature is :line(_) { continue }
+    for i in 1..chain.points.size {
+      edge = undirected((chain.points[i - 1], chain.points[i]))
+      perimeter += length(mesh.points[edge.0], mesh.points[edge.1])
+      if not boundary.swap_remove(edge) { boundary.add(edge) }
+    }
+  }
+
+  expect Set.of(edges.filter(((a, b)) => not edges.has((b, a))).map(undirected)) == boundary
+
+  var covered = 0.0
+  for [a, b, c] in mesh.triangles {
+    expect turn(mesh.points[a], mesh.points[b], mesh.points[c]) == 1
+    covered += area([mesh.points[a], mesh.points[b], mesh.points[c]])
+  }
+
+  for hole in shape.holes { covered += area(hole.map(side => side.from)) }
+  whole = area(shape.outline.map(side => side.from))
+  expect (covered - whole).abs() <= 1e-11 * whole + rounding(shape) * perimeter
+}
+
+fn segments_of(shape: Domain<Int>) -> List<Segment<Int>> {
+  var paths: List<(Feature, List<Side<Int>>)> = [(:outline, shape.outline + [shape.outline[0]])]
+  for index, hole in shape.holes { paths.push((:hole(index), hole + [hole[0]])) }
+  for index, line in shape.lines {
+    paths.push((:line(index), line.points.map(from => Side { from, label: line.label })))
+  }
+
+  var segments = List<Segment<Int>>()
+  for (feature, path) in paths {
+    for index in 0..path.size - 1 {
+      Side { from, label } = path[index]
+      id = SegmentId { feature, index }
+      segments.push(Segment { id, from, to: path[index + 1].from, label })
+    }
+  }
+
+  segments
+}
+
+fn directed_edges(mesh: Mesh<Int>) -> Set<(Int, Int)> {
+  Set.of(mesh.triangles.flat_map(([a, b, c]) => [(a, b), (b, c), (c, a)]))
+}
+
+fn undirected(edge: (Int, Int)) -> (Int, Int) { (min(edge.0, edge.1), max(edge.0, edge.1)) }
+
+// How far a point of a chain may be from its segment.
+fn rounding(shape: Domain<Int>) -> F64 {
+  var largest = 0.0
+  for side in shape.outline {
+    largest = max(largest, max(side.from.x.abs(), side.from.y.abs()))
+  }
+
+  1e-13 * largest
+}
+
+pub fn length(a: Point, b: Point) -> F64 { (a.x - b.x).hypot(a.y - b.y) }
+
+fn area(corners: [Point]) -> F64 {
+  var twice = 0.0
+  for i in 2..corners.size {
+    (u, v) = (corners[i - 1] - corners[0], corners[i] - corners[0])
+    twice += u.x * v.y - u.y * v.x
+  }
+
+  twice.abs() / 2.0
+}

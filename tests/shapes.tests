@@ -1,0 +1,23 @@
+// Short ways to write the shapes that tests use. Every side and line gets a different label.
+
+import trimesh { Domain, Line, Point, Side }
+
+pub type Corners = List<(F64, F64)>
+
+pub fn shape(outline: Corners, holes: [Corners] = [], lines: [Corners] = []) -> Domain<Int> {
+  Domain {
+    outline: sides(outline, 0),
+    holes: List.filled_by(holes.size, at => sides(holes[at], 1000 * (at + 1))),
+    lines: List.filled_by(lines.size, at => Line { points: lines[at].map(point), label: -1 - at }),
+  }
+}
+
+pub fn box(left: F64, bottom: F64, right: F64, top: F64) -> Corners {
+  [(left, bottom), (right, bottom), (right, top), (left, top)]
+}
+
+fn sides(corners: Corners, first_label: Int) -> List<Side<Int>> {
+  List.filled_by(corners.size, at => Side { from: point(corners[at]), label: first_label + at })
+}
+
+fn point(corner: (F64, F64)) -> Point { Point(corner.0, corner.1) }
