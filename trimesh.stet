@@ -32,9 +32,7 @@ pub fn ring<Label: Owned + Copy>(corners: [Point], label: Label) -> List<Side<La
 // Meshes the shape.
 pub fn generate<Label: Owned + Copy>(shape: Domain<Label>, max_points: Size) -> Mesh<Label>
     fails Problem {
-  drawn = Sketch.of(shape)
-  if drawn.points.size > max_points { fail :over_budget(max_points) }
-  var layout = Layout.of(drawn)
+  var layout = Layout.of(Sketch.of(shape), max_points)
   carve(edit layout)
   finish(layout, shape.segments())
 }

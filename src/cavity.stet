@@ -11,6 +11,24 @@ pub type Cavity {
   triangles: List<Size> = [],
 }
 
+// A walk ends at a triangle, or at a fixed edge that the point is on or beyond.
+pub type WalkEnd = arrived(Size) | blocked(Size)
+
+// Walks toward the triangle that holds a point. It only crosses Delaunay edges, so it can't circle.
+pub fn Triangulation.walk(self, start: Size, point: Point) -> WalkEnd {
+  var triangle = start
+  loop {
+    exit = edges_of(triangle).first_where(edge => {
+      side = @side(edge, point)
+      side < 0 or (side == 0 and @is_fixed(edge))
+    })
+
+    edge = exit else return :arrived(triangle)
+    if @is_fixed(edge) { return :blocked(edge) }
+    triangle = @twin(edge) / 3
+  }
+}
+
 // Finds a point's cavity, from a triangle that has the point in its circumcircle.
 pub fn Triangulation.cavity(self, triangle: Size, point: Point) -> Cavity {
   var cavity = Cavity { point, triangles: [triangle] }

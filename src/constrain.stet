@@ -2,12 +2,13 @@
 
 import ./delaunay
 import ./exact { turn }
+import ./geometry { Point, intersection }
 import ./problem { Problem }
 import ./sketch { Sketch, Stroke }
 import ./triangulation { Triangulation, next, previous }
 
 // Here the ends of the strokes are vertices of the mesh.
-pub data Layout { mesh: Triangulation, strokes: List<Stroke>, tolerance: F64 }
+pub data Layout { mesh: Triangulation, strokes: List<Stroke>, tolerance: F64, max_points: Size }
 
 // A part of a segment that has yet to be fixed.
 type Piece { from: Size, to: Size, segment: Size }
@@ -15,11 +16,12 @@ type Piece { from: Size, to: Size, segment: Size }
 // What lies between a piece's ends.
 type Obstacle = vertex(Size) | edges(List<Size>)
 
-pub fn Layout.of(drawn: Sketch) -> Layout fails Problem {
+pub fn Layout.of(drawn: Sketch, max_points: Size) -> Layout fails Problem {
+  if drawn.points.size > max_points { fail :over_budget(max_points) }
   (mesh, vertices) = delaunay.triangulate(drawn.points)
   strokes =
     drawn.strokes.map(each => Stroke { ..each, from: vertices[each.from], to: vertices[each.to] })
-  var layout = Layout { mesh, strokes, tolerance: drawn.tolerance }
+  var layout = Layout { mesh, strokes, tolerance: drawn.tolerance, max_points }
   for segment, stroke in strokes {
     var pending: List<Piece> = [Piece { from: stroke.from, to: stroke.to, segment }]
     while pending.pop() is some(piece) { pending.append(layout.lay(piece)) }
@@ -30,22 +32,75 @@ pub fn Layout.of(drawn: Sketch) -> Layout fails Problem {
 
 pub fn Layout.chain(self, stroke: Stroke) -> List<Size> { @mesh.chain(stroke.from, stroke.to) }
 
+pub fn Layout.has_room(self) -> Bool { @mesh.point_count() < @max_points }
+
 // Fixes a piece, or else returns the shorter ones that have to be laid in its place.
 fn Layout.lay(edit self, piece: Piece) -> List<Piece> fails Problem {
   if piece.from == piece.to or @mesh.is_divided(piece.from, piece.to) { return [] }
   match @obstacle(piece) {
     :vertex(via) => @divide(piece, via)
     :edges(crossed) => {
-      for edge in crossed {
-        if @mesh.edges[edge].segment is some(other) {
-          fail :sides_cross(@strokes[other].id, @strokes[piece.segment].id)
-        }
-      }
+      // Each crossing is rounded, and bends the piece a little. Starting in the middle keeps those
+      // errors from piling up.
+      fixed = crossed.filter(edge => @mesh.is_fixed(edge))
+      if not fixed.is_empty() { return @cross(piece, fixed[fixed.size / 2]) }
 
       @mesh.fix(piece.from, piece.to, piece.segment, crossed)
       []
     }
   }
+}
+
+// Gives a piece and a fixed edge a vertex where they cross, and returns what's then left to lay.
+fn Layout.cross(edit self, piece: Piece, edge: Size) -> List<Piece> fails Problem {
+  nearby = [piece.from, piece.to, @mesh.apex(edge), @mesh.apex(@mesh.twin(edge))]
+  other = @lift(edge)
+
+  // An earlier crossing may have put a vertex against the edge, which then has to go through it.
+  if nearby.first_where(vertex => @touches(vertex, other)) is some(via) {
+    return [piece] + @divide(other, via)
+  }
+
+  (first, second) = (@strokes[other.segment].id, @strokes[piece.segment].id)
+  if first.feature is not :line(_) and second.feature is not :line(_) {
+    fail :sides_cross(first, second)
+  }
+
+  if not @has_room() { fail :over_budget(@max_points) }
+
+  (a, b) = @ends(other)
+  (c, d) = @ends(piece)
+  point = intersection(a, b, c, d)
+  if not (point.crowds(a, b) and point.crowds(c, d)) { fail :too_close(first, second) }
+
+  (triangle, lifted) = @clear_way(edge / 3, point)
+  cavity = @mesh.cavity(triangle, point)
+  if not @mesh.can_fill(cavity) { fail :too_close(first, second) }
+  vertex = @mesh.points.size
+  _ = @mesh.fill(cavity)
+  @divide(piece, vertex) + @divide(other, vertex) + lifted
+}
+
+// Walks to the triangle that holds a point, and returns it with the pieces that were in the way.
+fn Layout.clear_way(edit self, start: Size, point: Point) -> (Size, List<Piece>) {
+  var lifted = List<Piece>(), triangle = start
+  loop {
+    match @mesh.walk(triangle, point) {
+      :arrived(found) => return (found, lifted)
+      :blocked(edge) => {
+        lifted.push(@lift(edge))
+        triangle = edge / 3
+      }
+    }
+  }
+}
+
+// Frees a fixed edge, and returns it as a piece, which has to be laid again.
+fn Layout.lift(edit self, edge: Size) -> Piece {
+  segment = @mesh.edges[edge].segment else panic("the edge is fixed")
+  piece = Piece { from: @mesh.from(edge), to: @mesh.to(edge), segment }
+  @mesh.free(edge)
+  piece
 }
 
 fn Layout.divide(edit self, piece: Piece, via: Size) -> List<Piece> {
@@ -56,7 +111,7 @@ fn Layout.divide(edit self, piece: Piece, via: Size) -> List<Piece> {
 // Walks along a piece. Returns the first vertex that touches it, or else the edges that it crosses.
 fn Layout.obstacle(self, piece: Piece) -> Obstacle {
   mesh = @mesh
-  (start, end) = (mesh.points[piece.from], mesh.points[piece.to])
+  (start, end) = @ends(piece)
   spokes = mesh.spokes(piece.from)
   direct = spokes.first_where(spoke => mesh.to(spoke) == piece.to)
   if direct is some(edge) and mesh.is_fixed(edge) { return :edges([]) }
@@ -80,5 +135,10 @@ fn Layout.obstacle(self, piece: Piece) -> Obstacle {
 }
 
 fn Layout.touches(self, vertex: Size, piece: Piece) -> Bool {
-  @mesh.points[vertex].touches(@mesh.points[piece.from], @mesh.points[piece.to], @tolerance)
+  (start, end) = @ends(piece)
+  @mesh.points[vertex].touches(start, end, @tolerance)
+}
+
+fn Layout.ends(self, piece: Piece) -> (Point, Point) {
+  (@mesh.points[piece.from], @mesh.points[piece.to])
 }

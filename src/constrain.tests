@@ -4,7 +4,7 @@ import ./geometry { Point }
 
 fn lay_out(corners: [Point], paths: [List<Point>]) -> Layout {
   lines = paths.map(points => Line { points, label: 0 })
-  Layout.of(Sketch.of(Domain { outline: ring(corners, 0), lines }))
+  Layout.of(Sketch.of(Domain { outline: ring(corners, 0), lines }), 100)
 }
 
 fn Layout.path(self, segment: Size) -> List<Point> {

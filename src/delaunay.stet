@@ -2,7 +2,7 @@
 
 import random
 import ./geometry { Point }
-import ./triangulation { Triangulation, edges_of }
+import ./triangulation { Triangulation }
 
 const grid_bits = 30
 
@@ -15,7 +15,8 @@ pub fn triangulate(points: [Point]) -> (Triangulation, List<Size>) {
   var vertices = List.filled(points.size, Size(0)), nearby: Size = 0
   for index in insertion_order(points, low, width) {
     vertices[index] = mesh.points.size
-    nearby = mesh.fill(mesh.cavity(locate(mesh, nearby, points[index]), points[index]))[0]
+    :arrived(triangle) = mesh.walk(nearby, points[index]) else panic("no edge is fixed yet")
+    nearby = mesh.fill(mesh.cavity(triangle, points[index]))[0]
   }
 
   (mesh, vertices)
@@ -30,15 +31,6 @@ fn bounding_square(points: [Point]) -> (Point, F64) {
   }
 
   (low, max(high.x - low.x, high.y - low.y))
-}
-
-// Walks to the triangle that holds the point. In a Delaunay triangulation, the walk can't circle.
-fn locate(mesh: Triangulation, start: Size, point: Point) -> Size {
-  var triangle = start
-  loop {
-    exit = edges_of(triangle).first_where(edge => mesh.side(edge, point) < 0) else return triangle
-    triangle = (mesh.edges[exit].twin else panic("the frame holds every point")) / 3
-  }
 }
 
 // Deals the points at random into rounds that double in size, which keeps the cavities small, and

@@ -37,6 +37,12 @@ pub fn Triangulation.fix(edit self, from: Size, to: Size, segment: Size, crossed
   @restore_delaunay(triangles)
 }
 
+// Makes a fixed edge an ordinary one again.
+pub fn Triangulation.free(edit self, edge: Size) {
+  @set_segment(edge, none)
+  @restore_delaunay([edge / 3])
+}
+
 // Flips edges until none crosses the line from a to b, by Sloan's method. A flip renumbers
 // half-edges, so the queue names an edge by its ends. The later one is never a corner of the frame.
 fn Triangulation.flip_aside(edit self, crossed: [Size], a: Point, b: Point) {

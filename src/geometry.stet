@@ -21,3 +21,10 @@ pub fn Point.crowds(self, a: Point, b: Point) -> Bool { dot(a - self, b - self) 
 pub fn Point.touches(self, a: Point, b: Point, tolerance: F64) -> Bool {
   @crowds(a, b) and cross(b - a, self - a).abs() <= tolerance * a.distance(b)
 }
+
+// Returns the point where the segment from a to b crosses the line through c and d. It's on the
+// segment even if they're nearly parallel.
+pub fn intersection(a: Point, b: Point, c: Point, d: Point) -> Point {
+  (before, after) = (cross(d - c, a - c).abs(), cross(d - c, b - c).abs())
+  a + (b - a) * (before / (before + after))
+}

@@ -15,6 +15,7 @@ pub type Problem =
   | twisted(Feature)
   | holes_overlap(Size, Size)
   | outside(SegmentId)
+  | too_close(SegmentId, SegmentId)
   | over_budget(Size)
 
 pub Problem is Shown {
@@ -29,6 +30,8 @@ pub Problem is Shown {
       :twisted(feature) => "{feature} crosses itself"
       :holes_overlap(first, second) => "holes {first} and {second} overlap or share a side"
       :outside(segment) => "part of {segment} has no area to fill on either side of it"
+      :too_close(first, second) =>
+        "{first} and {second} meet where floats can't tell the points apart"
       :over_budget(max_points) => "the input alone has more points than max_points, {max_points}"
     }
   }

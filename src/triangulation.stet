@@ -52,6 +52,9 @@ pub fn Triangulation.frame(low: Point, high: Point) -> Triangulation {
   }
 }
 
+// Counts the points that the budget has to cover.
+pub fn Triangulation.point_count(self) -> Int { @points.size - frame_size }
+
 pub fn Triangulation.triangle_count(self) -> Size { @edges.size / 3 }
 
 pub fn Triangulation.from(self, edge: Size) -> Size { @edges[edge].from }
