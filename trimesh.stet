@@ -9,6 +9,8 @@ import ./src/domain
 import ./src/geometry
 import ./src/mesh
 import ./src/problem
+import ./src/quality
+import ./src/refine { refine }
 import ./src/sketch { Sketch }
 import ./src/triangulation { frame_size }
 
@@ -22,6 +24,9 @@ pub type Feature = domain.Feature
 pub type Mesh<Label: Owned + Copy> = mesh.Mesh<Label>
 pub type Chain<Label: Owned + Copy> = mesh.Chain<Label>
 pub type Edge<Label: Owned + Copy> = mesh.Edge<Label>
+pub type Flaw = mesh.Flaw
+pub type Reason = mesh.Reason
+pub type Limits = quality.Limits
 pub type Problem = problem.Problem
 
 // Returns an outline or a hole whose sides all have the same label.
@@ -29,16 +34,31 @@ pub fn ring<Label: Owned + Copy>(corners: [Point], label: Label) -> List<Side<La
   domain.ring(corners, label)
 }
 
-// Meshes the shape.
-pub fn generate<Label: Owned + Copy>(shape: Domain<Label>, max_points: Size) -> Mesh<Label>
-    fails Problem {
-  var layout = Layout.of(Sketch.of(shape), max_points)
+// A sizing function for a mesh in which only the angles matter.
+pub fn any_size(_point: Point) -> F64 { F64.infinity() }
+
+// Meshes the shape. `size_at` gives the longest edge that's wanted at a place, which has to be
+// positive. A triangle is held to the least of the sizes at its corners and its centroid.
+//
+// Running out of points isn't a failure, so look at the mesh's `flaws`.
+pub fn generate<Label: Owned + Copy>(
+  shape: Domain<Label>,
+  limits: Limits,
+  size_at: pure fn(Point) -> F64,
+) -> Mesh<Label> fails Problem {
+  if not 0.0 <= limits.min_angle <= 60.0 { fail :bad_angle(limits.min_angle) }
+  var layout = Layout.of(Sketch.of(shape), limits.max_points)
   carve(edit layout)
-  finish(layout, shape.segments())
+  refined = refine(layout, limits.min_sine(), size_at)
+  finish(refined.layout, shape.segments(), refined.flaws(size_at))
 }
 
 // Drops the frame's corners, and gives the chains their labels.
-fn finish<Label: Owned + Copy>(layout: Layout, segments: [Segment<Label>]) -> Mesh<Label> {
+fn finish<Label: Owned + Copy>(
+  layout: Layout,
+  segments: [Segment<Label>],
+  take flaws: List<Flaw>,
+) -> Mesh<Label> {
   triangles = List.filled_by(
     layout.mesh.triangle_count(),
     triangle => arrays.map(layout.mesh.corners(triangle), vertex => vertex - frame_size),
@@ -50,5 +70,5 @@ fn finish<Label: Owned + Copy>(layout: Layout, segments: [Segment<Label>]) -> Me
     points: layout.chain(layout.strokes[at]).map(vertex => vertex - frame_size),
   })
 
-  Mesh { points: layout.mesh.points[frame_size..], triangles, chains }
+  Mesh { points: layout.mesh.points[frame_size..], triangles, chains, flaws }
 }

@@ -9,6 +9,7 @@ pub type Cavity {
   pub readonly point: Point,
   pub readonly rim: List<Size> = [],  // The half-edges around the cavity, counterclockwise.
   triangles: List<Size> = [],
+  split: Size? = none,  // The fixed edge that the point divides, if it's on one.
 }
 
 // A walk ends at a triangle, or at a fixed edge that the point is on or beyond.
@@ -36,6 +37,27 @@ pub fn Triangulation.cavity(self, triangle: Size, point: Point) -> Cavity {
   cavity
 }
 
+// Finds the cavity of a point that's to divide a fixed edge. Rounding puts such a point slightly
+// off the edge, so this returns none if the triangles beside it are too flat to allow for that.
+pub fn Triangulation.split_cavity(self, edge: Size, point: Point) -> Cavity? {
+  (from, to) = @ends(edge)
+  if not point.crowds(from, to) { return none }
+
+  var cavity = Cavity { point, split: edge }
+  for side in [some(edge), @edges[edge].twin] {
+    half = side else continue
+    cavity.triangles.push(half / 3)
+    if @is_in_circumcircle(half / 3, point) {
+      @grow(edit cavity, [previous(half), next(half)])
+    } else {
+      // A needle's circumcircle can pass between its short edge and the point.
+      cavity.rim.extend([next(half), previous(half)])
+    }
+  }
+
+  if @can_fill(cavity) { cavity } else { none }
+}
+
 // Grows the cavity across each of the `pending` edges, the last one first. The edges that it
 // crosses are Delaunay, so its triangles form a tree, and none is reached twice.
 fn Triangulation.grow(self, edit cavity: Cavity, take pending: List<Size>) {
@@ -57,16 +79,32 @@ pub fn Triangulation.can_fill(self, cavity: Cavity) -> Bool {
   cavity.rim.all(edge => @side(edge, cavity.point) > 0)
 }
 
-// Adds the point of a cavity that can be filled, and joins it to the rim. Returns the new
-// triangles, each of which has the new vertex as its last corner.
-pub fn Triangulation.fill(edit self, take cavity: Cavity) -> List<Size> {
+// Adds the point of a cavity that can be filled, joins it to the rim, and returns the new
+// triangles.
+pub fn Triangulation.fill(edit self, cavity: Cavity) -> List<Size> {
+  split = cavity.split else return @add_fan(cavity)
+  (from, to, segment) = (@from(split), @to(split), @edges[split].segment)
+  @divide(from, to, @points.size)
+  fan = @add_fan(cavity)
+  for triangle in fan {
+    [_, inward, outward] = edges_of(triangle)
+    if [from, to].has(@from(inward)) { @edges[inward].segment = segment }
+    if [from, to].has(@to(outward)) { @edges[outward].segment = segment }
+  }
+
+  // This only puts back a needle whose circumcircle missed the point, so it stays within the fan.
+  @restore_delaunay(fan)
+  fan
+}
+
+fn Triangulation.add_fan(edit self, cavity: Cavity) -> List<Size> {
   vertex = @points.size
   @points.push(cavity.point)
   @outgoing.push(3 * cavity.triangles[0] + 2)
 
   // The rim is copied because the new triangles take the old ones' places.
   rim = cavity.rim.map(edge => (@edges[edge], @to(edge)))
-  var fan = take cavity.triangles
+  var fan = cavity.triangles
   for _ in fan.size..rim.size {
     fan.push(@triangle_count())
     @edges.grow_by(3, HalfEdge { from: vertex })
@@ -78,10 +116,10 @@ pub fn Triangulation.fill(edit self, take cavity: Cavity) -> List<Size> {
     @put(3 * fan[at] + 2, HalfEdge { from: vertex })
   }
 
-  for at, triangle in fan {
-    inward = 3 * triangle + 1
+  // Each triangle is linked to the next, except where a fan on the boundary stays open.
+  for at, (_, to) in rim {
     outward = 3 * fan[(at + 1) % fan.size] + 2
-    @put(inward, HalfEdge { ..@edges[inward], twin: outward })
+    if @to(outward) == to { @put(3 * fan[at] + 1, HalfEdge { from: to, twin: outward }) }
   }
 
   fan

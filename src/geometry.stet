@@ -28,3 +28,25 @@ pub fn intersection(a: Point, b: Point, c: Point, d: Point) -> Point {
   (before, after) = (cross(d - c, a - c).abs(), cross(d - c, b - c).abs())
   a + (b - a) * (before / (before + after))
 }
+
+pub fn centroid(corners: [Point; 3]) -> Point { (corners[0] + corners[1] + corners[2]) / 3 }
+
+// The result isn't finite if the triangle is so flat that its area rounds to zero.
+pub fn circumcenter(corners: [Point; 3]) -> Point {
+  // A needle's two long sides are nearly the same, so measuring from its tip would lose digits.
+  at = shortest_side(corners)
+  (u, v) = (corners[(at + 1) % 3] - corners[at], corners[(at + 2) % 3] - corners[at])
+  offset = Point(v.y * squared(u) - u.y * squared(v), u.x * squared(v) - v.x * squared(u))
+  corners[at] + offset / (2.0 * cross(u, v))
+}
+
+// Side i runs from corner i to the next.
+pub fn side_lengths(corners: [Point; 3]) -> [F64; 3] {
+  [a, b, c] = corners
+  [a.distance(b), b.distance(c), c.distance(a)]
+}
+
+pub fn shortest_side(corners: [Point; 3]) -> Size {
+  [a, b, c] = side_lengths(corners)
+  if a <= b and a <= c { 0 } else if b <= c { 1 } else { 2 }
+}

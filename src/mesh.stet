@@ -9,10 +9,19 @@ pub data Chain<Label: Owned + Copy> { segment: SegmentId, label: Label, points: 
 
 pub data Edge<Label: Owned + Copy> { from: Int, to: Int, label: Label }
 
+// Why a triangle was left as it is.
+pub type Reason =
+  | point_budget  // The mesh has `max_points` points.
+  | precision  // The triangle, or an edge in its way, is too small or flat to divide with floats.
+
+// A triangle that misses one of the limits, or both.
+pub data Flaw { triangle: Int, is_skinny: Bool, is_too_large: Bool, reason: Reason }
+
 pub data Mesh<Label: Owned + Copy> {
   points: List<Point>,
   triangles: List<[Int; 3]>,   // Indexes of `points`, counterclockwise.
   chains: List<Chain<Label>>,  // One for each input segment, in the order of `Domain.segments`.
+  flaws: List<Flaw>,           // In the order of `triangles`.
 }
 
 pub fn Mesh.corners(self, triangle: Size) -> [Point; 3] {

@@ -1,6 +1,7 @@
 // The reasons why there can be no mesh.
 
 import ./domain { Feature, SegmentId }
+import ./geometry { Point }
 
 // The range of a domain's largest coordinate. Measuring a triangle multiplies four lengths, and far
 // outside this range the product would overflow or underflow.
@@ -17,6 +18,8 @@ pub type Problem =
   | outside(SegmentId)
   | too_close(SegmentId, SegmentId)
   | over_budget(Size)
+  | bad_angle(F64)
+  | bad_size(Point, F64)
 
 pub Problem is Shown {
   fn text(self) -> Text {
@@ -33,6 +36,8 @@ pub Problem is Shown {
       :too_close(first, second) =>
         "{first} and {second} meet where floats can't tell the points apart"
       :over_budget(max_points) => "the input alone has more points than max_points, {max_points}"
+      :bad_angle(angle) => "min_angle is {angle}, and has to be from 0 to 60 degrees"
+      :bad_size(at, size) => "the size at ({at.x}, {at.y}) is {size}, and has to be positive"
     }
   }
 }

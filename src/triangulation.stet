@@ -74,6 +74,11 @@ pub fn Triangulation.corners(self, triangle: Size) -> [Size; 3] {
   [@from(3 * triangle), @from(3 * triangle + 1), @from(3 * triangle + 2)]
 }
 
+pub fn Triangulation.corner_points(self, triangle: Size) -> [Point; 3] {
+  [a, b, c] = @corners(triangle)
+  [@points[a], @points[b], @points[c]]
+}
+
 // Returns 1 if the point is on the same side of the edge as its triangle, -1 if it's on the other,
 // and 0 if it's in line with the edge.
 pub fn Triangulation.side(self, edge: Size, point: Point) -> Int {
@@ -82,8 +87,8 @@ pub fn Triangulation.side(self, edge: Size, point: Point) -> Int {
 }
 
 pub fn Triangulation.is_in_circumcircle(self, triangle: Size, point: Point) -> Bool {
-  [a, b, c] = @corners(triangle)
-  is_in_circle(@points[a], @points[b], @points[c], point)
+  [a, b, c] = @corner_points(triangle)
+  is_in_circle(a, b, c, point)
 }
 
 // Keeps only the triangles that are marked. Vertices keep their numbers, and triangles don't.

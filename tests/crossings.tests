@@ -1,7 +1,7 @@
 // Lines that cross each other.
 
 import random
-import trimesh { Domain, Mesh, Point, SegmentId }
+import trimesh { Domain, Mesh, Point, SegmentId, any_size }
 import ./rules { checked }
 import ./shapes { Corners, box, shape }
 
@@ -9,7 +9,7 @@ type Coordinate = Int where 0 <= it <= 7
 type Path = List<(Coordinate, Coordinate)> where 2 <= it.size <= 30
 
 fn crossed(lines: [Corners], max_points: Size = 2000) -> Mesh<Int> {
-  checked(shape(box(0, 0, 0.7, 0.7), lines: lines), max_points)
+  checked(shape(box(0, 0, 0.7, 0.7), lines: lines), 20, max_points, any_size)
 }
 
 const cross: List<Corners> = [[(0, 0.25), (0.5, 0.25)], [(0.25, 0), (0.25, 0.5)]]

@@ -1,12 +1,12 @@
 // Which shapes are accepted, and which are refused.
 
-import trimesh { Domain, Mesh, Point, SegmentId }
+import trimesh { Domain, Limits, Mesh, Point, SegmentId, any_size }
 import ./rules { checked }
 import ./shapes { box, shape }
 
 const plate = box(0, 0, 8, 8)
 
-fn meshed(domain: Domain<Int>) -> Mesh<Int> { checked(domain, 5000) }
+fn meshed(domain: Domain<Int>) -> Mesh<Int> { checked(domain, 20, 5000, any_size) }
 
 fn refusal(domain: Domain<Int>) -> Text {
   _ = meshed(domain) catch problem { return "{problem}" }
@@ -57,12 +57,12 @@ test "an outline may not cross itself, even at a corner" {
 }
 
 test "the budget has to cover the input's own points" {
-  expect checked(shape(plate), 4).triangles.size == 2
-  expect checked(shape(plate), 3) fails :over_budget(3)
+  expect checked(shape(plate), 20, 4, any_size).triangles.size == 2
+  expect checked(shape(plate), 20, 3, any_size) fails :over_budget(3)
 }
 
 test "labels can be of any type, and reach every edge" {
   domain = Domain<Text> { outline: trimesh.ring([Point(0, 0), Point(1, 0), Point(0, 1)], "wall") }
-  mesh = trimesh.generate(domain, 3)
+  mesh = trimesh.generate(domain, Limits { min_angle: 20, max_points: 3 }, any_size)
   expect mesh.labeled_edges().map(edge => edge.label) == ["wall", "wall", "wall"]
 }

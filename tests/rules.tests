@@ -1,16 +1,51 @@
 // Checks a mesh against the rules in NOTES.md. Apart from the exact test for a turn, this shares no
 // code with the package, so that one slip can't fool both.
 
-import trimesh { Domain, Feature, Mesh, Point, Segment, SegmentId, Side }
+import trimesh { Domain, Feature, Limits, Mesh, Point, Segment, SegmentId, Side }
 import /src/exact { turn }
 
 // Meshes a shape, and checks the result before returning it.
-pub fn checked(shape: Domain<Int>, max_points: Size) -> Mesh<Int> {
-  mesh = trimesh.generate(shape, max_points)
+pub fn checked(
+  shape: Domain<Int>,
+  min_angle: F64,
+  max_points: Size,
+  size_at: pure fn(Point) -> F64,
+) -> Mesh<Int> {
+  limits = Limits { min_angle, max_points }
+  mesh = trimesh.generate(shape, limits, size_at)
   expect mesh.points.size <= max_points
   expect_chains(shape, mesh)
   expect_cover(shape, mesh)
+  expect_flaws_listed(mesh, min_angle, size_at)
+  expect_reasons_true(shape, mesh, max_points)
   mesh
+}
+
+// A triangle within rounding of a limit may be listed or not.
+fn expect_flaws_listed(mesh: Mesh<Int>, min_angle: F64, size_at: pure fn(Point) -> F64) {
+  listed = Map.of(mesh.flaws, flaw => (flaw.triangle, flaw))
+  expect listed.size == mesh.flaws.size and listed.keys().is_sorted()
+  expect mesh.flaws.all(flaw => flaw.is_skinny or flaw.is_too_large)
+  for triangle in 0..mesh.triangles.size {
+    [a, b, c] = mesh.corners(triangle)
+    size = least([a, b, c, (a + b + c) / 3].map(size_at))
+    excess = max(length(a, b), max(length(b, c), length(c, a))) / size - 1.0
+    shortfall = min_angle - smallest_angle([a, b, c])
+    flaw = listed.get(triangle)
+    expect (flaw?.is_skinny else false) == (shortfall > 0.0) or shortfall.abs() < 1e-9
+    expect (flaw?.is_too_large else false) == (excess > 0.0) or excess.abs() < 1e-11
+  }
+}
+
+fn expect_reasons_true(shape: Domain<Int>, mesh: Mesh<Int>, max_points: Size) {
+  tiny = 100.0 * rounding(shape)
+  for flaw in mesh.flaws {
+    [a, b, c] = mesh.corners(flaw.triangle)
+    expect match flaw.reason {
+      :point_budget => mesh.points.size == max_points
+      :precision => least([length(a, b), length(b, c), length(c, a)]) < tiny
+    }
+  }
 }
 
 fn expect_chains(shape: Domain<Int>, mesh: Mesh<Int>) {
@@ -94,6 +129,18 @@ fn rounding(shape: Domain<Int>) -> F64 {
 
   1e-13 * largest
 }
+
+pub fn smallest_angle(corners: [Point; 3]) -> F64 {
+  [a, b, c] = corners
+  least([angle(a, b, c), angle(b, c, a), angle(c, a, b)])
+}
+
+fn angle(tip: Point, a: Point, b: Point) -> F64 {
+  (u, v) = (a - tip, b - tip)
+  (u.x * v.y - u.y * v.x).abs().atan2(u.x * v.x + u.y * v.y).to_degrees()
+}
+
+fn least(values: [F64]) -> F64 { values.min_by(value => value) else panic("there are values") }
 
 pub fn length(a: Point, b: Point) -> F64 { (a.x - b.x).hypot(a.y - b.y) }
 

@@ -1,0 +1,150 @@
+// Ruppert's method. A fixed edge is *crowded* if the circle that has it as its diameter holds a
+// vertex. Crowded edges are split first. Then the poorest triangle gets a vertex at its
+// circumcenter, unless that would crowd an edge, in which case the edge is split instead.
+
+import arrays
+import ./constrain { Layout }
+import ./geometry { Point, circumcenter }
+import ./mesh { Flaw, Reason }
+import ./problem { Problem }
+import ./quality { Quality, wanted_size }
+import ./triangulation { Cavity, edges_of, frame_size }
+
+// Nothing is divided that's smaller than this many times the layout's tolerance, since rounding
+// would then decide its shape.
+const min_length_in_tolerances = 100.0
+
+// A poor triangle. The task is out of date if the triangle has a later version.
+type Task { urgency: F64, triangle: Size, version: Size }
+
+pub type Refiner {
+  pub readonly layout: Layout,
+  min_sine: F64,
+
+  // The wanted size at each vertex. The frame is outside the domain, so the caller isn't asked.
+  sizes: List<F64> = List.filled(frame_size, F64.infinity()),
+  versions: List<Size> = [],  // For each triangle, how many vertices there were when it was made.
+  crowded: Deque<Size> = Deque(),
+  poor: Heap<Task> = Heap(),
+  indivisible: Set<[Size; 3]> = Set(),  // The corners of triangles that floats couldn't divide.
+}
+
+// Adds points until nothing is left to mend, or the budget is spent.
+pub fn refine(take layout: Layout, min_sine: F64, size_at: pure fn(Point) -> F64) -> Refiner
+    fails Problem {
+  var changed = List.filled_by(layout.mesh.triangle_count(), triangle => Size(triangle))
+  var refiner = Refiner { layout, min_sine }
+  loop {
+    refiner.inspect(changed, size_at)
+    if not refiner.layout.has_room() { break }
+    cavity = refiner.next_cavity() else break
+    changed = refiner.layout.mesh.fill(cavity)
+  }
+
+  refiner
+}
+
+// Queues whatever is wrong with some new triangles.
+fn Refiner.inspect(edit self, triangles: [Size], size_at: pure fn(Point) -> F64) fails Problem {
+  mesh = @layout.mesh
+  for point in mesh.points[@sizes.size..] { @sizes.push(wanted_size(point, size_at)) }
+  @versions.grow_to(mesh.triangle_count(), 0)
+  for triangle in triangles {
+    @versions[triangle] = mesh.points.size
+    for edge in edges_of(triangle) {
+      if @is_crowded(edge) { @crowded.push_back(edge) }
+    }
+
+    quality = @quality(triangle, size_at)
+    if quality.is_poor(@min_sine) {
+      task = Task { urgency: quality.urgency(@min_sine), triangle, version: mesh.points.size }
+      @poor.push(task, is_more_urgent)
+    }
+  }
+}
+
+fn is_more_urgent(a: Task, b: Task) -> Bool { a.urgency > b.urgency }
+
+fn Refiner.quality(self, triangle: Size, size_at: pure fn(Point) -> F64) -> Quality fails Problem {
+  sizes = arrays.map(@layout.mesh.corners(triangle), vertex => @sizes[vertex])
+  Quality.of(@layout.mesh.corner_points(triangle), sizes, size_at)
+}
+
+fn Refiner.is_crowded(self, edge: Size) -> Bool {
+  mesh = @layout.mesh
+  if not mesh.is_fixed(edge) { return false }
+  (from, to) = mesh.ends(edge)
+  mesh.points[mesh.apex(edge)].crowds(from, to)
+}
+
+// Chooses the next point, or returns none if there's nothing more that a point would mend.
+fn Refiner.next_cavity(edit self) -> Cavity? {
+  while @crowded.pop_front() is some(edge) {
+    if @is_crowded(edge) and @plan_split(edge) is some(cavity) { return cavity }
+  }
+
+  // A task stays queued while it's tried, since splitting an edge may leave its triangle as it was.
+  while @poor.peek() is some(task) {
+    if task.version == @versions[task.triangle] {
+      if @plan_mend(task.triangle) is some(cavity) { return cavity }
+      @indivisible.add(@layout.mesh.corners(task.triangle))
+    }
+
+    @poor.pop(is_more_urgent)
+  }
+
+  none
+}
+
+fn Refiner.plan_mend(self, triangle: Size) -> Cavity? {
+  mesh = @layout.mesh
+  corners = mesh.corner_points(triangle)
+  center = circumcenter(corners)
+  radius = center.distance(corners[0])
+  if not radius.is_finite() or radius < @min_length() { return none }
+  if not mesh.is_in_circumcircle(triangle, center) { return none }
+
+  cavity = mesh.cavity(triangle, center)
+  var is_clear = true
+  for edge in cavity.rim {
+    (from, to) = mesh.ends(edge)
+    if mesh.is_fixed(edge) and (center.crowds(from, to) or mesh.side(edge, center) <= 0) {
+      if @plan_split(edge) is some(instead) { return instead }
+      is_clear = false
+    }
+  }
+
+  if is_clear and mesh.can_fill(cavity) { cavity } else { none }
+}
+
+fn Refiner.plan_split(self, edge: Size) -> Cavity? {
+  (from, to) = @layout.mesh.ends(edge)
+  if from.distance(to) < @min_length() { return none }
+  @layout.mesh.split_cavity(edge, (from + to) / 2)
+}
+
+fn Refiner.min_length(self) -> F64 { min_length_in_tolerances * @layout.tolerance }
+
+// Measures every triangle afresh, so that the list doesn't depend on the queues being right.
+pub fn Refiner.flaws(self, size_at: pure fn(Point) -> F64) -> List<Flaw> fails Problem {
+  var flaws = List<Flaw>()
+  for triangle in 0..@layout.mesh.triangle_count() {
+    quality = @quality(triangle, size_at)
+    if quality.is_poor(@min_sine) {
+      flaws.push(Flaw {
+        triangle,
+        is_skinny: quality.is_skinny(@min_sine),
+        is_too_large: quality.is_too_large(),
+        reason: @reason(triangle),
+      })
+    }
+  }
+
+  flaws
+}
+
+fn Refiner.reason(self, triangle: Size) -> Reason {
+  if @indivisible.has(@layout.mesh.corners(triangle)) { return :precision }
+  if @layout.has_room() { panic("a poor triangle was never tried") }
+  :point_budget
+}
