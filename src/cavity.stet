@@ -9,7 +9,7 @@ pub type Cavity {
   pub readonly point: Point,
   pub readonly rim: List<Size> = [],  // The half-edges around the cavity, counterclockwise.
   triangles: List<Size> = [],
-  split: Size? = none,  // The fixed edge that the point divides, if it's on one.
+  pub readonly split: Size? = none,  // The fixed edge that the point divides, if it's on one.
 }
 
 // A walk ends at a triangle, or at a fixed edge that the point is on or beyond.

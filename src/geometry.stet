@@ -29,6 +29,11 @@ pub fn intersection(a: Point, b: Point, c: Point, d: Point) -> Point {
   a + (b - a) * (before / (before + after))
 }
 
+// Returns the sine of the angle at this point between the directions to a and b.
+pub fn Point.sine_between(self, a: Point, b: Point) -> F64 {
+  cross(b - a, self - a).abs() / (@distance(a) * @distance(b))
+}
+
 pub fn centroid(corners: [Point; 3]) -> Point { (corners[0] + corners[1] + corners[2]) / 3 }
 
 // The result isn't finite if the triangle is so flat that its area rounds to zero.

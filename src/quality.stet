@@ -1,6 +1,6 @@
 // What a caller asks of a mesh, and how a triangle measures up.
 
-import ./geometry { Point, centroid, cross, shortest_side, side_lengths }
+import ./geometry { Point, centroid, shortest_side, side_lengths }
 import ./problem { Problem }
 
 // Without this, rounding could make half of a square miss a limit of 45 degrees.
@@ -15,7 +15,7 @@ pub data Limits {
   max_points: Size,  // This includes the input's own points.
 }
 
-pub fn Limits.min_sine(self) -> F64 { @min_angle.to_radians().sin() }
+pub fn Limits.min_sine(self) -> F64 { @min_angle.to_radians().sin() * (1.0 - slack) }
 
 pub data Quality {
   sine: F64,     // Of the smallest angle.
@@ -36,8 +36,7 @@ pub fn Quality.of(
 
 fn smallest_sine(corners: [Point; 3]) -> F64 {
   at = shortest_side(corners)
-  (from, to, tip) = (corners[at], corners[(at + 1) % 3], corners[(at + 2) % 3])
-  cross(to - from, tip - from).abs() / (tip.distance(from) * tip.distance(to))
+  corners[(at + 2) % 3].sine_between(corners[at], corners[(at + 1) % 3])
 }
 
 pub fn wanted_size(point: Point, size_at: pure fn(Point) -> F64) -> F64 fails Problem {
@@ -46,7 +45,7 @@ pub fn wanted_size(point: Point, size_at: pure fn(Point) -> F64) -> F64 fails Pr
   size
 }
 
-pub fn Quality.is_skinny(self, min_sine: F64) -> Bool { @sine < min_sine * (1.0 - slack) }
+pub fn Quality.is_skinny(self, min_sine: F64) -> Bool { @sine < min_sine }
 
 pub fn Quality.is_too_large(self) -> Bool { @stretch > 1.0 + slack }
 

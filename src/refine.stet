@@ -4,6 +4,7 @@
 
 import arrays
 import ./constrain { Layout }
+import ./corners { Spans }
 import ./geometry { Point, circumcenter }
 import ./mesh { Flaw, Reason }
 import ./problem { Problem }
@@ -20,6 +21,7 @@ type Task { urgency: F64, triangle: Size, version: Size }
 pub type Refiner {
   pub readonly layout: Layout,
   min_sine: F64,
+  spans: Spans = Spans.new(),
 
   // The wanted size at each vertex. The frame is outside the domain, so the caller isn't asked.
   sizes: List<F64> = List.filled(frame_size, F64.infinity()),
@@ -38,6 +40,7 @@ pub fn refine(take layout: Layout, min_sine: F64, size_at: pure fn(Point) -> F64
     refiner.inspect(changed, size_at)
     if not refiner.layout.has_room() { break }
     cavity = refiner.next_cavity() else break
+    if cavity.split is some(edge) { refiner.spans.record_split(refiner.layout.mesh, edge) }
     changed = refiner.layout.mesh.fill(cavity)
   }
 
@@ -56,7 +59,7 @@ fn Refiner.inspect(edit self, triangles: [Size], size_at: pure fn(Point) -> F64)
     }
 
     quality = @quality(triangle, size_at)
-    if quality.is_poor(@min_sine) {
+    if quality.is_poor(@min_sine) and @excusing_corner(triangle, quality) is none {
       task = Task { urgency: quality.urgency(@min_sine), triangle, version: mesh.points.size }
       @poor.push(task, is_more_urgent)
     }
@@ -70,11 +73,18 @@ fn Refiner.quality(self, triangle: Size, size_at: pure fn(Point) -> F64) -> Qual
   Quality.of(@layout.mesh.corner_points(triangle), sizes, size_at)
 }
 
+// A sharp corner excuses a triangle's shape, but never its size.
+fn Refiner.excusing_corner(self, triangle: Size, quality: Quality) -> Size? {
+  if quality.is_too_large() { none } else { @spans.sharp_corner(@layout.mesh, triangle, @min_sine) }
+}
+
+// A vertex that's only inside the circle by rounding doesn't count. In a thin wedge, most are.
 fn Refiner.is_crowded(self, edge: Size) -> Bool {
   mesh = @layout.mesh
   if not mesh.is_fixed(edge) { return false }
   (from, to) = mesh.ends(edge)
-  mesh.points[mesh.apex(edge)].crowds(from, to)
+  depth = from.distance(to) / 2.0 - mesh.points[mesh.apex(edge)].distance((from + to) / 2)
+  depth > @layout.tolerance
 }
 
 // Chooses the next point, or returns none if there's nothing more that a point would mend.
@@ -120,7 +130,7 @@ fn Refiner.plan_mend(self, triangle: Size) -> Cavity? {
 fn Refiner.plan_split(self, edge: Size) -> Cavity? {
   (from, to) = @layout.mesh.ends(edge)
   if from.distance(to) < @min_length() { return none }
-  @layout.mesh.split_cavity(edge, (from + to) / 2)
+  @layout.mesh.split_cavity(edge, @spans.split_point(@layout.mesh, edge))
 }
 
 fn Refiner.min_length(self) -> F64 { min_length_in_tolerances * @layout.tolerance }
@@ -135,7 +145,7 @@ pub fn Refiner.flaws(self, size_at: pure fn(Point) -> F64) -> List<Flaw> fails P
         triangle,
         is_skinny: quality.is_skinny(@min_sine),
         is_too_large: quality.is_too_large(),
-        reason: @reason(triangle),
+        reason: @reason(triangle, quality),
       })
     }
   }
@@ -143,7 +153,11 @@ pub fn Refiner.flaws(self, size_at: pure fn(Point) -> F64) -> List<Flaw> fails P
   flaws
 }
 
-fn Refiner.reason(self, triangle: Size) -> Reason {
+fn Refiner.reason(self, triangle: Size, quality: Quality) -> Reason {
+  if @excusing_corner(triangle, quality) is some(corner) {
+    return :sharp_corner(corner - frame_size)
+  }
+
   if @indivisible.has(@layout.mesh.corners(triangle)) { return :precision }
   if @layout.has_room() { panic("a poor triangle was never tried") }
   :point_budget

@@ -32,6 +32,8 @@ test "many lines through one point, or all but" (seed: u16) { cross_in_a_blur(se
 
 test "crossings beside flat triangles" { cross_in_a_blur(each(1, 4183, 44491, 64181)) }
 
+test "a line that bends through all three corners of a tiny triangle" { cross_in_a_blur(358) }
+
 fn cross_in_a_blur(seed: Int) {
   var rng = random.new(seed)
   blur = [0.0, 1e-15, 1e-14, 3e-14, 1e-13, 1e-12][rng.below(6)]

@@ -17,7 +17,7 @@ pub fn checked(
   expect_chains(shape, mesh)
   expect_cover(shape, mesh)
   expect_flaws_listed(mesh, min_angle, size_at)
-  expect_reasons_true(shape, mesh, max_points)
+  expect_reasons_true(shape, mesh, limits)
   mesh
 }
 
@@ -37,15 +37,29 @@ fn expect_flaws_listed(mesh: Mesh<Int>, min_angle: F64, size_at: pure fn(Point) 
   }
 }
 
-fn expect_reasons_true(shape: Domain<Int>, mesh: Mesh<Int>, max_points: Size) {
+fn expect_reasons_true(shape: Domain<Int>, mesh: Mesh<Int>, limits: Limits) {
   tiny = 100.0 * rounding(shape)
   for flaw in mesh.flaws {
     [a, b, c] = mesh.corners(flaw.triangle)
     expect match flaw.reason {
-      :point_budget => mesh.points.size == max_points
+      :sharp_corner(corner) =>
+        not flaw.is_too_large and spans_corner(mesh, flaw.triangle, corner, limits.min_angle)
+      :point_budget => mesh.points.size == limits.max_points
       :precision => least([length(a, b), length(b, c), length(c, a)]) < tiny
     }
   }
+}
+
+// Says whether a side of the triangle joins two segments that meet at the corner at under the
+// angle.
+fn spans_corner(mesh: Mesh<Int>, triangle: Int, corner: Int, min_angle: F64) -> Bool {
+  meeting = mesh.chains.filter(chain => chain.points.has(corner))
+  [a, b, c] = mesh.triangles[triangle]
+  [[a, b], [b, c], [c, a]].any(
+    side => side.all(end => end != corner and meeting.any(chain => chain.points.has(end)))
+      and meeting.any(chain => side.count(end => chain.points.has(end)) == 1)
+      and angle(mesh.points[corner], mesh.points[side[0]], mesh.points[side[1]]) < min_angle
+  )
 }
 
 fn expect_chains(shape: Domain<Int>, mesh: Mesh<Int>) {

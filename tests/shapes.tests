@@ -16,6 +16,10 @@ pub fn box(left: F64, bottom: F64, right: F64, top: F64) -> Corners {
   [(left, bottom), (right, bottom), (right, top), (left, top)]
 }
 
+pub fn polar(radius: F64, degrees: F64) -> (F64, F64) {
+  (radius * degrees.to_radians().cos(), radius * degrees.to_radians().sin())
+}
+
 fn sides(corners: Corners, first_label: Int) -> List<Side<Int>> {
   List.filled_by(corners.size, at => Side { from: point(corners[at]), label: first_label + at })
 }

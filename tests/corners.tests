@@ -1,0 +1,47 @@
+// Shapes whose segments meet at small angles.
+
+import random
+import trimesh { Domain, Point, any_size }
+import ./rules { checked }
+import ./shapes { Corners, box, polar, shape }
+
+// Two lines of different lengths, which meet at the origin.
+fn wedge(degrees: F64) -> Domain<Int> {
+  shape(box(-2, -2, 2, 2), lines: [[polar(1.3, 10), (0, 0), polar(0.9, 10.0 + degrees)]])
+}
+
+test "a corner that's sharper than the limit is named as the reason" {
+  mesh = checked(wedge(each(1e-9, 1e-4, 1.0, 24.0)), 25, 2000, any_size)
+  tip = mesh.points.find(Point(0, 0)) else panic("the corner is kept")
+  expect not mesh.flaws.is_empty() and mesh.flaws.all(flaw => flaw.reason == :sharp_corner(tip))
+}
+
+test "a corner that's as wide as the limit leaves no flaw" {
+  size = each(9.0, 0.3)
+  expect checked(wedge(each(30.0, 31.0, 40.0, 45.0, 59.0)), 30, 2000, _ => size).flaws == []
+}
+
+test "a spike is still divided to the wanted size" {
+  mesh = checked(shape([(0, 0), (10, 0), (7, 0.1)]), 25, 2000, _ => 0.5)
+  expect mesh.flaws.all(flaw => flaw.reason is :sharp_corner(_))
+}
+
+fn jagged(edit rng: random.Rng) -> Domain<Int> {
+  outline: Corners =
+    List.filled_by(9, i => polar(2.0 + 9.0 * rng.float(), 40.0 * (F64(i) + rng.float())))
+  scribble: Corners = List.filled_by(5, _ => polar(0.5 + rng.float(), 120.0 * rng.float()))
+  hole: Corners = List.filled_by(3, _ => polar(0.5 + rng.float(), -10.0 - 120.0 * rng.float()))
+  shape(outline, [hole], [scribble])
+}
+
+test "the rules hold for any shape, angle and budget" (seed: u32) {
+  var rng = random.new(seed)
+  (domain, size) = (jagged(edit rng), 0.3 + 3.0 * rng.float())
+  _ = checked(domain, 40.0 * rng.float(), 20 + rng.below(600), point => size + point.x.abs())
+}
+
+test "up to 30 degrees, only sharp corners leave flaws" {
+  var rng = random.new(each(0..30))
+  mesh = checked(jagged(edit rng), 30, 50_000, any_size)
+  expect mesh.flaws.all(flaw => flaw.reason is :sharp_corner(_))
+}
