@@ -1,0 +1,60 @@
+// Meshes large inputs of the kinds that can take a mesher quadratic time, and prints how long each
+// took.
+
+import math { tau }
+import trimesh { Domain, Limits, Line, Point, Side }
+
+data WrongMesh { name: Text }
+
+fn main() {
+  plate = trimesh.ring([Point(-1, -1), Point(1, -1), Point(1, 1), Point(-1, 1)], 0)
+  run("a fine square", Domain { outline: plate }, 0.0035)
+  run("a disk with many sides", Domain { outline: circle(Point(0, 0), 1, 100_000) }, 9)
+
+  holes =
+    List.filled_by(10_000, i => circle(Point(spread(i % 100, 100), spread(i / 100, 100)), 0.005, 8))
+  run("a sieve", Domain { outline: plate, holes }, 9)
+
+  grid = List.filled_by(300, i => line(Point(-1, spread(i, 300)), Point(1, spread(i, 300))))
+    + List.filled_by(300, i => line(Point(spread(i, 300), -1), Point(spread(i, 300), 1)))
+  run("a grid of lines", Domain { outline: plate, lines: grid }, 9)
+
+  spokes = circle(Point(0, 0), 0.9, 3000).map(side => line(Point(0, 0), side.from))
+  run("a wheel", Domain { outline: plate, lines: spokes }, 9)
+
+  rails = [-0.01, 0.01].map(y => Line {
+    points: List.filled_by(20_000, i => Point(spread(i, 20_000), y)),
+    label: 1,
+  })
+
+  run(
+    "a line between rails",
+    Domain { outline: plate, lines: rails + [line(Point(-1, 0), Point(1, 0))] },
+    9,
+  )
+}
+
+fn run(name: Str, shape: Domain<Int>, size: F64) {
+  start = Clock.monotonic()
+  mesh = trimesh.generate(shape, Limits { min_angle: 28, max_points: 2_000_000 }, _ => size)
+  Console.print("{name}: {mesh.points.size} points in {Clock.monotonic() - start}")
+
+  // By Euler's formula, the points and the boundary fix the number of triangles.
+  boundary = mesh.labeled_edges().count(edge => edge.label == 0)
+  is_whole = mesh.triangles.size == 2 * mesh.points.size - boundary + 2 * shape.holes.size - 2
+  if not is_whole or mesh.flaws.any(flaw => flaw.reason is not :sharp_corner(_)) {
+    fail WrongMesh { name }
+  }
+}
+
+// Returns the middle of one of `count` equal parts of the range from -1 to 1.
+fn spread(index: Int, count: Int) -> F64 { F64(2 * index + 1) / F64(count) - 1.0 }
+
+fn line(from: Point, to: Point) -> Line<Int> { Line { points: [from, to], label: 1 } }
+
+fn circle(center: Point, radius: F64, sides: Size) -> List<Side<Int>> {
+  List.filled_by(sides, i => {
+    angle = tau * F64(i) / F64(sides)
+    Side { from: center + Point(angle.cos(), angle.sin()) * radius, label: 0 }
+  })
+}
