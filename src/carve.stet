@@ -19,6 +19,7 @@ pub fn carve(edit layout: Layout) fails Problem {
   is_kept = find_regions(layout, borders).map(region => region == Region { is_in_outline: true })
   check_borders(layout, borders, is_kept)
   layout.mesh.retain(is_kept)
+  check_dots(layout)
 }
 
 fn find_borders(layout: Layout) -> Borders {
@@ -92,5 +93,14 @@ fn check_borders(layout: Layout, borders: Borders, is_kept: [Bool]) fails Proble
         fail :twisted(id.feature)
       }
     }
+  }
+}
+
+// Checks the segments of no length, which have a vertex and no edge.
+fn check_dots(layout: Layout) fails Problem {
+  var is_used = List.filled(layout.mesh.points.size, false)
+  for half in layout.mesh.edges { is_used[half.from] = true }
+  if layout.strokes.first_where(stroke => not is_used[stroke.from]) is some(lost) {
+    fail :outside(lost.id)
   }
 }

@@ -43,6 +43,10 @@ pub fn Sketch.of<Label: Owned + Copy>(shape: Domain<Label>) -> Sketch fails Prob
     to: distinct.add(segment.to),
   })
 
+  if strokes[..shape.outline.size].count(side => side.from != side.to) < 3 {
+    fail :too_few_points(:outline)
+  }
+
   Sketch { points: distinct.points, strokes, tolerance }
 }
 

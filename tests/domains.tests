@@ -45,6 +45,15 @@ test "a segment that would be lost is refused by name" {
   expect meshed(shape([(0, 0), (1, 1), (3, 3)])) fails :outside(SegmentId { feature: :outline, .. })
 }
 
+test "a line of no length pins a point, which has to be in the domain" {
+  expect meshed(shape(plate, lines: [[(1, 2), (1, 2)]])).points.has(Point(1, 2))
+  expect meshed(shape(plate, lines: [[(9, 2), (9, 2)]])) fails :outside(_)
+}
+
+test "an outline may not be one point" {
+  expect refusal(shape([(1, 1), (1, 1), (1, 1)])) == "the outline needs at least 3 points"
+}
+
 test "holes may not nest, coincide or share a side" {
   second = each(box(2, 2, 3, 3), box(1, 1, 4, 4), box(4, 2, 5, 3))
   expect refusal(shape(plate, [box(1, 1, 4, 4), second])) == "holes 0 and 1 overlap or share a side"

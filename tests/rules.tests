@@ -29,7 +29,7 @@ fn expect_flaws_listed(mesh: Mesh<Int>, min_angle: F64, size_at: pure fn(Point) 
   for triangle in 0..mesh.triangles.size {
     [a, b, c] = mesh.corners(triangle)
     size = least([a, b, c, (a + b + c) / 3].map(size_at))
-    excess = max(length(a, b), max(length(b, c), length(c, a))) / size - 1.0
+    excess = longest_side([a, b, c]) / size - 1.0
     shortfall = min_angle - smallest_angle([a, b, c])
     flaw = listed.get(triangle)
     expect (flaw?.is_skinny else false) == (shortfall > 0.0) or shortfall.abs() < 1e-9
@@ -39,13 +39,18 @@ fn expect_flaws_listed(mesh: Mesh<Int>, min_angle: F64, size_at: pure fn(Point) 
 
 fn expect_reasons_true(shape: Domain<Int>, mesh: Mesh<Int>, limits: Limits) {
   tiny = 100.0 * rounding(shape)
+  var on_flat_triangle = Set<Int>()
+  for at, triangle in mesh.triangles {
+    height = 2.0 * area(mesh.corners(at)) / longest_side(mesh.corners(at))
+    if height < tiny { on_flat_triangle.extend(triangle) }
+  }
+
   for flaw in mesh.flaws {
-    [a, b, c] = mesh.corners(flaw.triangle)
     expect match flaw.reason {
       :sharp_corner(corner) =>
         not flaw.is_too_large and spans_corner(mesh, flaw.triangle, corner, limits.min_angle)
       :point_budget => mesh.points.size == limits.max_points
-      :precision => least([length(a, b), length(b, c), length(c, a)]) < tiny
+      :precision => mesh.triangles[flaw.triangle].any(corner => on_flat_triangle.has(corner))
     }
   }
 }
@@ -147,6 +152,11 @@ fn rounding(shape: Domain<Int>) -> F64 {
 pub fn smallest_angle(corners: [Point; 3]) -> F64 {
   [a, b, c] = corners
   least([angle(a, b, c), angle(b, c, a), angle(c, a, b)])
+}
+
+fn longest_side(corners: [Point; 3]) -> F64 {
+  [a, b, c] = corners
+  max(length(a, b), max(length(b, c), length(c, a)))
 }
 
 fn angle(tip: Point, a: Point, b: Point) -> F64 {

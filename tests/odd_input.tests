@@ -1,0 +1,50 @@
+// Shapes that nobody would draw on purpose. Each has to be refused or meshed by the rules.
+
+import random
+import trimesh { any_size }
+import ./rules { checked }
+import ./shapes { Corners, box, polar, shape }
+
+// From no error at all, through the tolerance, to a gap that can be meshed.
+const blurs = [0.0, 1e-16, 1e-15, 5e-15, 2e-14, 1e-13, 1e-12, 1e-10]
+
+// Returns points that are near those of a small grid, so that many nearly coincide or line up.
+fn near_grid(edit rng: random.Rng, count: Size, blur: F64) -> Corners {
+  List.filled_by(count, _ => {
+    x = 0.1 * F64(1 + rng.below(4)) + blur * rng.float()
+    (x, 0.1 * F64(1 + rng.below(4)) + blur * rng.float())
+  })
+}
+
+test "random rings are meshed or refused for their shape" (seed: u32) { try_rings(seed) }
+
+test "a hole that's one point outside the outline" { try_rings(4096578295) }
+
+fn try_rings(seed: Int) {
+  var rng = random.new(seed)
+  blur = blurs[rng.below(blurs.size)]
+  (corner_count, hole_count) = (3 + rng.below(4), rng.below(2))
+  outline = near_grid(edit rng, corner_count, blur)
+  holes = List.filled_by(hole_count, _ => near_grid(edit rng, 3, blur))
+  _ = checked(shape(outline, holes), 25, 300, any_size) catch problem {
+    expect problem is :too_few_points(_) | :sides_cross(_, _) | :twisted(_) | :outside(_)
+  }
+}
+
+test "lines that nearly coincide are meshed" (seed: u32) { try_lines(seed) }
+
+test "a channel that's too thin to divide" { try_lines(1727385757) }
+
+fn try_lines(seed: Int) {
+  var rng = random.new(seed)
+  blur = blurs[rng.below(blurs.size)]
+  _ = checked(shape(box(0, 0, 0.5, 0.5), lines: [near_grid(edit rng, 12, blur)]), 25, 300, any_size)
+}
+
+test "a tiny crack at any slant leaves no flaw" (seed: u32) {
+  var rng = random.new(seed)
+  (x, y) = polar(F64(10).pow(-6.0 - 4.0 * rng.float()), 360.0 * rng.float())
+  cracked =
+    shape(box(0, 0, 1, 1), lines: [[(0.3, 0.6), (0.3 + x, 0.6 + y), (0.3 + x - y, 0.6 + y + x)]])
+  expect checked(cracked, 28, 9000, any_size).flaws == []
+}
