@@ -46,6 +46,8 @@ pub fn generate<Label: Owned + Copy>(
   limits: Limits,
   size_at: pure fn(Point) -> F64,
 ) -> Mesh<Label> fails Problem {
+  claim if succeeds { result.points.size <= limits.max_points }
+
   if not 0.0 <= limits.min_angle <= 60.0 { fail :bad_angle(limits.min_angle) }
   var layout = Layout.of(Sketch.of(shape), limits.max_points)
   carve(edit layout)
@@ -59,6 +61,8 @@ fn finish<Label: Owned + Copy>(
   segments: [Segment<Label>],
   take flaws: List<Flaw>,
 ) -> Mesh<Label> {
+  claim result.points.size == layout.mesh.point_count()
+
   triangles = List.filled_by(
     layout.mesh.triangle_count(),
     triangle => arrays.map(layout.mesh.corners(triangle), vertex => vertex - frame_size),

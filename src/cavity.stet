@@ -82,6 +82,8 @@ pub fn Triangulation.can_fill(self, cavity: Cavity) -> Bool {
 // Adds the point of a cavity that can be filled, joins it to the rim, and returns the new
 // triangles.
 pub fn Triangulation.fill(edit self, cavity: Cavity) -> List<Size> {
+  claim @points.size == old @points.size + 1
+
   split = cavity.split else return @add_fan(cavity)
   (from, to, segment) = (@from(split), @to(split), @edges[split].segment)
   @divide(from, to, @points.size)

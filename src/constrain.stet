@@ -17,6 +17,10 @@ type Piece { from: Size, to: Size, segment: Size }
 type Obstacle = vertex(Size) | edges(List<Size>)
 
 pub fn Layout.of(drawn: Sketch, max_points: Size) -> Layout fails Problem {
+  claim if succeeds {
+    result.mesh.point_count() <= max_points and result.max_points == max_points
+  }
+
   if drawn.points.size > max_points { fail :over_budget(max_points) }
   (mesh, vertices) = delaunay.triangulate(drawn.points)
   strokes =
@@ -36,6 +40,9 @@ pub fn Layout.has_room(self) -> Bool { @mesh.point_count() < @max_points }
 
 // Fixes a piece, or else returns the shorter ones that have to be laid in its place.
 fn Layout.lay(edit self, piece: Piece) -> List<Piece> fails Problem {
+  claim @max_points == old @max_points
+  claim @mesh.point_count() <= max(old @mesh.point_count(), @max_points)
+
   if piece.from == piece.to or @mesh.is_divided(piece.from, piece.to) { return [] }
   match @obstacle(piece) {
     :vertex(via) => @divide(piece, via)
@@ -53,6 +60,9 @@ fn Layout.lay(edit self, piece: Piece) -> List<Piece> fails Problem {
 
 // Gives a piece and a fixed edge a vertex where they cross, and returns what's then left to lay.
 fn Layout.cross(edit self, piece: Piece, edge: Size) -> List<Piece> fails Problem {
+  claim @max_points == old @max_points
+  claim @mesh.point_count() <= max(old @mesh.point_count(), @max_points)
+
   nearby = [piece.from, piece.to, @mesh.apex(edge), @mesh.apex(@mesh.twin(edge))]
   other = @lift(edge)
 

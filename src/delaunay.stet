@@ -9,6 +9,8 @@ const grid_bits = 30
 // Returns the Delaunay triangulation of the points and a frame around them, and the vertex that
 // each point became. There have to be at least two points, and they all have to differ.
 pub fn triangulate(points: [Point]) -> (Triangulation, List<Size>) {
+  claim result.0.point_count() == points.size
+
   (low, width) = bounding_square(points)
   diagonal = Point(width, width)
   var mesh = Triangulation.frame(low - diagonal, low + diagonal * 2)

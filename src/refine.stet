@@ -34,6 +34,11 @@ pub type Refiner {
 // Adds points until nothing is left to mend, or the budget is spent.
 pub fn refine(take layout: Layout, min_sine: F64, size_at: pure fn(Point) -> F64) -> Refiner
     fails Problem {
+  claim if succeeds { result.layout.max_points == old layout.max_points }
+  claim if succeeds {
+    result.layout.mesh.point_count() <= max(old layout.mesh.point_count(), old layout.max_points)
+  }
+
   var changed = List.filled_by(layout.mesh.triangle_count(), triangle => Size(triangle))
   var refiner = Refiner { layout, min_sine }
   loop {
