@@ -33,12 +33,17 @@ fn try_rings(seed: Int) {
 
 test "lines that nearly coincide are meshed" (seed: u32) { try_lines(seed) }
 
-test "a channel that's too thin to divide" { try_lines(1727385757) }
+test "a channel that's too thin to divide" { try_lines(each(1872, 1727385757)) }
 
 fn try_lines(seed: Int) {
   var rng = random.new(seed)
   blur = blurs[rng.below(blurs.size)]
-  _ = checked(shape(box(0, 0, 0.5, 0.5), lines: [near_grid(edit rng, 12, blur)]), 25, 300, any_size)
+  _ = checked(
+    shape(box(0, 0, 0.5, 0.5), lines: [near_grid(edit rng, 12, blur)]),
+    25,
+    each(300, 3000),
+    any_size,
+  )
 }
 
 test "a tiny crack at any slant leaves no flaw" (seed: u32) {

@@ -39,20 +39,25 @@ fn expect_flaws_listed(mesh: Mesh<Int>, min_angle: F64, size_at: pure fn(Point) 
 
 fn expect_reasons_true(shape: Domain<Int>, mesh: Mesh<Int>, limits: Limits) {
   tiny = 100.0 * rounding(shape)
-  var on_flat_triangle = Set<Int>()
-  for at, triangle in mesh.triangles {
-    height = 2.0 * area(mesh.corners(at)) / longest_side(mesh.corners(at))
-    if height < tiny { on_flat_triangle.extend(triangle) }
-  }
+  flat = List
+    .filled_by(mesh.triangles.size, triangle => mesh.corners(triangle))
+    .filter(corners => 2.0 * area(corners) / longest_side(corners) < tiny)
 
   for flaw in mesh.flaws {
     expect match flaw.reason {
       :sharp_corner(corner) =>
         not flaw.is_too_large and spans_corner(mesh, flaw.triangle, corner, limits.min_angle)
       :point_budget => mesh.points.size == limits.max_points
-      :precision => mesh.triangles[flaw.triangle].any(corner => on_flat_triangle.has(corner))
+      :precision => flat.any(other => could_block(other, mesh.corners(flaw.triangle)))
     }
   }
+}
+
+// Says whether the other triangle is near enough to reach into this one's circumcircle.
+fn could_block(other: [Point; 3], corners: [Point; 3]) -> Bool {
+  [a, b, c] = corners
+  diameter = length(a, b) * length(b, c) * length(c, a) / (2.0 * area(corners))
+  other.any(point => length(a, point) <= diameter + longest_side(other) / 2.0)
 }
 
 // Says whether a side of the triangle joins two segments that meet at the corner at under the
