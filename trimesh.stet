@@ -2,17 +2,16 @@
 
 pub module
 
-import arrays
 import ./src/carve { carve }
 import ./src/constrain { Layout }
 import ./src/domain
+import ./src/finish { finish }
 import ./src/geometry
 import ./src/mesh
 import ./src/problem
 import ./src/quality
 import ./src/refine { refine }
 import ./src/sketch { Sketch }
-import ./src/triangulation { frame_size }
 
 pub type Point = geometry.Point
 pub type Domain<Label: Owned + Copy> = domain.Domain<Label>
@@ -46,33 +45,31 @@ pub fn generate<Label: Owned + Copy>(
   limits: Limits,
   size_at: pure fn(Point) -> F64,
 ) -> Mesh<Label> fails Problem {
+  // The point budget is never exceeded.
   claim if succeeds { result.points.size <= limits.max_points }
+
+  // A triangle is listed exactly if it misses the limits.
+  claim if succeeds {
+    every at in 0..result.triangles.size {
+      limits.are_met_by(result.corners(at), size_at)
+        != result.flaws.any(flaw => flaw.triangle == at)
+    }
+  }
+
+  // Nobody is told to raise a budget that had points to spare, or that a corner explains a size.
+  claim if succeeds {
+    every flaw in result.flaws {
+      match flaw.reason {
+        :point_budget => result.points.size == limits.max_points
+        :sharp_corner(_) => not flaw.is_too_large
+        :precision => true
+      }
+    }
+  }
 
   if not 0.0 <= limits.min_angle <= 60.0 { fail :bad_angle(limits.min_angle) }
   var layout = Layout.of(Sketch.of(shape), limits.max_points)
   carve(edit layout)
   refined = refine(layout, limits.min_sine(), size_at)
-  finish(refined.layout, shape.segments(), refined.flaws(size_at))
-}
-
-// Drops the frame's corners, and gives the chains their labels.
-fn finish<Label: Owned + Copy>(
-  layout: Layout,
-  segments: [Segment<Label>],
-  take flaws: List<Flaw>,
-) -> Mesh<Label> {
-  claim result.points.size == layout.mesh.point_count()
-
-  triangles = List.filled_by(
-    layout.mesh.triangle_count(),
-    triangle => arrays.map(layout.mesh.corners(triangle), vertex => vertex - frame_size),
-  )
-
-  chains = List.filled_by(segments.size, at => Chain {
-    segment: segments[at].id,
-    label: segments[at].label,
-    points: layout.chain(layout.strokes[at]).map(vertex => vertex - frame_size),
-  })
-
-  Mesh { points: layout.mesh.points[frame_size..], triangles, chains, flaws }
+  finish(refined, shape.segments(), limits, size_at)
 }

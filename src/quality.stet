@@ -1,7 +1,6 @@
 // What a caller asks of a mesh, and how a triangle measures up.
 
 import ./geometry { Point, centroid, shortest_side, side_lengths }
-import ./problem { Problem }
 
 // Without this, rounding could make half of a square miss a limit of 45 degrees.
 const slack = 1e-12
@@ -17,19 +16,26 @@ pub data Limits {
 
 pub fn Limits.min_sine(self) -> F64 { @min_angle.to_radians().sin() * (1.0 - slack) }
 
+// Says whether a triangle has the minimum angle and the wanted size.
+pub fn Limits.are_met_by(self, corners: [Point; 3], size_at: pure fn(Point) -> F64) -> Bool {
+  not Quality.measure(corners, size_at).is_poor(@min_sine())
+}
+
 pub data Quality {
   sine: F64,     // Of the smallest angle.
   stretch: F64,  // The longest side, as a multiple of the wanted size.
 }
 
-// `corner_sizes` are the wanted sizes at the corners, which neighboring triangles share.
-pub fn Quality.of(
-  corners: [Point; 3],
-  corner_sizes: [F64; 3],
-  size_at: pure fn(Point) -> F64,
-) -> Quality fails Problem {
+// Holds a triangle to the least of the wanted sizes at its corners and its centroid.
+pub fn Quality.measure(corners: [Point; 3], size_at: pure fn(Point) -> F64) -> Quality {
+  [a, b, c] = corners
+  Quality.of(corners, [size_at(a), size_at(b), size_at(c)], size_at(centroid(corners)))
+}
+
+// The same, for a caller that already has the sizes.
+pub fn Quality.of(corners: [Point; 3], corner_sizes: [F64; 3], centroid_size: F64) -> Quality {
   [a, b, c] = corner_sizes
-  size = min(min(a, b), min(c, wanted_size(centroid(corners), size_at)))
+  size = min(min(a, b), min(c, centroid_size))
   [ab, bc, ca] = side_lengths(corners)
   Quality { sine: smallest_sine(corners), stretch: max(ab, max(bc, ca)) / size }
 }
@@ -37,12 +43,6 @@ pub fn Quality.of(
 fn smallest_sine(corners: [Point; 3]) -> F64 {
   at = shortest_side(corners)
   corners[(at + 2) % 3].sine_between(corners[at], corners[(at + 1) % 3])
-}
-
-pub fn wanted_size(point: Point, size_at: pure fn(Point) -> F64) -> F64 fails Problem {
-  size = size_at(point)
-  if size.is_nan() or size <= 0.0 { fail :bad_size(point, size) }
-  size
 }
 
 pub fn Quality.is_skinny(self, min_sine: F64) -> Bool { @sine < min_sine }

@@ -5,10 +5,10 @@
 import arrays
 import ./constrain { Layout }
 import ./corners { Spans }
-import ./geometry { Point, circumcenter }
-import ./mesh { Flaw, Reason }
+import ./geometry { Point, centroid, circumcenter }
+import ./mesh { Reason }
 import ./problem { Problem }
-import ./quality { Quality, wanted_size }
+import ./quality { Quality }
 import ./triangulation { Cavity, edges_of, frame_size }
 
 // Nothing is divided that's smaller than this many times the layout's tolerance, since rounding
@@ -75,7 +75,14 @@ fn is_more_urgent(a: Task, b: Task) -> Bool { a.urgency > b.urgency }
 
 fn Refiner.quality(self, triangle: Size, size_at: pure fn(Point) -> F64) -> Quality fails Problem {
   sizes = arrays.map(@layout.mesh.corners(triangle), vertex => @sizes[vertex])
-  Quality.of(@layout.mesh.corner_points(triangle), sizes, size_at)
+  corners = @layout.mesh.corner_points(triangle)
+  Quality.of(corners, sizes, wanted_size(centroid(corners), size_at))
+}
+
+fn wanted_size(point: Point, size_at: pure fn(Point) -> F64) -> F64 fails Problem {
+  size = size_at(point)
+  if size.is_nan() or size <= 0.0 { fail :bad_size(point, size) }
+  size
 }
 
 // A sharp corner excuses a triangle's shape, but never its size.
@@ -140,25 +147,8 @@ fn Refiner.plan_split(self, edge: Size) -> Cavity? {
 
 fn Refiner.min_length(self) -> F64 { min_length_in_tolerances * @layout.tolerance }
 
-// Measures every triangle afresh, so that the list doesn't depend on the queues being right.
-pub fn Refiner.flaws(self, size_at: pure fn(Point) -> F64) -> List<Flaw> fails Problem {
-  var flaws = List<Flaw>()
-  for triangle in 0..@layout.mesh.triangle_count() {
-    quality = @quality(triangle, size_at)
-    if quality.is_poor(@min_sine) {
-      flaws.push(Flaw {
-        triangle,
-        is_skinny: quality.is_skinny(@min_sine),
-        is_too_large: quality.is_too_large(),
-        reason: @reason(triangle, quality),
-      })
-    }
-  }
-
-  flaws
-}
-
-fn Refiner.reason(self, triangle: Size, quality: Quality) -> Reason {
+// Says why a poor triangle was left as it is.
+pub fn Refiner.reason(self, triangle: Size, quality: Quality) -> Reason {
   if @excusing_corner(triangle, quality) is some(corner) {
     return :sharp_corner(corner - frame_size)
   }

@@ -1,0 +1,74 @@
+// Puts a refined mesh in the form that the caller gets, and examines it in that form. So what's
+// promised of it doesn't depend on refinement's own records being right.
+
+import arrays
+import ./domain { Segment }
+import ./geometry { Point }
+import ./mesh { Chain, Flaw, Mesh }
+import ./quality { Limits, Quality }
+import ./refine { Refiner }
+import ./triangulation { frame_size }
+
+// Drops the frame's corners, gives the chains their labels, and lists the flaws.
+pub fn finish<Label: Owned + Copy>(
+  refined: Refiner,
+  segments: [Segment<Label>],
+  limits: Limits,
+  size_at: pure fn(Point) -> F64,
+) -> Mesh<Label> {
+  layout = refined.layout
+  triangles = List.filled_by(
+    layout.mesh.triangle_count(),
+    triangle => arrays.map(layout.mesh.corners(triangle), vertex => vertex - frame_size),
+  )
+
+  chains = List.filled_by(segments.size, at => Chain {
+    segment: segments[at].id,
+    label: segments[at].label,
+    points: layout.chain(layout.strokes[at]).map(vertex => vertex - frame_size),
+  })
+
+  var made = Mesh { points: layout.mesh.points[frame_size..], triangles, chains, flaws: [] }
+  made.flaws = list_flaws(made, refined, limits, size_at)
+  made
+}
+
+fn list_flaws<Label: Owned + Copy>(
+  made: Mesh<Label>,
+  refined: Refiner,
+  limits: Limits,
+  size_at: pure fn(Point) -> F64,
+) -> List<Flaw> {
+  claim every at in 0..made.triangles.size {
+    limits.are_met_by(made.corners(at), size_at) or result.any(flaw => flaw.triangle == at)
+  }
+
+  claim every flaw in result {
+    0 <= flaw.triangle < made.triangles.size
+      and not limits.are_met_by(made.corners(flaw.triangle), size_at)
+  }
+
+  claim every flaw in result {
+    if flaw.reason is :point_budget { not refined.layout.has_room() }
+  }
+
+  claim every flaw in result {
+    if flaw.reason is :sharp_corner(_) { not flaw.is_too_large }
+  }
+
+  min_sine = limits.min_sine()
+  var flaws = List<Flaw>()
+  for triangle in 0..made.triangles.size {
+    quality = Quality.measure(made.corners(triangle), size_at)
+    if quality.is_poor(min_sine) {
+      flaws.push(Flaw {
+        triangle,
+        is_skinny: quality.is_skinny(min_sine),
+        is_too_large: quality.is_too_large(),
+        reason: refined.reason(triangle, quality),
+      })
+    }
+  }
+
+  flaws
+}
