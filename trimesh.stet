@@ -5,7 +5,7 @@ pub module
 import ./src/carve { carve }
 import ./src/constrain { Layout }
 import ./src/domain
-import ./src/finish { finish }
+import ./src/finish { finish, follows_edges }
 import ./src/geometry
 import ./src/mesh
 import ./src/problem
@@ -47,6 +47,18 @@ pub fn generate<Label: Owned + Copy>(
 ) -> Mesh<Label> fails Problem {
   // The point budget is never exceeded.
   claim if succeeds { result.points.size <= limits.max_points }
+
+  // Every segment has an unbroken chain with its label.
+  claim if succeeds { result.chains.size == shape.segments().size }
+  claim if succeeds {
+    every at, segment in shape.segments() {
+      result.chains[at].segment == segment.id and identical(result.chains[at].label, segment.label)
+    }
+  }
+
+  claim if succeeds {
+    every chain in result.chains { follows_edges(chain.points, result.triangles) }
+  }
 
   // A triangle is listed exactly if it misses the limits.
   claim if succeeds {

@@ -29,8 +29,55 @@ pub fn finish<Label: Owned + Copy>(
   })
 
   var made = Mesh { points: layout.mesh.points[frame_size..], triangles, chains, flaws: [] }
+  if not are_unbroken(made.chains, made.triangles) { panic("a chain has a gap") }
   made.flaws = list_flaws(made, refined, limits, size_at)
   made
+}
+
+fn are_unbroken<Label: Owned + Copy>(chains: [Chain<Label>], triangles: [[Int; 3]]) -> Bool {
+  claim if result {
+    every chain in chains { follows_edges(chain.points, triangles) }
+  }
+
+  beside = triangles_beside(chains, triangles)
+  for chain in chains {
+    for i in 1..chain.points.size {
+      (from, to) = (chain.points[i - 1], chain.points[i])
+      some(some(at)) = beside.get(undirected(from, to)) else return false
+      if not (triangles[at].has(from) and triangles[at].has(to)) { return false }
+    }
+  }
+
+  true
+}
+
+// Looks for a triangle beside each edge of the chains.
+fn triangles_beside<Label: Owned + Copy>(
+  chains: [Chain<Label>],
+  triangles: [[Int; 3]],
+) -> Map<(Int, Int), Size?> {
+  var beside = Map<(Int, Int), Size?>()
+  for chain in chains {
+    for i in 1..chain.points.size {
+      beside[undirected(chain.points[i - 1], chain.points[i])] = none
+    }
+  }
+
+  for at, [a, b, c] in triangles {
+    for edge in [undirected(a, b), undirected(b, c), undirected(c, a)] {
+      if beside.has(edge) { beside[edge] = at }
+    }
+  }
+
+  beside
+}
+
+fn undirected(a: Int, b: Int) -> (Int, Int) { (min(a, b), max(a, b)) }
+
+pub spec fn follows_edges(path: [Int], triangles: [[Int; 3]]) -> Bool {
+  every i in 1..path.size {
+    any corners in triangles { corners.has(path[i - 1]) and corners.has(path[i]) }
+  }
 }
 
 fn list_flaws<Label: Owned + Copy>(
