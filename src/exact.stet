@@ -1,7 +1,6 @@
 // The two tests that decide how points are connected. One wrong answer could tangle the mesh, so
 // each uses floats only if rounding can't have changed the sign, and otherwise big integers.
 
-import arrays
 import big { Integer }
 import ./geometry { Point, cross, squared }
 
@@ -42,7 +41,9 @@ fn whole_turn(a: Point, b: Point, c: Point) -> Int {
 fn is_in_whole_circle(a: Point, b: Point, c: Point, d: Point) -> Bool {
   unit = common_unit([a, b, c, d])
   origin = WholePoint(d, unit)
-  [u, v, w] = arrays.map([a, b, c], point => WholePoint(point, unit).minus(origin))
+  u = WholePoint(a, unit).minus(origin)
+  v = WholePoint(b, unit).minus(origin)
+  w = WholePoint(c, unit).minus(origin)
   first_two = u.squared().mul(v.cross(w)).add(v.squared().mul(w.cross(u)))
   first_two.add(w.squared().mul(u.cross(v))).sign() > 0
 }

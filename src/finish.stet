@@ -1,7 +1,6 @@
 // Puts a refined mesh in the form that the caller gets, and examines it in that form. So what's
 // promised of it doesn't depend on refinement's own records being right.
 
-import arrays
 import ./domain { Segment }
 import ./geometry { Point }
 import ./mesh { Chain, Flaw, Mesh }
@@ -17,10 +16,10 @@ pub fn finish<Label: Owned + Copy>(
   size_at: pure fn(Point) -> F64,
 ) -> Mesh<Label> {
   layout = refined.layout
-  triangles = List.filled_by(
-    layout.mesh.triangle_count(),
-    triangle => arrays.map(layout.mesh.corners(triangle), vertex => vertex - frame_size),
-  )
+  triangles = List.filled_by(layout.mesh.triangle_count(), triangle => {
+    [a, b, c] = layout.mesh.corners(triangle)
+    [a - frame_size, b - frame_size, c - frame_size]
+  })
 
   chains = List.filled_by(segments.size, at => Chain {
     segment: segments[at].id,

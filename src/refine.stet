@@ -2,7 +2,6 @@
 // vertex. Crowded edges are split first. Then the poorest triangle gets a vertex at its
 // circumcenter, unless that would crowd an edge, in which case the edge is split instead.
 
-import arrays
 import ./constrain { Layout }
 import ./corners { Spans }
 import ./geometry { Point, centroid, circumcenter }
@@ -74,9 +73,9 @@ fn Refiner.inspect(edit self, triangles: [Size], size_at: pure fn(Point) -> F64)
 fn is_more_urgent(a: Task, b: Task) -> Bool { a.urgency > b.urgency }
 
 fn Refiner.quality(self, triangle: Size, size_at: pure fn(Point) -> F64) -> Quality fails Problem {
-  sizes = arrays.map(@layout.mesh.corners(triangle), vertex => @sizes[vertex])
+  [a, b, c] = @layout.mesh.corners(triangle)
   corners = @layout.mesh.corner_points(triangle)
-  Quality.of(corners, sizes, wanted_size(centroid(corners), size_at))
+  Quality.of(corners, [@sizes[a], @sizes[b], @sizes[c]], wanted_size(centroid(corners), size_at))
 }
 
 fn wanted_size(point: Point, size_at: pure fn(Point) -> F64) -> F64 fails Problem {
