@@ -10,3 +10,14 @@
 3. The mesh never has more points than my budget.
 4. The triangles cover my shape exactly once: none is flat or inside out, none overlaps another or lies in a hole, and neighbors meet along whole edges.
 5. A shape that can't be meshed is refused with the place that's wrong. No input hangs or crashes my program.
+
+## Other rules
+- Input points within 1e-14 of the largest coordinate of each other become one, and a segment bends to go through a point that's that close to it.
+- The largest coordinate has to be from 1e-50 to 1e50, so that measuring a triangle can't overflow or underflow.
+- A triangle meets a limit if it's within one part in 10^12 of it.
+- A crowded segment is split even if the triangles beside it meet the limits, and before any triangle is mended. So two long segments with a hairline gap can use up the budget.
+- A hole may not share part of a side with the outline or another hole, since no triangle could carry that segment. Nor may it lie in another hole.
+- A repeated point makes a segment of no length, whose chain is one point.
+- Where segments overlap, an edge is in the chain of each.
+- The sizing function is only called for places in the domain or, to within rounding, on its sides. It may return infinity.
+- The same input always gives the same mesh. Its points aren't in the input's order, so find yours at the ends of the chains.
