@@ -1,3 +1,6 @@
+import random
+import /tests/signs { is_encircled, orientation }
+
 type Coordinate = Int where -4 <= it <= 4
 type Cell = (Coordinate, Coordinate)
 
@@ -40,4 +43,28 @@ test "a rectangle's fourth corner is on its circle, and the next float inward is
   expect not is_in_circle(a, b, c, Point(0.1, top))
   expect not is_in_circle(a, b, c, Point(0.1, top.nextafter(1)))
   expect is_in_circle(a, b, c, Point(0.1, top.nextafter(0)))
+}
+
+// Here the floats' own answer is often wrong, so an error bound that's too small would show.
+test "points that are in line but for rounding" (seed: u32) {
+  var rng = random.new(seed)
+  for _ in 0..100 {
+    (a, b) = (anywhere(edit rng), anywhere(edit rng))
+    c = a + (b - a) * (3.0 * rng.float() - 1.0)
+    expect turn(a, b, c) == orientation(a, b, c)
+  }
+}
+
+test "points that are on a circle but for rounding" (seed: u32) {
+  var rng = random.new(seed)
+  for _ in 0..20 {
+    center = anywhere(edit rng)
+    angles = List.filled_by(4, _ => 6.28 * rng.float()).sorted_by(angle => angle)
+    [a, b, c, d] = angles.map(angle => center + Point(angle.cos(), angle.sin())) else return
+    expect is_in_circle(a, b, c, d) == is_encircled(a, b, c, d)
+  }
+}
+
+fn anywhere(edit rng: random.Rng) -> Point {
+  Point(rng.float() - 0.5, rng.float() - 0.5) * F64(1).ldexp(rng.below(8) - 4)
 }

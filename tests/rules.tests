@@ -1,8 +1,8 @@
-// Checks a mesh against the rules in NOTES.md. Apart from the exact test for a turn, this shares no
-// code with the package, so that one slip can't fool both.
+// Checks a mesh against the rules in NOTES.md. This shares no geometry with the package, so that
+// one slip can't fool both.
 
 import trimesh { Domain, Feature, Limits, Mesh, Point, Segment, SegmentId, Side }
-import /src/exact { turn }
+import ./signs { orientation }
 
 // Meshes a shape, and checks the result before returning it.
 pub fn checked(
@@ -110,7 +110,7 @@ fn expect_cover(shape: Domain<Int>, mesh: Mesh<Int>) {
 
   var covered = 0.0
   for [a, b, c] in mesh.triangles {
-    expect turn(mesh.points[a], mesh.points[b], mesh.points[c]) == 1
+    expect orientation(mesh.points[a], mesh.points[b], mesh.points[c]) == 1
     covered += area([mesh.points[a], mesh.points[b], mesh.points[c]])
   }
 
