@@ -39,9 +39,10 @@ pub fn Triangulation.cavity(self, triangle: Size, point: Point) -> Cavity {
 
 // Finds the cavity of a point that's to divide a fixed edge. Rounding puts such a point slightly
 // off the edge, so this returns none if the triangles beside it are too flat to allow for that.
-pub fn Triangulation.split_cavity(self, edge: Size, point: Point) -> Cavity? {
+pub fn Triangulation.split_cavity(self, edge: Size, rounded: Point) -> Cavity? {
   (from, to) = @ends(edge)
-  if not point.crowds(from, to) { return none }
+  if not rounded.crowds(from, to) { return none }
+  point = if @edges[edge].twin is none { @moved_inside(edge, rounded) } else { rounded }
 
   var cavity = Cavity { point, split: edge }
   for side in [some(edge), @edges[edge].twin] {
@@ -56,6 +57,20 @@ pub fn Triangulation.split_cavity(self, edge: Size, point: Point) -> Cavity? {
   }
 
   if @can_fill(cavity) { cavity } else { none }
+}
+
+// Moves a point that rounding has put beyond an edge of the boundary back onto its triangle's side.
+// Otherwise the two faces of a hairline notch could cross, and their triangles would overlap.
+fn Triangulation.moved_inside(self, edge: Size, point: Point) -> Point {
+  (from, to) = @ends(edge)
+  rounding = F64.epsilon() / 2.0 * max(squared(from), squared(to)).sqrt()
+  var moved = point, step = Point(from.y - to.y, to.x - from.x) * (rounding / from.distance(to))
+  while @side(edge, moved) < 0 {
+    moved = point + step
+    step = step * 2
+  }
+
+  moved
 }
 
 // Grows the cavity across each of the `pending` edges, the last one first. The edges that it

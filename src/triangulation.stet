@@ -8,7 +8,7 @@
 part cavity, fixing
 
 import ./exact { is_in_circle, turn }
-import ./geometry { Point }
+import ./geometry { Point, squared }
 
 // The first vertices are the corners of a frame, which holds everything else until it's cut away.
 pub const frame_size = 4

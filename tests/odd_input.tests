@@ -1,7 +1,7 @@
 // Shapes that nobody would draw on purpose. Each has to be refused or meshed by the rules.
 
 import random
-import trimesh { any_size }
+import trimesh { Point, any_size }
 import ./rules { checked }
 import ./shapes { Corners, box, polar, shape }
 
@@ -19,6 +19,8 @@ fn near_grid(edit rng: random.Rng, count: Size, blur: F64) -> Corners {
 test "random rings are meshed or refused for their shape" (seed: u32) { try_rings(seed) }
 
 test "a hole that's one point outside the outline" { try_rings(4096578295) }
+
+test "a corner that rounding once put on another side" { try_rings(772391788) }
 
 fn try_rings(seed: Int) {
   var rng = random.new(seed)
@@ -52,4 +54,16 @@ test "a tiny crack at any slant leaves no flaw" (seed: u32) {
   cracked =
     shape(box(0, 0, 1, 1), lines: [[(0.3, 0.6), (0.3 + x, 0.6 + y), (0.3 + x - y, 0.6 + y + x)]])
   expect checked(cracked, 28, 9000, any_size).flaws == []
+}
+
+// Near the tip, the notch is narrower than the gap between two floats.
+test "the faces of a hairline notch never overlap" (seed: u32) { try_notch(seed) }
+
+test "a notch whose faces once crossed" { try_notch(0) }
+
+fn try_notch(seed: Int) {
+  var rng = random.new(seed)
+  (x, y, mouth) = (0.2 + 0.6 * rng.float(), 0.2 + 0.6 * rng.float(), 0.2 + 0.6 * rng.float())
+  notched = shape(box(0, 0, 1, 1) + [(0, mouth + 3e-14), (x, y), (0, mouth)])
+  _ = checked(notched, 20, 2000, point => 1e-6 + 0.5 * point.distance(Point(x, y)))
 }

@@ -2,7 +2,7 @@
 // one slip can't fool both.
 
 import trimesh { Domain, Feature, Limits, Mesh, Point, Segment, SegmentId, Side }
-import ./signs { orientation }
+import ./signs { are_crossed, lies_on, orientation }
 
 // Meshes a shape, and checks the result before returning it.
 pub fn checked(
@@ -89,8 +89,8 @@ fn expect_chains(shape: Domain<Int>, mesh: Mesh<Int>) {
   }
 }
 
-// If all the triangles are counterclockwise, and their unpaired edges are just the boundary, then
-// they cover each place in the shape once.
+// If all the triangles are counterclockwise, their unpaired edges are just the boundary, that never
+// crosses itself and the areas agree, then they cover each place in the shape once.
 fn expect_cover(shape: Domain<Int>, mesh: Mesh<Int>) {
   edges = directed_edges(mesh)
   expect edges.size == 3 * mesh.triangles.size
@@ -107,6 +107,7 @@ fn expect_cover(shape: Domain<Int>, mesh: Mesh<Int>) {
   }
 
   expect Set.of(edges.filter(((a, b)) => not edges.has((b, a))).map(undirected)) == boundary
+  expect_apart(mesh.points, boundary.keys())
 
   var covered = 0.0
   for [a, b, c] in mesh.triangles {
@@ -117,6 +118,21 @@ fn expect_cover(shape: Domain<Int>, mesh: Mesh<Int>) {
   for hole in shape.holes { covered += area(hole.map(side => side.from)) }
   whole = area(shape.outline.map(side => side.from))
   expect (covered - whole).abs() <= 1e-11 * whole + rounding(shape) * perimeter
+}
+
+// Edges may only meet at an end that they share. This is exact, so it allows nothing for rounding.
+fn expect_apart(points: [Point], edges: [(Int, Int)]) {
+  in_order = edges.sorted_by(((a, b)) => min(points[a].x, points[b].x))
+  for at, (a, b) in in_order {
+    for (c, d) in in_order[at + 1..] {
+      (p, q, r, s) = (points[a], points[b], points[c], points[d])
+      if min(r.x, s.x) > max(p.x, q.x) { break }
+      if min(r.y, s.y) > max(p.y, q.y) or min(p.y, q.y) > max(r.y, s.y) { continue }
+      expect not are_crossed(p, q, r, s)
+      expect [c, d].all(end => end == a or end == b or not lies_on(points[end], p, q))
+      expect [a, b].all(end => end == c or end == d or not lies_on(points[end], r, s))
+    }
+  }
 }
 
 fn segments_of(shape: Domain<Int>) -> List<Segment<Int>> {

@@ -6,6 +6,19 @@ import trimesh { Point }
 // Returns 1 if the points run counterclockwise, -1 if they run clockwise, and 0 if they're in line.
 pub fn orientation(a: Point, b: Point, c: Point) -> Int { sign_of_sum(twice_area(a, b, c)) }
 
+// Says whether each of the segments ab and cd has its ends strictly on both sides of the other.
+pub fn are_crossed(a: Point, b: Point, c: Point, d: Point) -> Bool {
+  orientation(a, b, c) * orientation(a, b, d) < 0
+    and orientation(c, d, a) * orientation(c, d, b) < 0
+}
+
+// Says whether the point is on the segment from a to b, or is one of its ends.
+pub fn lies_on(point: Point, a: Point, b: Point) -> Bool {
+  min(a.x, b.x) <= point.x <= max(a.x, b.x)
+    and min(a.y, b.y) <= point.y <= max(a.y, b.y)
+    and orientation(a, b, point) == 0
+}
+
 // Says whether d is strictly inside the circle through a, b and c, which run counterclockwise.
 pub fn is_encircled(a: Point, b: Point, c: Point, d: Point) -> Bool {
   var terms = List<F64>()
