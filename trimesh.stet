@@ -9,6 +9,7 @@ import ./src/finish { finish, follows_edges }
 import ./src/geometry
 import ./src/mesh
 import ./src/problem
+import ./src/promises { has_angle, has_size }
 import ./src/quality
 import ./src/refine { refine }
 import ./src/sketch { Sketch }
@@ -60,12 +61,27 @@ pub fn generate<Label: Owned + Copy>(
     every chain in result.chains { follows_edges(chain.points, result.triangles) }
   }
 
-  // A triangle is listed exactly if it misses the limits.
+  // A triangle that misses a limit is listed.
   claim if succeeds {
     every at in 0..result.triangles.size {
-      limits.are_met_by(result.corners(at), size_at)
-        != result.flaws.any(flaw => flaw.triangle == at)
+      (has_angle(result.corners(at), limits.min_angle) and has_size(result.corners(at), size_at))
+        or result.flaws.any(flaw => flaw.triangle == at)
     }
+  }
+
+  // Each flaw says just which limits its triangle misses, and there's at least one.
+  claim if succeeds {
+    every flaw in result.flaws {
+      0 <= flaw.triangle < result.triangles.size
+        and flaw.is_skinny != has_angle(result.corners(flaw.triangle), limits.min_angle)
+        and flaw.is_too_large != has_size(result.corners(flaw.triangle), size_at)
+        and (flaw.is_skinny or flaw.is_too_large)
+    }
+  }
+
+  // No triangle is listed twice.
+  claim if succeeds {
+    every i in 1..result.flaws.size { result.flaws[i - 1].triangle < result.flaws[i].triangle }
   }
 
   // Nobody is told to raise a budget that had points to spare, or that a corner explains a size.

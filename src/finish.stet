@@ -4,6 +4,7 @@
 import ./domain { Segment }
 import ./geometry { Point }
 import ./mesh { Chain, Flaw, Mesh }
+import ./promises { has_angle, has_size }
 import ./quality { Limits, Quality }
 import ./refine { Refiner }
 import ./triangulation { frame_size }
@@ -86,13 +87,18 @@ fn list_flaws<Label: Owned + Copy>(
   size_at: pure fn(Point) -> F64,
 ) -> List<Flaw> {
   claim every at in 0..made.triangles.size {
-    limits.are_met_by(made.corners(at), size_at) or result.any(flaw => flaw.triangle == at)
+    (has_angle(made.corners(at), limits.min_angle) and has_size(made.corners(at), size_at))
+      or result.any(flaw => flaw.triangle == at)
   }
 
   claim every flaw in result {
     0 <= flaw.triangle < made.triangles.size
-      and not limits.are_met_by(made.corners(flaw.triangle), size_at)
+      and flaw.is_skinny != has_angle(made.corners(flaw.triangle), limits.min_angle)
+      and flaw.is_too_large != has_size(made.corners(flaw.triangle), size_at)
+      and (flaw.is_skinny or flaw.is_too_large)
   }
+
+  claim every i in 1..result.size { result[i - 1].triangle < result[i].triangle }
 
   claim every flaw in result {
     if flaw.reason is :point_budget { not refined.layout.has_room() }
