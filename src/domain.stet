@@ -1,6 +1,7 @@
 // The shape that a caller wants filled.
 
 import ./geometry { Point }
+import ./promises { comes_before, has_segment, is_segment_of }
 
 // One side of an outline or a hole. It ends where the next one starts, and the last one ends where
 // the first one starts.
@@ -47,9 +48,47 @@ pub fn ring<Label: Owned + Copy>(corners: [Point], label: Label) -> List<Side<La
 
 // Returns the outline's segments in order, then each hole's, and then each line's.
 pub fn Domain.segments(self) -> List<Segment<Label>> {
+  // Each has the ends and the label that the caller gave it, and none is left out or repeated.
+  claim every segment in result { is_segment_of(self, segment) }
+  claim every id: SegmentId {
+    if has_segment(self, id) { result.any(segment => segment.id == id) }
+  }
+
+  claim every i in 1..result.size { comes_before(result[i - 1].id, result[i].id) }
+
   var all = ring_segments(@outline, :outline)
-  for index, hole in @holes { all.append(ring_segments(hole, :hole(index))) }
-  for index, line in @lines { all.append(line_segments(line, :line(index))) }
+  for index, hole in @holes {
+    invariant every segment in all { is_segment_of(self, segment) }
+    invariant every segment in all {
+      comes_before(segment.id, SegmentId { feature: :hole(index), index: 0 })
+    }
+
+    invariant every i in 1..all.size { comes_before(all[i - 1].id, all[i].id) }
+    invariant every id: SegmentId {
+      if has_segment(self, id) and comes_before(id, SegmentId { feature: :hole(index), index: 0 }) {
+        all.any(segment => segment.id == id)
+      }
+    }
+
+    all.append(ring_segments(hole, :hole(index)))
+  }
+
+  for index, line in @lines {
+    invariant every segment in all { is_segment_of(self, segment) }
+    invariant every segment in all {
+      comes_before(segment.id, SegmentId { feature: :line(index), index: 0 })
+    }
+
+    invariant every i in 1..all.size { comes_before(all[i - 1].id, all[i].id) }
+    invariant every id: SegmentId {
+      if has_segment(self, id) and comes_before(id, SegmentId { feature: :line(index), index: 0 }) {
+        all.any(segment => segment.id == id)
+      }
+    }
+
+    all.append(line_segments(line, :line(index)))
+  }
+
   all
 }
 
@@ -57,6 +96,10 @@ fn ring_segments<Label: Owned + Copy>(
   sides: [Side<Label>],
   feature: Feature,
 ) -> List<Segment<Label>> {
+  claim every id: SegmentId {
+    if id.feature == feature and id.index < sides.size { result[id.index].id == id }
+  }
+
   List.filled_by(sides.size, index => Segment {
     id: SegmentId { feature, index },
     from: sides[index].from,
@@ -66,6 +109,10 @@ fn ring_segments<Label: Owned + Copy>(
 }
 
 fn line_segments<Label: Owned + Copy>(line: Line<Label>, feature: Feature) -> List<Segment<Label>> {
+  claim every id: SegmentId {
+    if id.feature == feature and id.index + 1 < line.points.size { result[id.index].id == id }
+  }
+
   List.filled_by(max(line.points.size - 1, 0), index => Segment {
     id: SegmentId { feature, index },
     from: line.points[index],

@@ -2,6 +2,7 @@
 
 import ./domain { SegmentId }
 import ./geometry { Point }
+import ./promises { edges_along }
 
 // The edges that an input segment became. `points` has indexes of the mesh's points, from the
 // segment's start to its end, and each is joined to the next by an edge.
@@ -33,9 +34,15 @@ pub fn Mesh.corners(self, triangle: Size) -> [Point; 3] {
 // Returns every edge of every chain, in its segment's direction. Where segments overlap, an edge is
 // listed once for each of them.
 pub fn Mesh.labeled_edges(self) -> List<Edge<Label>> {
+  claim identical(result, @chains.flat_map(edges_along))
+
   var edges = List<Edge<Label>>()
-  for chain in @chains {
+  for at, chain in @chains {
+    invariant identical(edges, @chains[..at].flat_map(edges_along))
+
     for i in 1..chain.points.size {
+      invariant identical(edges, @chains[..at].flat_map(edges_along) + edges_along(chain)[..i - 1])
+
       edges.push(Edge { from: chain.points[i - 1], to: chain.points[i], label: chain.label })
     }
   }

@@ -4,7 +4,56 @@
 // The arithmetic here is that of floats. A comparison with a NaN is false, so each term is worded
 // to be true only of what's good.
 
+import ./domain { Domain, Segment, SegmentId, Side }
 import ./geometry { Point }
+import ./mesh { Chain, Edge }
+
+// The shape has a segment by this name.
+pub spec fn has_segment<Label: Owned + Copy>(shape: Domain<Label>, id: SegmentId) -> Bool {
+  match id.feature {
+    :outline => id.index < shape.outline.size
+    :hole(at) => at < shape.holes.size and id.index < shape.holes[at].size
+    :line(at) => at < shape.lines.size and id.index + 1 < shape.lines[at].points.size
+  }
+}
+
+// The outline comes first, then the holes and then the lines.
+pub spec fn comes_before(a: SegmentId, b: SegmentId) -> Bool {
+  if a.feature == b.feature { return a.index < b.index }
+  match (a.feature, b.feature) {
+    (:hole(first), :hole(second)) | (:line(first), :line(second)) => first < second
+    (:outline, _) | (:hole(_), :line(_)) => true
+    else => false
+  }
+}
+
+// The segment has the ends and the label that the shape gives to one of that name.
+pub spec fn is_segment_of<Label: Owned + Copy>(
+  shape: Domain<Label>,
+  segment: Segment<Label>,
+) -> Bool {
+  index = segment.id.index
+  has_segment(shape, segment.id) and match segment.id.feature {
+    :outline => is_side_of(shape.outline, segment)
+    :hole(at) => is_side_of(shape.holes[at], segment)
+    :line(at) => identical(segment.from, shape.lines[at].points[index])
+      and identical(segment.to, shape.lines[at].points[index + 1])
+      and identical(segment.label, shape.lines[at].label)
+  }
+}
+
+spec fn is_side_of<Label: Owned + Copy>(ring: [Side<Label>], segment: Segment<Label>) -> Bool {
+  index = segment.id.index
+  index < ring.size
+    and identical(segment.from, ring[index].from)
+    and identical(segment.to, ring[if index + 1 == ring.size { 0 } else { index + 1 }].from)
+    and identical(segment.label, ring[index].label)
+}
+
+pub spec fn edges_along<Label: Owned + Copy>(chain: Chain<Label>) -> [Edge<Label>] {
+  range_list(1, chain.points.size)
+    .map(i => Edge { from: chain.points[i - 1], to: chain.points[i], label: chain.label })
+}
 
 spec fn length(a: Point, b: Point) -> F64 {
   (x, y) = (b.x - a.x, b.y - a.y)
