@@ -12,7 +12,7 @@
 5. A shape that can't be meshed is refused with the place that's wrong. No input hangs or crashes my program.
 
 ## Other rules
-- Input points within 1e-14 of the largest coordinate of each other become one, and a segment bends to go through a point that's that close to it.
+- Input points within 1e-14 of the largest coordinate of each other become one, and a segment bends to go through a point that's that close to it. It may then be that close to another, so bends can add up.
 - The largest coordinate has to be from 1e-50 to 1e50, so that measuring a triangle can't overflow or underflow.
 - A triangle meets a limit if it's within one part in 10^12 of it.
 - A crowded segment is split even if the triangles beside it meet the limits, and before any triangle is mended. So two long segments with a hairline gap can use up the budget.

@@ -4,12 +4,12 @@ pub module
 
 import ./src/carve { carve }
 import ./src/constrain { Layout }
-import ./src/domain
-import ./src/finish { finish, follows_edges }
+import ./src/domain { largest_coordinate }
+import ./src/finish { finish }
 import ./src/geometry
 import ./src/mesh
 import ./src/problem
-import ./src/promises { has_angle, has_size }
+import ./src/promises { follows_edges, has_angle, has_size, runs_along }
 import ./src/quality
 import ./src/refine { refine }
 import ./src/sketch { Sketch }
@@ -59,6 +59,14 @@ pub fn generate<Label: Owned + Copy>(
 
   claim if succeeds {
     every chain in result.chains { follows_edges(chain.points, result.triangles) }
+  }
+
+  // The chain goes along its own segment, from one end to the other.
+  spec scale = largest_coordinate(shape.segments())
+  claim if succeeds {
+    every at, segment in shape.segments() {
+      runs_along(result.chains[at].points, result.points, segment.from, segment.to, scale)
+    }
   }
 
   // A triangle that misses a limit is listed.

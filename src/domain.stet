@@ -92,6 +92,20 @@ pub fn Domain.segments(self) -> List<Segment<Label>> {
   all
 }
 
+// Rounding errors are measured against this. It's a NaN if any coordinate is.
+pub fn largest_coordinate<Label: Owned + Copy>(segments: [Segment<Label>]) -> F64 {
+  claim result.is_nan() or every segment in segments { segment.reach() <= result }
+  claim result.is_nan() or result == 0.0 or any segment in segments { segment.reach() == result }
+
+  var largest = 0.0
+  for segment in segments { largest = max(largest, segment.reach()) }
+  largest
+}
+
+fn Segment.reach(self) -> F64 {
+  max(max(@from.x.abs(), @from.y.abs()), max(@to.x.abs(), @to.y.abs()))
+}
+
 fn ring_segments<Label: Owned + Copy>(
   sides: [Side<Label>],
   feature: Feature,

@@ -1,13 +1,14 @@
 // Puts a refined mesh in the form that the caller gets, and examines it in that form. So what's
 // promised of it doesn't depend on refinement's own records being right.
 
-import ./domain { Segment }
+import ./audit { Ends, is_on_segment, is_unbroken, undirected }
+import ./domain { Segment, largest_coordinate }
 import ./geometry { Point }
 import ./mesh { Chain, Flaw, Mesh }
-import ./promises { has_angle, has_size }
+import ./promises { follows_edges, has_angle, has_size, runs_along }
 import ./quality { Limits, Quality }
 import ./refine { Refiner }
-import ./triangulation { frame_size }
+import ./triangulation { Triangulation, frame_size }
 
 // Drops the frame's corners, gives the chains their labels, and lists the flaws.
 pub fn finish<Label: Owned + Copy>(
@@ -29,54 +30,41 @@ pub fn finish<Label: Owned + Copy>(
   })
 
   var made = Mesh { points: layout.mesh.points[frame_size..], triangles, chains, flaws: [] }
-  if not are_unbroken(made.chains, made.triangles) { panic("a chain has a gap") }
+  check_chains(made, segments, largest_coordinate(segments), triangles_beside(layout.mesh))
   made.flaws = list_flaws(made, refined, limits, size_at)
   made
 }
 
-fn are_unbroken<Label: Owned + Copy>(chains: [Chain<Label>], triangles: [[Int; 3]]) -> Bool {
-  claim if result {
-    every chain in chains { follows_edges(chain.points, triangles) }
-  }
-
-  beside = triangles_beside(chains, triangles)
-  for chain in chains {
-    for i in 1..chain.points.size {
-      (from, to) = (chain.points[i - 1], chain.points[i])
-      some(some(at)) = beside.get(undirected(from, to)) else return false
-      if not (triangles[at].has(from) and triangles[at].has(to)) { return false }
-    }
-  }
-
-  true
-}
-
-// Looks for a triangle beside each edge of the chains.
-fn triangles_beside<Label: Owned + Copy>(
-  chains: [Chain<Label>],
-  triangles: [[Int; 3]],
-) -> Map<(Int, Int), Size?> {
-  var beside = Map<(Int, Int), Size?>()
-  for chain in chains {
-    for i in 1..chain.points.size {
-      beside[undirected(chain.points[i - 1], chain.points[i])] = none
-    }
-  }
-
-  for at, [a, b, c] in triangles {
-    for edge in [undirected(a, b), undirected(b, c), undirected(c, a)] {
-      if beside.has(edge) { beside[edge] = at }
+// Returns a triangle beside each fixed edge.
+fn triangles_beside(built: Triangulation) -> Map<Ends, Size> {
+  var beside = Map<Ends, Size>()
+  for edge in 0..built.edges.size {
+    if built.is_fixed(edge) {
+      beside[undirected(built.from(edge) - frame_size, built.to(edge) - frame_size)] = edge / 3
     }
   }
 
   beside
 }
 
-fn undirected(a: Int, b: Int) -> (Int, Int) { (min(a, b), max(a, b)) }
+fn check_chains<Label: Owned + Copy>(
+  made: Mesh<Label>,
+  segments: [Segment<Label>],
+  scale: F64,
+  beside: Map<Ends, Size>,
+) {
+  claim every at, segment in segments {
+    at < made.chains.size
+      and follows_edges(made.chains[at].points, made.triangles)
+      and runs_along(made.chains[at].points, made.points, segment.from, segment.to, scale)
+  }
 
-pub spec fn follows_edges(path: [Int], triangles: [[Int; 3]]) -> Bool {
-  every i in 1..path.size {
-    any corners in triangles { corners.has(path[i - 1]) and corners.has(path[i]) }
+  for at, segment in segments {
+    path = made.chains[at].points
+    if not is_unbroken(path, made.triangles, beside) { panic("a chain has a gap") }
+    if not is_on_segment(path, made.points, segment.from, segment.to, scale) {
+      panic("a chain isn't on its segment")
+    }
   }
 }
 

@@ -75,6 +75,34 @@ spec fn middle(corners: [Point; 3]) -> Point {
   Point { x: (a.x + b.x + c.x) / 3.0, y: (a.y + b.y + c.y) / 3.0 }
 }
 
+// Each point of the path is joined to the next by a side of a triangle.
+pub spec fn follows_edges(path: [Int], triangles: [[Int; 3]]) -> Bool {
+  every i in 1..path.size {
+    path[i - 1] != path[i]
+      and any corners in triangles { corners.has(path[i - 1]) and corners.has(path[i]) }
+  }
+}
+
+// The path starts at `from`, ends at `to` and goes straight between them. `scale` is the shape's
+// largest coordinate. Each point that a segment bends to can bring it near another, so what's
+// allowed for bending grows with their number.
+pub spec fn runs_along(path: [Int], points: [Point], from: Point, to: Point, scale: F64) -> Bool {
+  0 < path.size <= 1 << 56
+    and every at in path { 0 <= at < points.size }
+    and length(from, points[path[0]]) <= 1e-14 * scale
+    and length(to, points[path[path.size - 1]]) <= 1e-14 * scale
+    and every i in 1..path.size {
+      is_step_along(points[path[i - 1]], points[path[i]], from, to, 1e-13 * scale * F64(path.size))
+    }
+}
+
+// To within `slack`, the point is in line with the segment, and no nearer its start than the last.
+pub spec fn is_step_along(last: Point, point: Point, from: Point, to: Point, slack: F64) -> Bool {
+  opaque
+  span(from, to, point) <= slack * length(from, to)
+    and length(from, point) >= length(from, last) - slack
+}
+
 // No angle is under `degrees`, to one part in 10^12. Sines will do, since a triangle's smallest
 // angle also has its smallest sine.
 pub spec fn has_angle(corners: [Point; 3], degrees: F64) -> Bool {

@@ -1,6 +1,6 @@
 // Checks a domain's numbers, and reduces it to distinct points and the segments between them.
 
-import ./domain { Domain, SegmentId }
+import ./domain { Domain, SegmentId, largest_coordinate }
 import ./geometry { Point }
 import ./problem { Problem, max_scale, min_scale }
 
@@ -25,14 +25,13 @@ pub fn Sketch.of<Label: Owned + Copy>(shape: Domain<Label>) -> Sketch fails Prob
   }
 
   segments = shape.segments()
-  var scale = 0.0
   for segment in segments {
     for coordinate in [segment.from.x, segment.from.y, segment.to.x, segment.to.y] {
       if not coordinate.is_finite() { fail :not_finite(segment.id) }
-      scale = max(scale, coordinate.abs())
     }
   }
 
+  scale = largest_coordinate(segments)
   if not min_scale <= scale <= max_scale { fail :scale_out_of_range(scale) }
 
   tolerance = relative_tolerance * scale

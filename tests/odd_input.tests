@@ -1,7 +1,7 @@
 // Shapes that nobody would draw on purpose. Each has to be refused or meshed by the rules.
 
 import random
-import trimesh { Point, any_size }
+import trimesh { Limits, Point, any_size }
 import ./rules { checked }
 import ./shapes { Corners, box, polar, shape }
 
@@ -66,4 +66,17 @@ fn try_notch(seed: Int) {
   (x, y, mouth) = (0.2 + 0.6 * rng.float(), 0.2 + 0.6 * rng.float(), 0.2 + 0.6 * rng.float())
   notched = shape(box(0, 0, 1, 1) + [(0, mouth + 3e-14), (x, y), (0, mouth)])
   _ = checked(notched, 20, 2000, point => 1e-6 + 0.5 * point.distance(Point(x, y)))
+}
+
+// The arc rises to 3e-12, which is more than `checked` allows. The check on each call has to.
+test "a line is drawn aside by an arc of points, each of which touches it in turn" {
+  var lines: List<Corners> = [[(0, 0), (1, 0)]], y = 0.0
+  for i in 1..1000 {
+    y = y * F64(1000 - i) / F64(1001 - i) + 0.9e-14
+    lines.push(List.filled(2, (F64(i) / 1000.0, y)))
+  }
+
+  arc = shape(box(0, -1, 1, 1), lines: lines)
+  mesh = trimesh.generate(arc, Limits { min_angle: 0, max_points: 1005 }, any_size)
+  expect mesh.chains[4].points.size == 1001
 }
