@@ -9,7 +9,7 @@ import ./src/finish { finish }
 import ./src/geometry
 import ./src/mesh
 import ./src/problem
-import ./src/promises { follows_edges, has_angle, has_size, runs_along }
+import ./src/promises { follows_edges, has_angle, has_size, is_sealed, runs_along, turns_left }
 import ./src/quality
 import ./src/refine { refine }
 import ./src/sketch { Sketch }
@@ -68,6 +68,13 @@ pub fn generate<Label: Owned + Copy>(
       runs_along(result.chains[at].points, result.points, segment.from, segment.to, scale)
     }
   }
+
+  // No triangle is flat or inside out, and there's no crack or gap between them.
+  claim if succeeds {
+    every corners in result.triangles { turns_left(corners, result.points) }
+  }
+
+  claim if succeeds { is_sealed(result.triangles, result.chains) }
 
   // A triangle that misses a limit is listed.
   claim if succeeds {

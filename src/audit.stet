@@ -1,8 +1,13 @@
 // Checks a finished mesh on every call. The steps that build it are too subtle to prove, so the
 // claims about its geometry are proved of these checks instead.
 
+import ./exact { turn }
 import ./geometry { Point, cross }
-import ./promises { follows_edges, is_step_along, runs_along }
+import ./mesh { Chain }
+import ./promises {
+  follows_edges, is_backed, is_on_ring, is_sealed, is_step_along, runs_along, turns_left,
+}
+import ./triangulation { HalfEdge }
 
 // An edge's ends, the lower one first.
 pub type Ends = (Int, Int)
@@ -44,4 +49,62 @@ fn is_next_on(last: Point, point: Point, from: Point, to: Point, slack: F64) -> 
 
   cross(to - from, point - from).abs() <= slack * from.distance(to)
     and from.distance(point) >= from.distance(last) - slack
+}
+
+pub fn are_counterclockwise(triangles: [[Int; 3]], points: [Point]) -> Bool {
+  claim if result {
+    every corners in triangles { turns_left(corners, points) }
+  }
+
+  for [a, b, c] in triangles {
+    if turn(points[a], points[b], points[c]) != 1 { return false }
+  }
+
+  true
+}
+
+// Says whether the triangles' sides go in opposite pairs, apart from one for each edge of the
+// boundary. `halves` suggests the pairs, and isn't trusted.
+pub fn are_sides_paired<Label: Owned + Copy>(
+  triangles: [[Int; 3]],
+  chains: [Chain<Label>],
+  halves: [HalfEdge],
+) -> Bool {
+  claim if result { is_sealed(triangles, chains) }
+
+  var unmet = boundary(chains)
+  for edge in 0..3 * triangles.size {
+    invariant every ends in unmet { is_on_ring(chains, ends.0, ends.1) }
+    invariant every done in 0..edge { is_backed(triangles, chains, done) }
+
+    (from, to) = side_at(triangles, edge)
+    if halves[edge].twin is some(twin) {
+      if halves[twin].twin != edge or side_at(triangles, twin) != (to, from) { return false }
+    } else if not unmet.swap_remove(undirected(from, to)) {
+      return false
+    }
+  }
+
+  unmet.is_empty()
+}
+
+fn side_at(triangles: [[Int; 3]], edge: Size) -> (Int, Int) {
+  (triangles[edge / 3][edge % 3], triangles[edge / 3][(edge + 1) % 3])
+}
+
+// Returns the edges of the outline and the holes, but not those of a slit, which a ring goes up and
+// comes back down.
+fn boundary<Label: Owned + Copy>(chains: [Chain<Label>]) -> Set<Ends> {
+  claim every edge in result { is_on_ring(chains, edge.0, edge.1) }
+
+  var edges = Set<Ends>()
+  for chain in chains {
+    if chain.segment.feature is :line(_) { continue }
+    for i in 1..chain.points.size {
+      edge = undirected(chain.points[i - 1], chain.points[i])
+      if not edges.swap_remove(edge) { edges.add(edge) }
+    }
+  }
+
+  edges
 }

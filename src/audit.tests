@@ -1,7 +1,19 @@
 // A check is only worth what it rejects, so each is tried on wrong answers.
 
-// Two triangles fill a square, whose bottom side has room for a point at its middle.
-const points = [Point(0, 0), Point(1, 0), Point(1, 1), Point(0, 1), Point(0.5, 0), Point(2, 0)]
+import ./domain { Feature, SegmentId }
+
+// A square's corners, the middle of its bottom side, a point beyond that side's end, and its
+// center.
+const points = [
+  Point(0, 0),
+  Point(1, 0),
+  Point(1, 1),
+  Point(0, 1),
+  Point(0.5, 0),
+  Point(2, 0),
+  Point(0.5, 0.5),
+]
+
 const halves = [[0, 1, 2], [0, 2, 3]]
 
 fn is_path_of_square(path: [Int]) -> Bool {
@@ -31,4 +43,49 @@ test is_bottom {
   [0, 5, 1]    => false
   [0, 1, 4, 1] => false
   [0, 9, 1]    => false
+}
+
+test "the check of the triangles notices one that's flat or inside out" {
+  expect are_counterclockwise(halves, points)
+  expect not are_counterclockwise([[0, 1, 2], each([0, 3, 2], [0, 4, 1], [0, 2, 2])], points)
+}
+
+// Pairs each side with the first that's opposite to it.
+fn paired(triangles: [[Int; 3]]) -> List<HalfEdge> {
+  sides = triangles.flat_map(([a, b, c]) => [(a, b), (b, c), (c, a)])
+  sides.map(((a, b)) => HalfEdge { from: a, twin: sides.find((b, a)) })
+}
+
+fn chain_of(feature: Feature, take path: List<Int>) -> Chain<Int> {
+  Chain { segment: SegmentId { feature, index: 0 }, label: 0, points: path }
+}
+
+fn fills_square(triangles: [[Int; 3]], others: [Chain<Int>] = []) -> Bool {
+  are_sides_paired(triangles, [chain_of(:outline, [0, 1, 2, 3, 0])] + others, paired(triangles))
+}
+
+test "the check of the cover notices a triangle too few or too many" {
+  expect fills_square(halves)
+  expect not fills_square([])
+  expect not fills_square([[0, 1, 2]], [chain_of(:line(0), [0, 2])])
+  expect not fills_square([[0, 1, 2], [0, 2, 3], [1, 5, 2]])
+  expect not fills_square([[0, 1, 2], [0, 2, 3], [0, 2, 3]])
+  expect not fills_square([[0, 1, 2], [0, 2, 3], [0, 1, 3], [1, 2, 3]])
+}
+
+test "the check of the cover notices a corner in the middle of a neighbor's side" {
+  expect not fills_square([[0, 1, 6], [6, 1, 2], [0, 2, 3]])
+}
+
+test "the check of the cover tells a filled hole from a slit" {
+  quarters = [[1, 2, 6], [2, 3, 6], [3, 0, 6], [0, 1, 6]]
+  expect fills_square(quarters, [chain_of(:hole(0), [0, 6, 2, 6, 0])])
+  expect not fills_square(quarters, [chain_of(:hole(0), [0, 1, 6, 0])])
+}
+
+test "the check of the cover doesn't trust the pairs that it's given" {
+  ring = [chain_of(:outline, [0, 1, 2, 3, 0])]
+  expect not are_sides_paired([[0, 1, 2], [2, 3, 0]], ring, paired(halves))
+  doubled = [[0, 1, 2], [0, 2, 3], [0, 2, 6], [2, 0, 6], [0, 2, 6]]
+  expect not are_sides_paired(doubled, ring, paired(doubled))
 }

@@ -1,7 +1,9 @@
 // Puts a refined mesh in the form that the caller gets, and examines it in that form. So what's
 // promised of it doesn't depend on refinement's own records being right.
 
-import ./audit { Ends, is_on_segment, is_unbroken, undirected }
+import ./audit {
+  Ends, are_counterclockwise, are_sides_paired, is_on_segment, is_unbroken, undirected,
+}
 import ./domain { Segment, largest_coordinate }
 import ./geometry { Point }
 import ./mesh { Chain, Flaw, Mesh }
@@ -31,6 +33,14 @@ pub fn finish<Label: Owned + Copy>(
 
   var made = Mesh { points: layout.mesh.points[frame_size..], triangles, chains, flaws: [] }
   check_chains(made, segments, largest_coordinate(segments), triangles_beside(layout.mesh))
+  if not are_counterclockwise(made.triangles, made.points) {
+    panic("a triangle is flat or inside out")
+  }
+
+  if not are_sides_paired(made.triangles, made.chains, layout.mesh.edges) {
+    panic("the triangles don't end just where the shape does")
+  }
+
   made.flaws = list_flaws(made, refined, limits, size_at)
   made
 }

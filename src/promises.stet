@@ -5,6 +5,7 @@
 // to be true only of what's good.
 
 import ./domain { Domain, Segment, SegmentId, Side }
+import ./exact { turn }
 import ./geometry { Point }
 import ./mesh { Chain, Edge }
 
@@ -101,6 +102,49 @@ pub spec fn is_step_along(last: Point, point: Point, from: Point, to: Point, sla
   opaque
   span(from, to, point) <= slack * length(from, to)
     and length(from, point) >= length(from, last) - slack
+}
+
+// The corners are counterclockwise, and not in line. No formula in floats could say that, so this
+// one term relies on the package's exact test, which exact.tests compares with another.
+pub spec fn turns_left(corners: [Int; 3], points: [Point]) -> Bool {
+  [a, b, c] = corners
+  0 <= a < points.size
+    and 0 <= b < points.size
+    and 0 <= c < points.size
+    and turn(points[a], points[b], points[c]) == 1
+}
+
+pub spec fn is_sealed<Label: Owned + Copy>(triangles: [[Int; 3]], chains: [Chain<Label>]) -> Bool {
+  every side in 0..3 * triangles.size { is_backed(triangles, chains, side) }
+}
+
+// Beyond this side there's a triangle with the same one, or the shape ends. Triangle t has the
+// sides 3t, 3t + 1 and 3t + 2.
+pub spec fn is_backed<Label: Owned + Copy>(
+  triangles: [[Int; 3]],
+  chains: [Chain<Label>],
+  side: Int,
+) -> Bool {
+  require 0 <= side < 3 * triangles.size
+
+  (from, to) = (triangles[side / 3][side % 3], triangles[side / 3][(side + 1) % 3])
+  is_on_ring(chains, from, to) or any corners in triangles {
+    [a, b, c] = corners
+    (a, b) == (to, from) or (b, c) == (to, from) or (c, a) == (to, from)
+  }
+}
+
+// The two points are neighbors on a chain of the outline or a hole.
+pub spec fn is_on_ring<Label: Owned + Copy>(chains: [Chain<Label>], a: Int, b: Int) -> Bool {
+  any chain in chains {
+    chain.segment.feature is not :line(_) and has_link(chain.points, a, b)
+  }
+}
+
+spec fn has_link(path: [Int], a: Int, b: Int) -> Bool {
+  any i in 1..path.size {
+    (path[i - 1], path[i]) == (a, b) or (path[i - 1], path[i]) == (b, a)
+  }
 }
 
 // No angle is under `degrees`, to one part in 10^12. Sines will do, since a triangle's smallest
