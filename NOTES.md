@@ -3,6 +3,7 @@
 ## Open questions
 - The spec doesn't say what a triangle's size is. Here it's the longest edge, which may not exceed the wanted size at any of the triangle's corners or at its centroid.
 - The spec doesn't say what happens when the input alone needs more points than the budget. Here the call fails, since any mesh would break rule 1 or rule 3.
+- The spec has crowded segments split "following Ruppert's method", which splits them all first. Here one is split only when it's a side of the worst triangle or in its way, so that a short budget goes to the worst triangles. A finished mesh may therefore have an obtuse angle facing a segment.
 
 ## Rules that must always hold
 1. Every segment that I give comes back as an unbroken chain of mesh edges, with its label.
@@ -15,7 +16,7 @@
 - Input points within 1e-14 of the largest coordinate of each other become one, and a segment bends to go through a point that's that close to it. It may then be that close to another, so bends can add up.
 - The largest coordinate has to be from 1e-50 to 1e50, so that measuring a triangle can't overflow or underflow.
 - A triangle meets a limit if it's within one part in 10^12 of it.
-- A crowded segment is split even if the triangles beside it meet the limits, and before any triangle is mended. So two long segments with a hairline gap can use up the budget.
+- The worst triangle is the one that misses a limit by the largest factor, taking angles by their sines and counting none of the limit beyond 30 degrees. A hairline gap between two long segments has very skinny triangles, so it can use up the budget unless `min_angle` is 0.
 - A hole may not share part of a side with the outline or another hole, since no triangle could carry that segment. Nor may it lie in another hole.
 - A repeated point makes a segment of no length, whose chain is one point.
 - Where segments overlap, an edge is in the chain of each.

@@ -1,6 +1,9 @@
 // Ruppert's method. A fixed edge is *crowded* if the circle that has it as its diameter holds a
-// vertex. Crowded edges are split first. Then the poorest triangle gets a vertex at its
+// vertex. The poorest triangle has any crowded side split. Otherwise it gets a vertex at its
 // circumcenter, unless that would crowd an edge, in which case the edge is split instead.
+//
+// Ruppert splits every crowded edge before he looks at a triangle. But along a hairline gap that
+// can take the whole budget, and leave the rest of the shape as it was.
 
 import ./constrain { Layout }
 import ./corners { Spans }
@@ -25,7 +28,6 @@ pub type Refiner {
   // The wanted size at each vertex. The frame is outside the domain, so the caller isn't asked.
   sizes: List<F64> = List.filled(frame_size, F64.infinity()),
   versions: List<Size> = [],  // For each triangle, how many vertices there were when it was made.
-  crowded: Deque<Size> = Deque(),
   poor: Heap<Task> = Heap(),
   indivisible: Set<[Size; 3]> = Set(),  // The corners of triangles that floats couldn't divide.
 }
@@ -58,10 +60,6 @@ fn Refiner.inspect(edit self, triangles: [Size], size_at: pure fn(Point) -> F64)
   @versions.grow_to(mesh.triangle_count(), 0)
   for triangle in triangles {
     @versions[triangle] = mesh.points.size
-    for edge in edges_of(triangle) {
-      if @is_crowded(edge) { @crowded.push_back(edge) }
-    }
-
     quality = @quality(triangle, size_at)
     if quality.is_poor(@min_sine) and @excusing_corner(triangle, quality) is none {
       task = Task { urgency: quality.urgency(@min_sine), triangle, version: mesh.points.size }
@@ -100,10 +98,6 @@ fn Refiner.is_crowded(self, edge: Size) -> Bool {
 
 // Chooses the next point, or returns none if there's nothing more that a point would mend.
 fn Refiner.next_cavity(edit self) -> Cavity? {
-  while @crowded.pop_front() is some(edge) {
-    if @is_crowded(edge) and @plan_split(edge) is some(cavity) { return cavity }
-  }
-
   // A task stays queued while it's tried, since splitting an edge may leave its triangle as it was.
   while @poor.peek() is some(task) {
     if task.version == @versions[task.triangle] {
@@ -118,6 +112,10 @@ fn Refiner.next_cavity(edit self) -> Cavity? {
 }
 
 fn Refiner.plan_mend(self, triangle: Size) -> Cavity? {
+  for edge in edges_of(triangle) {
+    if @is_crowded(edge) and @plan_split(edge) is some(cavity) { return cavity }
+  }
+
   mesh = @layout.mesh
   corners = mesh.corner_points(triangle)
   center = circumcenter(corners)

@@ -60,6 +60,23 @@ fn could_block(other: [Point; 3], corners: [Point; 3]) -> Bool {
   other.any(point => length(a, point) <= diameter + longest_side(other) / 2.0)
 }
 
+// Says whether the edge from p to q keeps the triangle from getting a point at its circumcenter:
+// the center is in the circle that has the edge as its diameter, or the edge cuts the triangle off
+// from it.
+pub fn is_in_way(p: Point, q: Point, corners: [Point; 3]) -> Bool {
+  (center, middle) = (circle_center(corners), (corners[0] + corners[1] + corners[2]) / 3)
+  length(center, (p + q) / 2) <= 0.501 * length(p, q) or are_crossed(middle, center, p, q)
+}
+
+// Steps from the middle of the longest side along its perpendicular.
+pub fn circle_center(corners: [Point; 3]) -> Point {
+  [a, b, c] = corners
+  if length(a, b) < longest_side(corners) { return circle_center([b, c, a]) }
+  (u, v, side) = (a - c, b - c, b - a)
+  cotangent = (u.x * v.x + u.y * v.y) / (2.0 * area(corners))
+  (a + b + Point(-side.y, side.x) * cotangent) / 2
+}
+
 // Says whether a side of the triangle joins two segments that meet at the corner at under the
 // angle.
 fn spans_corner(mesh: Mesh<Int>, triangle: Int, corner: Int, min_angle: F64) -> Bool {
@@ -175,7 +192,7 @@ pub fn smallest_angle(corners: [Point; 3]) -> F64 {
   least([angle(a, b, c), angle(b, c, a), angle(c, a, b)])
 }
 
-fn longest_side(corners: [Point; 3]) -> F64 {
+pub fn longest_side(corners: [Point; 3]) -> F64 {
   [a, b, c] = corners
   max(length(a, b), max(length(b, c), length(c, a)))
 }

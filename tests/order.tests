@@ -1,0 +1,55 @@
+// Where the points of a short budget go.
+
+import random
+import trimesh { Domain, Flaw, Mesh, Point }
+import ./rules { checked, circle_center, is_in_way, length, longest_side, smallest_angle }
+import ./shapes { Corners, shape }
+
+// The line is less than a millionth from the top side.
+fn hairline(others: [Corners] = []) -> Domain<Int> {
+  shape([(0, 0), (3, 0), (3, 1), (0, 2)], lines: others + [[(1, 1.666666), (2, 1.333333)]])
+}
+
+test "a hairline gap costs few points if no angle is asked for" {
+  mesh = checked(hairline(), 0, 200_000, _ => 0.1)
+  expect mesh.flaws == [] and mesh.points.size < 1500
+}
+
+test "a hairline gap doesn't take the points that the rest of the shape needs more" {
+  mesh = checked(hairline(), 0.01, 2500, _ => 0.1)
+  expect mesh.flaws == []
+}
+
+test "one more point goes to the worst triangle, or to a segment in its way" (seed: u32) {
+  var rng = random.new(seed)
+  scribble: Corners = List.filled_by(4, _ => (3.0 * rng.float(), rng.float()))
+  (min_angle, size) = (each(0.0, 1e-4, 25.0), 0.02 + 0.1 * rng.float())
+  (domain, max_points) = (hairline([scribble]), 11 + rng.below(150))
+  before = checked(domain, min_angle, max_points, _ => size)
+  after = checked(domain, min_angle, max_points + 1, _ => size)
+  expect after.points[..max_points] == before.points
+
+  waiting = before.flaws.filter(flaw => flaw.reason == :point_budget)
+  misses = waiting.map(flaw => miss(before.corners(flaw.triangle), min_angle, size))
+  worst = misses.max() else panic("the budget is short")
+  expect any at, flaw in waiting { misses[at] > 0.999 * worst and is_for(before, flaw, after) }
+}
+
+fn miss(corners: [Point; 3], min_angle: F64, size: F64) -> F64 {
+  skinniness = min_angle.to_radians().sin() / smallest_angle(corners).to_radians().sin()
+  max(skinniness, longest_side(corners) / size)
+}
+
+// Says whether the point that `after` has added is one that would mend the flaw.
+fn is_for(before: Mesh<Int>, flaw: Flaw, after: Mesh<Int>) -> Bool {
+  (added, corners) = (before.points.size, before.corners(flaw.triangle))
+  for chain in after.chains {
+    at = chain.points.find(added) else continue
+    ends = [chain.points[at - 1], chain.points[at + 1]]
+    return ends.all(end => before.triangles[flaw.triangle].has(end))
+      or is_in_way(before.points[ends[0]], before.points[ends[1]], corners)
+  }
+
+  center = circle_center(corners)
+  length(center, after.points[added]) < 1e-3 * length(center, corners[0])
+}
