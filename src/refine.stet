@@ -29,7 +29,7 @@ pub type Refiner {
   sizes: List<F64> = List.filled(frame_size, F64.infinity()),
   versions: List<Size> = [],  // For each triangle, how many vertices there were when it was made.
   poor: Heap<Task> = Heap(),
-  indivisible: Set<[Size; 3]> = Set(),  // The corners of triangles that floats couldn't divide.
+  set_aside: Map<Size, Task> = Map(),  // The triangles that floats couldn't divide when last tried.
 }
 
 // Adds points until nothing is left to mend, or the budget is spent.
@@ -98,11 +98,19 @@ fn Refiner.is_crowded(self, edge: Size) -> Bool {
 
 // Chooses the next point, or returns none if there's nothing more that a point would mend.
 fn Refiner.next_cavity(edit self) -> Cavity? {
-  // A task stays queued while it's tried, since splitting an edge may leave its triangle as it was.
+  if @next_in_queue() is some(cavity) { return cavity }
+
+  // Later points may have cleared the way for a triangle that was set aside.
+  for _, task in replace(edit @set_aside, Map()) { @poor.push(task, is_more_urgent) }
+  @next_in_queue()
+}
+
+// A task stays queued while it's tried, since splitting an edge may leave its triangle as it was.
+fn Refiner.next_in_queue(edit self) -> Cavity? {
   while @poor.peek() is some(task) {
     if task.version == @versions[task.triangle] {
       if @plan_mend(task.triangle) is some(cavity) { return cavity }
-      @indivisible.add(@layout.mesh.corners(task.triangle))
+      @set_aside[task.triangle] = task
     }
 
     @poor.pop(is_more_urgent)
@@ -137,9 +145,13 @@ fn Refiner.plan_mend(self, triangle: Size) -> Cavity? {
 }
 
 fn Refiner.plan_split(self, edge: Size) -> Cavity? {
-  (from, to) = @layout.mesh.ends(edge)
+  mesh = @layout.mesh
+  (from, to) = mesh.ends(edge)
   if from.distance(to) < @min_length() { return none }
-  @layout.mesh.split_cavity(edge, @spans.split_point(@layout.mesh, edge))
+
+  // The triangles beside the edge are thinnest at its ends, so its middle may do if nothing else.
+  mesh.split_cavity(edge, @spans.split_point(mesh, edge))
+    else mesh.split_cavity(edge, (from + to) / 2)
 }
 
 fn Refiner.min_length(self) -> F64 { min_length_in_tolerances * @layout.tolerance }
@@ -150,7 +162,7 @@ pub fn Refiner.reason(self, triangle: Size, quality: Quality) -> Reason {
     return :sharp_corner(corner - frame_size)
   }
 
-  if @indivisible.has(@layout.mesh.corners(triangle)) { return :precision }
+  if @set_aside.has(triangle) and @plan_mend(triangle) is none { return :precision }
   if @layout.has_room() { panic("a poor triangle was never tried") }
   :point_budget
 }

@@ -38,26 +38,46 @@ fn expect_flaws_listed(mesh: Mesh<Int>, min_angle: F64, size_at: pure fn(Point) 
 }
 
 fn expect_reasons_true(shape: Domain<Int>, mesh: Mesh<Int>, limits: Limits) {
-  tiny = 100.0 * rounding(shape)
-  flat = List
-    .filled_by(mesh.triangles.size, triangle => mesh.corners(triangle))
-    .filter(corners => 2.0 * area(corners) / longest_side(corners) < tiny)
-
+  scale = largest_coordinate(shape)
+  stuck = indivisible_edges(mesh, scale)
   for flaw in mesh.flaws {
-    expect match flaw.reason {
-      :sharp_corner(corner) =>
-        not flaw.is_too_large and spans_corner(mesh, flaw.triangle, corner, limits.min_angle)
-      :point_budget => mesh.points.size == limits.max_points
-      :precision => flat.any(other => could_block(other, mesh.corners(flaw.triangle)))
+    match flaw.reason {
+      :sharp_corner(corner) => {
+        expect not flaw.is_too_large and spans_corner(mesh, flaw.triangle, corner, limits.min_angle)
+      }
+      :point_budget => { expect mesh.points.size == limits.max_points }
+      :precision => {
+        expect is_indivisible(mesh.corners(flaw.triangle), stuck, scale)
+      }
     }
   }
 }
 
-// Says whether the other triangle is near enough to reach into this one's circumcircle.
-fn could_block(other: [Point; 3], corners: [Point; 3]) -> Bool {
-  [a, b, c] = corners
-  diameter = length(a, b) * length(b, c) * length(c, a) / (2.0 * area(corners))
-  other.any(point => length(a, point) <= diameter + longest_side(other) / 2.0)
+fn is_indivisible(corners: [Point; 3], stuck: [(Point, Point)], scale: F64) -> Bool {
+  longest_side(corners) < 2.1e-12 * scale
+    or is_flat(corners, scale)
+    or stuck.any(((p, q)) => is_in_way(p, q, corners))
+}
+
+// Returns the edges of the chains that are too short to split, or have a flat triangle beside them.
+fn indivisible_edges(mesh: Mesh<Int>, scale: F64) -> List<(Point, Point)> {
+  labeled = Set.of(mesh.labeled_edges().map(edge => undirected((edge.from, edge.to))))
+  var stuck = List<(Point, Point)>()
+  for triangle, [a, b, c] in mesh.triangles {
+    for side in [(a, b), (b, c), (c, a)] {
+      if not labeled.has(undirected(side)) { continue }
+      (p, q) = (mesh.points[side.0], mesh.points[side.1])
+      if length(p, q) < 1.1e-12 * scale or is_flat(mesh.corners(triangle), scale) {
+        stuck.push((p, q))
+      }
+    }
+  }
+
+  stuck
+}
+
+fn is_flat(corners: [Point; 3], scale: F64) -> Bool {
+  2.0 * area(corners) / longest_side(corners) < 2e-15 * scale
 }
 
 // Says whether the edge from p to q keeps the triangle from getting a point at its circumcenter:
@@ -178,13 +198,15 @@ fn directed_edges(mesh: Mesh<Int>) -> Set<(Int, Int)> {
 fn undirected(edge: (Int, Int)) -> (Int, Int) { (min(edge.0, edge.1), max(edge.0, edge.1)) }
 
 // How far a point of a chain may be from its segment.
-fn rounding(shape: Domain<Int>) -> F64 {
+fn rounding(shape: Domain<Int>) -> F64 { 1e-13 * largest_coordinate(shape) }
+
+fn largest_coordinate(shape: Domain<Int>) -> F64 {
   var largest = 0.0
   for side in shape.outline {
     largest = max(largest, max(side.from.x.abs(), side.from.y.abs()))
   }
 
-  1e-13 * largest
+  largest
 }
 
 pub fn smallest_angle(corners: [Point; 3]) -> F64 {
