@@ -9,7 +9,9 @@ import ./src/finish { finish }
 import ./src/geometry
 import ./src/mesh
 import ./src/problem
-import ./src/promises { follows_edges, has_angle, has_size, is_sealed, runs_along, turns_left }
+import ./src/promises {
+  follows_edges, has_angle, has_size, is_beyond_floats, is_sealed, runs_along, turns_left,
+}
 import ./src/quality
 import ./src/refine { refine }
 import ./src/sketch { Sketch }
@@ -99,13 +101,20 @@ pub fn generate<Label: Owned + Copy>(
     every i in 1..result.flaws.size { result.flaws[i - 1].triangle < result.flaws[i].triangle }
   }
 
-  // Nobody is told to raise a budget that had points to spare, or that a corner explains a size.
+  // Nobody is told to raise a budget that had points to spare, that a corner explains a size, or
+  // that floats can't divide what they can.
   claim if succeeds {
     every flaw in result.flaws {
       match flaw.reason {
         :point_budget => result.points.size == limits.max_points
         :sharp_corner(_) => not flaw.is_too_large
-        :precision => true
+        :precision => is_beyond_floats(
+          result.corners(flaw.triangle),
+          result.points,
+          result.triangles,
+          result.chains,
+          scale,
+        )
       }
     }
   }

@@ -2,10 +2,11 @@
 // claims about its geometry are proved of these checks instead.
 
 import ./exact { turn }
-import ./geometry { Point, cross }
-import ./mesh { Chain }
+import ./geometry { Point, centroid, circumcenter, cross, side_lengths }
+import ./mesh { Chain, Mesh }
 import ./promises {
-  follows_edges, is_backed, is_on_ring, is_sealed, is_step_along, runs_along, turns_left,
+  follows_edges, is_backed, is_beyond_floats, is_on_chain, is_stuck_in_way, is_tiny_or_flat,
+  is_on_ring, is_sealed, is_step_along, runs_along, turns_left,
 }
 import ./triangulation { HalfEdge }
 
@@ -107,4 +108,69 @@ fn boundary<Label: Owned + Copy>(chains: [Chain<Label>]) -> Set<Ends> {
   }
 
   edges
+}
+
+pub fn chain_edges<Label: Owned + Copy>(chains: [Chain<Label>]) -> Set<Ends> {
+  claim every edge in result { is_on_chain(chains, edge.0, edge.1) }
+
+  var edges = Set<Ends>()
+  for chain in chains {
+    for i in 1..chain.points.size { edges.add(undirected(chain.points[i - 1], chain.points[i])) }
+  }
+
+  edges
+}
+
+// Says whether `precision` is a true reason for leaving a triangle. `suspects` suggests the sides
+// that are in its way, and isn't trusted.
+pub fn is_indivisible<Label: Owned + Copy>(
+  made: Mesh<Label>,
+  corners: [Point; 3],
+  suspects: [Size],
+  labeled: Set<Ends>,
+  scale: F64,
+) -> Bool {
+  proved require every edge in labeled { is_on_chain(made.chains, edge.0, edge.1) }
+  claim if result {
+    is_beyond_floats(corners, made.points, made.triangles, made.chains, scale)
+  }
+
+  if is_slight(corners, scale) { return true }
+  for side in suspects {
+    beside = made.triangles[side / 3]
+    (a, b, c) = (beside[side % 3], beside[(side + 1) % 3], beside[(side + 2) % 3])
+    if labeled.has(undirected(a, b))
+        and blocks([made.points[a], made.points[b], made.points[c]], corners, scale) {
+      return true
+    }
+  }
+
+  false
+}
+
+fn is_slight(corners: [Point; 3], scale: F64) -> Bool {
+  claim result == is_tiny_or_flat(corners, scale)
+
+  longest(corners) <= 3e-12 * scale or is_sliver(corners, scale)
+}
+
+fn blocks(beside: [Point; 3], corners: [Point; 3], scale: F64) -> Bool {
+  claim if result { is_stuck_in_way(beside, corners, scale) }
+
+  [a, b, _] = beside
+  if not (a.distance(b) <= 3e-12 * scale or is_sliver(beside, scale)) { return false }
+  (start, center) = (centroid(corners), circumcenter(corners))
+  center.crowds(a, b)
+    or (turn(a, b, start) != turn(a, b, center)
+      and turn(start, center, a) != turn(start, center, b))
+}
+
+fn is_sliver(corners: [Point; 3], scale: F64) -> Bool {
+  [a, b, c] = corners
+  cross(b - a, c - a).abs() <= 1e-14 * scale * longest(corners)
+}
+
+fn longest(corners: [Point; 3]) -> F64 {
+  [ab, bc, ca] = side_lengths(corners)
+  max(ab, max(bc, ca))
 }

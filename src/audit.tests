@@ -89,3 +89,44 @@ test "the check of the cover doesn't trust the pairs that it's given" {
   doubled = [[0, 1, 2], [0, 2, 3], [0, 2, 6], [2, 0, 6], [0, 2, 6]]
   expect not are_sides_paired(doubled, ring, paired(doubled))
 }
+
+// Triangle 0 has its circumcenter far below the edge from 0 to 1, under which triangle 1 lies.
+// Triangle 2 is as thin as that one, and inside the same circle, but off to one side.
+fn is_first_indivisible(depth: F64, labeled: [List<Int>]) -> Bool {
+  made = Mesh {
+    points: [
+      Point(0, 0),
+      Point(1, 0),
+      Point(0.5, 0.01),
+      Point(0.5, -depth),
+      Point(2, -1),
+      Point(3, -1),
+      Point(2.5, -1.0 + depth),
+    ],
+    triangles: [[0, 1, 2], [1, 0, 3], [4, 5, 6]],
+    chains: labeled.map(path => chain_of(:line(0), path)),
+    flaws: [],
+  }
+
+  is_indivisible(
+    made,
+    made.corners(0),
+    List.filled_by(9, side => Size(side)),
+    chain_edges(made.chains),
+    1,
+  )
+}
+
+test is_first_indivisible {
+  1e-15, [[0, 1]]       => true
+  1e-13, [[0, 1]]       => false  // The edge can be split.
+  1e-15, []             => false  // It isn't part of a segment.
+  1e-15, [[4, 5, 6, 4]] => false  // The edges that can't be split aren't in the way.
+}
+
+test "only a triangle that's tiny or flat is its own excuse" {
+  expect is_slight([Point(0, 0), Point(1e-12, 0), Point(0, 1e-12)], 1)
+  expect is_slight([Point(0, 0), Point(1, 0), Point(0.5, 1e-15)], 1)
+  expect not is_slight([Point(0, 0), Point(1e-11, 0), Point(0, 1e-11)], 1)
+  expect not is_slight([Point(0, 0), Point(1, 0), Point(0.5, 1e-13)], 1)
+}

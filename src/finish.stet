@@ -2,12 +2,13 @@
 // promised of it doesn't depend on refinement's own records being right.
 
 import ./audit {
-  Ends, are_counterclockwise, are_sides_paired, is_on_segment, is_unbroken, undirected,
+  Ends, are_counterclockwise, are_sides_paired, chain_edges, is_indivisible, is_on_segment,
+  is_unbroken, undirected,
 }
 import ./domain { Segment, largest_coordinate }
 import ./geometry { Point }
 import ./mesh { Chain, Flaw, Mesh }
-import ./promises { follows_edges, has_angle, has_size, runs_along }
+import ./promises { follows_edges, has_angle, has_size, is_beyond_floats, runs_along }
 import ./quality { Limits, Quality }
 import ./refine { Refiner }
 import ./triangulation { Triangulation, frame_size }
@@ -32,7 +33,8 @@ pub fn finish<Label: Owned + Copy>(
   })
 
   var made = Mesh { points: layout.mesh.points[frame_size..], triangles, chains, flaws: [] }
-  check_chains(made, segments, largest_coordinate(segments), triangles_beside(layout.mesh))
+  scale = largest_coordinate(segments)
+  check_chains(made, segments, scale, triangles_beside(layout.mesh))
   if not are_counterclockwise(made.triangles, made.points) {
     panic("a triangle is flat or inside out")
   }
@@ -42,6 +44,7 @@ pub fn finish<Label: Owned + Copy>(
   }
 
   made.flaws = list_flaws(made, refined, limits, size_at)
+  check_precision(made, refined, scale)
   made
 }
 
@@ -121,4 +124,22 @@ fn list_flaws<Label: Owned + Copy>(
   }
 
   flaws
+}
+
+fn check_precision<Label: Owned + Copy>(made: Mesh<Label>, refined: Refiner, scale: F64) {
+  claim every flaw in made.flaws {
+    if flaw.reason is :precision {
+      is_beyond_floats(made.corners(flaw.triangle), made.points, made.triangles, made.chains, scale)
+    }
+  }
+
+  if not made.flaws.any(flaw => flaw.reason is :precision) { return }
+  labeled = chain_edges(made.chains)
+  for flaw in made.flaws {
+    if flaw.reason is not :precision { continue }
+    suspects = refined.obstacles(flaw.triangle)
+    if not is_indivisible(made, made.corners(flaw.triangle), suspects, labeled, scale) {
+      panic("floats could have divided a triangle")
+    }
+  }
 }

@@ -6,7 +6,7 @@
 
 import ./domain { Domain, Segment, SegmentId, Side }
 import ./exact { turn }
-import ./geometry { Point }
+import ./geometry { Point, circumcenter }
 import ./mesh { Chain, Edge }
 
 // The shape has a segment by this name.
@@ -167,4 +167,49 @@ pub spec fn has_size(corners: [Point; 3], size_at: pure fn(Point) -> F64) -> Boo
     and size_at(b) >= needed
     and size_at(c) >= needed
     and size_at(middle(corners)) >= needed
+}
+
+// The triangle is too small or too flat to divide, or it's waiting for an edge of a chain that is.
+pub spec fn is_beyond_floats<Label: Owned + Copy>(
+  corners: [Point; 3],
+  points: [Point],
+  triangles: [[Int; 3]],
+  chains: [Chain<Label>],
+  scale: F64,
+) -> Bool {
+  is_tiny_or_flat(corners, scale) or any side in 0..3 * triangles.size {
+    beside = triangles[side / 3]
+    (a, b, c) = (beside[side % 3], beside[(side + 1) % 3], beside[(side + 2) % 3])
+    is_on_chain(chains, a, b)
+      and 0 <= a < points.size
+      and 0 <= b < points.size
+      and 0 <= c < points.size
+      and is_stuck_in_way([points[a], points[b], points[c]], corners, scale)
+  }
+}
+
+pub spec fn is_on_chain<Label: Owned + Copy>(chains: [Chain<Label>], a: Int, b: Int) -> Bool {
+  any chain in chains { has_link(chain.points, a, b) }
+}
+
+pub spec fn is_tiny_or_flat(corners: [Point; 3], scale: F64) -> Bool {
+  opaque
+  longest_side(corners) <= 3e-12 * scale or is_flat(corners, scale)
+}
+
+spec fn is_flat(corners: [Point; 3], scale: F64) -> Bool {
+  span(corners[0], corners[1], corners[2]) <= 1e-14 * scale * longest_side(corners)
+}
+
+// The first side of `beside` is too short to split, or `beside` is too flat for that. And the side
+// has to be split before the other triangle can have a point at its circumcenter, as that point
+// would crowd it or be cut off by it.
+pub spec fn is_stuck_in_way(beside: [Point; 3], corners: [Point; 3], scale: F64) -> Bool {
+  opaque
+  (a, b) = (beside[0], beside[1])
+  (start, center) = (middle(corners), circumcenter(corners))
+  (length(a, b) <= 3e-12 * scale or is_flat(beside, scale))
+    and ((a.x - center.x) * (b.x - center.x) + (a.y - center.y) * (b.y - center.y) < 0.0
+      or (turn(a, b, start) != turn(a, b, center)
+        and turn(start, center, a) != turn(start, center, b)))
 }

@@ -124,14 +124,9 @@ fn Refiner.plan_mend(self, triangle: Size) -> Cavity? {
     if @is_crowded(edge) and @plan_split(edge) is some(cavity) { return cavity }
   }
 
+  cavity = try @center_cavity(triangle)
   mesh = @layout.mesh
-  corners = mesh.corner_points(triangle)
-  center = circumcenter(corners)
-  radius = center.distance(corners[0])
-  if not radius.is_finite() or radius < @min_length() { return none }
-  if not mesh.is_in_circumcircle(triangle, center) { return none }
-
-  cavity = mesh.cavity(triangle, center)
+  center = cavity.point
   var is_clear = true
   for edge in cavity.rim {
     (from, to) = mesh.ends(edge)
@@ -142,6 +137,16 @@ fn Refiner.plan_mend(self, triangle: Size) -> Cavity? {
   }
 
   if is_clear and mesh.can_fill(cavity) { cavity } else { none }
+}
+
+// Returns the cavity of a triangle's circumcenter, or none if it's too small or flat to have one.
+fn Refiner.center_cavity(self, triangle: Size) -> Cavity? {
+  mesh = @layout.mesh
+  corners = mesh.corner_points(triangle)
+  center = circumcenter(corners)
+  radius = center.distance(corners[0])
+  if not radius.is_finite() or radius < @min_length() { return none }
+  if mesh.is_in_circumcircle(triangle, center) { mesh.cavity(triangle, center) } else { none }
 }
 
 fn Refiner.plan_split(self, edge: Size) -> Cavity? {
@@ -165,4 +170,10 @@ pub fn Refiner.reason(self, triangle: Size, quality: Quality) -> Reason {
   if @set_aside.has(triangle) and @plan_mend(triangle) is none { return :precision }
   if @layout.has_room() { panic("a poor triangle was never tried") }
   :point_budget
+}
+
+// Returns both halves of each edge that could be keeping a triangle from being mended.
+pub fn Refiner.obstacles(self, triangle: Size) -> List<Size> {
+  cavity = @center_cavity(triangle) else return []
+  cavity.rim + cavity.rim.filter_map(edge => @layout.mesh.edges[edge].twin)
 }
