@@ -5,6 +5,7 @@ import ./rules { checked }
 import ./shapes { box, shape }
 
 const plate = box(0, 0, 8, 8)
+const twisted = "crosses itself, or doubles back along the boundary"
 
 fn meshed(domain: Domain<Int>) -> Mesh<Int> { checked(domain, 20, 5000, any_size) }
 
@@ -62,7 +63,12 @@ test "holes may not nest, coincide or share a side" {
 test "an outline may not cross itself, even at a corner" {
   bow_tie = shape([(0, 0), (2, 2), (2, 0), (0, 2)])
   expect refusal(bow_tie) == "segment 0 of the outline crosses segment 2 of the outline"
-  expect refusal(shape([(0, 0), (1, 1), (2, 2), (2, 0), (0, 2)])) == "the outline crosses itself"
+  expect refusal(shape([(0, 0), (1, 1), (2, 2), (2, 0), (0, 2)])) == "the outline {twisted}"
+}
+
+test "a ring may not double back where the domain ends" {
+  expect refusal(shape([(0, 0), (3, 0), (1, 0), (4, 0), (4, 4)])) == "the outline {twisted}"
+  expect refusal(shape(plate, [[(1, 0), (2, 0), (3, 0)]])) == "hole 0 {twisted}"
 }
 
 test "the budget has to cover the input's own points" {

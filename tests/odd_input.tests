@@ -2,6 +2,7 @@
 
 import random
 import trimesh { Limits, Point, any_size }
+import ./refusals { deserves, is_wrong, risks }
 import ./rules { checked }
 import ./shapes { Corners, box, polar, shape }
 
@@ -28,9 +29,46 @@ fn try_rings(seed: Int) {
   (corner_count, hole_count) = (3 + rng.below(4), rng.below(2))
   outline = near_grid(edit rng, corner_count, blur)
   holes = List.filled_by(hole_count, _ => near_grid(edit rng, 3, blur))
-  _ = checked(shape(outline, holes), 25, 300, any_size) catch problem {
-    expect problem is :too_few_points(_) | :sides_cross(_, _) | :twisted(_) | :outside(_)
+  expect_fair_answer(outline, holes, [], blur)
+}
+
+// Most random rings cross, which hides whatever else is wrong with them. Small ones seldom do.
+test "small holes and lines are meshed, or refused for what's wrong" (seed: u32) {
+  var rng = random.new(seed)
+  for _ in 0..20 {
+    outline = if rng.below(2) == 0 {
+      box(0.1, 0.1, 0.6, 0.6)
+    } else {
+      wander(edit rng, 4 + rng.below(5))
+    }
+
+    holes = List.filled_by(rng.below(3), _ => wander(edit rng, 3 + rng.below(3)))
+    lines = List.filled_by(rng.below(2), _ => wander(edit rng, 2 + rng.below(2)))
+    expect_fair_answer(outline, holes, lines, 0)
   }
+}
+
+// Returns points of a grid that are all within a step of one.
+fn wander(edit rng: random.Rng, count: Size) -> Corners {
+  (x, y) = (1 + rng.below(4), 1 + rng.below(4))
+  List.filled_by(count, _ => (0.1 * F64(x + rng.below(3)), 0.1 * F64(y + rng.below(3))))
+}
+
+// A blur that's well within the tolerance may change nothing. A larger one may make or break a
+// contact.
+fn expect_fair_answer(outline: Corners, holes: [Corners], lines: [Corners], blur: F64) {
+  on_grid = shape(in_steps(outline), holes.map(in_steps), lines.map(in_steps))
+  is_blurred = blur > 1e-16
+  _ = checked(shape(outline, holes, lines), 25, 300, any_size) catch problem {
+    expect deserves(on_grid, problem) or (is_blurred and risks(on_grid, problem))
+    return
+  }
+
+  expect is_blurred or not is_wrong(on_grid)
+}
+
+fn in_steps(corners: Corners) -> Corners {
+  corners.map(((x, y)) => ((10.0 * x).round(), (10.0 * y).round()))
 }
 
 test "lines that nearly coincide are meshed" (seed: u32) { try_lines(seed) }

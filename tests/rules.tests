@@ -172,7 +172,7 @@ fn expect_apart(points: [Point], edges: [(Int, Int)]) {
   }
 }
 
-fn segments_of(shape: Domain<Int>) -> List<Segment<Int>> {
+pub fn segments_of(shape: Domain<Int>) -> List<Segment<Int>> {
   var paths: List<(Feature, List<Side<Int>>)> = [(:outline, shape.outline + [shape.outline[0]])]
   for index, hole in shape.holes { paths.push((:hole(index), hole + [hole[0]])) }
   for index, line in shape.lines {
