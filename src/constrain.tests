@@ -1,5 +1,5 @@
 import random
-import ./domain { Domain, Line, ring }
+import ./domain { Domain, Line, SegmentId, ring }
 import ./geometry { Point }
 
 fn lay_out(corners: [Point], paths: [List<Point>]) -> Layout {
@@ -55,4 +55,30 @@ test "lines that overlap share their edges" {
 
 test "sides that cross are refused" {
   expect lay_out([Point(0, 0), Point(1, 1), Point(1, 0), Point(0, 1)], []) fails :sides_cross(_, _)
+}
+
+// No search has found a caller's shape that gets this far, since points that close are joined
+// first. So these leave out the tolerance.
+fn lay_out_literally(paths: [List<Point>]) -> Layout {
+  lines = paths.map(points => Line { points, label: 0 })
+  Layout.of(Sketch { ..Sketch.of(Domain { outline: ring(square, 0), lines }), tolerance: 0 }, 100)
+}
+
+fn line(index: Size) -> SegmentId { SegmentId { feature: :line(index), index: 0 } }
+
+test "a crossing that rounds onto another point is refused, and its lines are named" {
+  dot = Point(1.1, 1.1)
+  flat: List<Point> = [dot - Point(0.3, 0.1), dot + Point(0.9, 0.3)]
+  steep: List<Point> = [dot - Point(0.1, 0.3), dot + Point(0.3, 0.9)]
+  expect lay_out_literally([[dot, dot], flat, steep]) fails Problem.too_close(line(1), line(2))
+  expect_sound(lay_out(square, [[dot, dot], flat, steep]))
+}
+
+test "a crossing that rounds onto a line's own end is refused" {
+  paths: List<List<Point>> = [
+    [Point(1, 1), Point(3, F64(1).nextafter(2))],
+    [Point(1.5, 3), Point(1.5, 1)],
+  ]
+  expect lay_out_literally(paths) fails Problem.too_close(line(0), line(1))
+  expect_sound(lay_out(square, paths))
 }
