@@ -10,7 +10,8 @@ import ./src/geometry
 import ./src/mesh
 import ./src/problem
 import ./src/promises {
-  follows_edges, has_angle, has_size, is_beyond_floats, is_sealed, runs_along, turns_left,
+  follows_edges, has_angle, has_size, is_beyond_floats, is_finite, is_sealed, runs_along,
+  turns_left,
 }
 import ./src/quality
 import ./src/refine { refine }
@@ -117,6 +118,19 @@ pub fn generate<Label: Owned + Copy>(
         )
       }
     }
+  }
+
+  // A number or a count is only refused if it's wrong, and the problem says which one it is.
+  claim (fails :bad_angle(_)) == not 0.0 <= limits.min_angle <= 60.0
+  claim if fails :bad_size(at, size) { identical(size, size_at(at)) and not size > 0.0 }
+  claim if fails :scale_out_of_range(_) { not 1e-50 <= scale <= 1e50 }
+  claim if fails :too_few_points(:hole(at)) { at < shape.holes.size and shape.holes[at].size < 3 }
+  claim if fails :too_few_points(:line(at)) {
+    at < shape.lines.size and shape.lines[at].points.size < 2
+  }
+
+  claim if fails :not_finite(id) {
+    any segment in shape.segments() { segment.id == id and not is_finite(segment) }
   }
 
   if not 0.0 <= limits.min_angle <= 60.0 { fail :bad_angle(limits.min_angle) }

@@ -15,6 +15,8 @@ type Border { segment: Size, is_forward: Bool }
 type Borders = Map<(Size, Size), List<Border>>
 
 pub fn carve(edit layout: Layout) fails Problem {
+  claim if fails { fails :holes_overlap(_, _) | :outside(_) | :twisted(_) }
+
   borders = find_borders(layout)
   is_kept = find_regions(layout, borders).map(region => region == Region { is_in_outline: true })
   check_borders(layout, borders, is_kept)

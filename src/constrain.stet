@@ -17,6 +17,10 @@ type Piece { from: Size, to: Size, segment: Size }
 type Obstacle = vertex(Size) | edges(List<Size>)
 
 pub fn Layout.of(drawn: Sketch, max_points: Size) -> Layout fails Problem {
+  claim if fails {
+    fails :sides_cross(_, _) | :too_close(_, _) | :over_budget(_)
+  }
+
   claim if succeeds {
     result.mesh.point_count() <= max_points and result.max_points == max_points
   }
@@ -40,6 +44,10 @@ pub fn Layout.has_room(self) -> Bool { @mesh.point_count() < @max_points }
 
 // Fixes a piece, or else returns the shorter ones that have to be laid in its place.
 fn Layout.lay(edit self, piece: Piece) -> List<Piece> fails Problem {
+  claim if fails {
+    fails :sides_cross(_, _) | :too_close(_, _) | :over_budget(_)
+  }
+
   claim @max_points == old @max_points
   claim @mesh.point_count() <= max(old @mesh.point_count(), @max_points)
 
@@ -60,6 +68,10 @@ fn Layout.lay(edit self, piece: Piece) -> List<Piece> fails Problem {
 
 // Gives a piece and a fixed edge a vertex where they cross, and returns what's then left to lay.
 fn Layout.cross(edit self, piece: Piece, edge: Size) -> List<Piece> fails Problem {
+  claim if fails {
+    fails :sides_cross(_, _) | :too_close(_, _) | :over_budget(_)
+  }
+
   claim @max_points == old @max_points
   claim @mesh.point_count() <= max(old @mesh.point_count(), @max_points)
 

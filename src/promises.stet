@@ -51,6 +51,11 @@ spec fn is_side_of<Label: Owned + Copy>(ring: [Side<Label>], segment: Segment<La
     and identical(segment.label, ring[index].label)
 }
 
+pub spec fn is_finite<Label: Owned + Copy>(segment: Segment<Label>) -> Bool {
+  (from, to) = (segment.from, segment.to)
+  from.x.is_finite() and from.y.is_finite() and to.x.is_finite() and to.y.is_finite()
+}
+
 pub spec fn edges_along<Label: Owned + Copy>(chain: Chain<Label>) -> [Edge<Label>] {
   range_list(1, chain.points.size)
     .map(i => Edge { from: chain.points[i - 1], to: chain.points[i], label: chain.label })

@@ -35,6 +35,10 @@ pub type Refiner {
 // Adds points until nothing is left to mend, or the budget is spent.
 pub fn refine(take layout: Layout, min_sine: F64, size_at: pure fn(Point) -> F64) -> Refiner
     fails Problem {
+  claim if fails {
+    fails :bad_size(at, size) and identical(size, size_at(at)) and not size > 0.0
+  }
+
   claim if succeeds { result.layout.max_points == old layout.max_points }
   claim if succeeds {
     result.layout.mesh.point_count() <= max(old layout.mesh.point_count(), old layout.max_points)

@@ -3,6 +3,7 @@
 import ./domain { Domain, SegmentId, largest_coordinate }
 import ./geometry { Point }
 import ./problem { Problem, max_scale, min_scale }
+import ./promises { is_finite }
 
 // Some fifty times a float's rounding error. A point that a caller computed to be on a side, or to
 // close a circle, is seldom exactly there. Taken literally, it would leave a gap too thin to mesh.
@@ -18,6 +19,23 @@ pub data Sketch {
 }
 
 pub fn Sketch.of<Label: Owned + Copy>(shape: Domain<Label>) -> Sketch fails Problem {
+  claim if fails {
+    fails :too_few_points(_) | :not_finite(_) | :scale_out_of_range(_)
+  }
+
+  claim if fails :scale_out_of_range(_) {
+    not 1e-50 <= largest_coordinate(shape.segments()) <= 1e50
+  }
+
+  claim if fails :too_few_points(:hole(at)) { at < shape.holes.size and shape.holes[at].size < 3 }
+  claim if fails :too_few_points(:line(at)) {
+    at < shape.lines.size and shape.lines[at].points.size < 2
+  }
+
+  claim if fails :not_finite(id) {
+    any segment in shape.segments() { segment.id == id and not is_finite(segment) }
+  }
+
   if shape.outline.size < 3 { fail :too_few_points(:outline) }
   if shape.holes.find_where(hole => hole.size < 3) is some(at) { fail :too_few_points(:hole(at)) }
   if shape.lines.find_where(line => line.points.size < 2) is some(at) {
