@@ -48,7 +48,7 @@ pub fn is_on_segment(path: [Int], points: [Point], from: Point, to: Point, scale
 fn is_next_on(last: Point, point: Point, from: Point, to: Point, slack: F64) -> Bool {
   claim result == is_step_along(last, point, from, to, slack)
 
-  cross(to - from, point - from).abs() <= slack * from.distance(to)
+  cross(to - from, point - from).abs() <= slack * (from.distance(to) + slack)
     and from.distance(point) >= from.distance(last) - slack
 }
 

@@ -103,9 +103,10 @@ pub spec fn runs_along(path: [Int], points: [Point], from: Point, to: Point, sca
 }
 
 // To within `slack`, the point is in line with the segment, and no nearer its start than the last.
+// The length is padded because that of a very short segment underflows to zero.
 pub spec fn is_step_along(last: Point, point: Point, from: Point, to: Point, slack: F64) -> Bool {
   opaque
-  span(from, to, point) <= slack * length(from, to)
+  span(from, to, point) <= slack * (length(from, to) + slack)
     and length(from, point) >= length(from, last) - slack
 }
 

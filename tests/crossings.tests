@@ -20,6 +20,19 @@ test "a crossing is a point of both chains, and counts against the budget" {
   expect crossed(cross, 8) fails :over_budget(8)
 }
 
+test "a budget is refused only if the points and their crossings need more" (path: Path) {
+  domain = shape(box(0, 0, 7, 7), lines: [path.map(((x, y)) => (F64(x), F64(y)))])
+  bare = checked(domain, 0, 2000, any_size)
+  needed = bare.points.size
+  for at in 0..needed {
+    is_given = bare.chains.any(chain => chain.points[0] == at or chain.points.last() == at)
+    expect is_given or bare.chains.count(chain => chain.points.has(at)) > 1
+  }
+
+  expect checked(domain, 30, needed, any_size).points == bare.points
+  expect checked(domain, 30, needed - 1, any_size) fails :over_budget(_)
+}
+
 test "a line may not cross the outline" {
   expect crossed([[(0.5, 0.5), (1, 0.6)]]) fails :outside(SegmentId { feature: :line(0), index: 0 })
 }

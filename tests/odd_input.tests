@@ -1,7 +1,7 @@
 // Shapes that nobody would draw on purpose. Each has to be refused or meshed by the rules.
 
 import random
-import trimesh { Limits, Point, any_size }
+import trimesh { Domain, Limits, Point, any_size }
 import ./refusals { deserves, is_wrong, risks }
 import ./rules { checked }
 import ./shapes { Corners, box, polar, shape }
@@ -117,4 +117,39 @@ test "a line is drawn aside by an arc of points, each of which touches it in tur
   arc = shape(box(0, -1, 1, 1), lines: lines)
   mesh = trimesh.generate(arc, Limits { min_angle: 0, max_points: 1005 }, any_size)
   expect mesh.chains[4].points.size == 1001
+}
+
+// These rely on the checks that each call makes, since the tests' own geometry can't take
+// numbers that are so far apart.
+test "no shape or limit causes a panic" (
+  domain: Domain<Int>,
+  min_angle: F64,
+  budget: u8,
+  size: F64,
+) {
+  limits = Limits { min_angle: each(min_angle, 25.0), max_points: budget }
+  _ = trimesh.generate(domain, limits, _ => size) catch _ { return }
+}
+
+test "coordinates of very different sizes are meshed" (seed: u32) { try_extremes(seed) }
+
+test "a segment whose length underflows" { try_extremes(2842234113) }
+
+fn try_extremes(seed: Int) {
+  var rng = random.new(seed)
+  unit = [1e-50, 1.0, 1e50][rng.below(3)]
+  path: Corners =
+    List.filled_by(2 + rng.below(12), _ => (extreme(edit rng, unit), extreme(edit rng, unit)))
+  limits = Limits { min_angle: 60.0 * rng.float(), max_points: 500 }
+  domain = shape(box(-unit, -unit, unit, unit), lines: [path])
+  _ = trimesh.generate(domain, limits, point => unit * erratic(point))
+}
+
+fn extreme(edit rng: random.Rng, unit: F64) -> F64 {
+  [0.0, 5e-324, 1e-200, 1e-20, 1e-14, 1e-12, 0.5, 1.0][rng.below(8)] * [unit, -unit][rng.below(2)]
+}
+
+// A size that jumps between any two places.
+fn erratic(point: Point) -> F64 {
+  [1e-200, 1e-13, 0.1, 1.0, F64.infinity()][Int((point.x.bits() ^ point.y.bits()) % 5)]
 }
