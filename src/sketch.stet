@@ -75,17 +75,20 @@ type DistinctPoints {
 }
 
 // Returns the index of a point that's within the tolerance of this one, adding it if there's none.
+// It's the earliest such point, so that a ring's last side ends where its first one starts.
 fn DistinctPoints.add(edit self, point: Point) -> Size {
   (column, row) = (@cell_of(point.x), @cell_of(point.y))
+  var earliest = @points.size
   for x in column - 1..=column + 1 {
     for y in row - 1..=row + 1 {
       cell = @cells.get((x, y)) else continue
       for index in cell {
-        if @points[index].distance(point) <= @tolerance { return index }
+        if @points[index].distance(point) <= @tolerance { earliest = min(earliest, index) }
       }
     }
   }
 
+  if earliest < @points.size { return earliest }
   @cells.get_or_insert((column, row), []).push(@points.size)
   @points.push(point)
   @points.size - 1

@@ -24,3 +24,11 @@ test "coordinates that floats can't work with are refused" {
   expect Sketch.of(triangle(each(F64.nan(), F64.infinity()))) fails :not_finite(_)
   expect Sketch.of(triangle(each(0.0, 9e-51, -2e50))) fails :scale_out_of_range(_)
 }
+
+// A ring could otherwise end at another point than it began at.
+test "a point is always merged with the same one" (steps: List<(u8, u8)>) {
+  var distinct = DistinctPoints { tolerance: 3 }
+  points = steps.map(((x, y)) => Point(F64(x % 12), F64(y % 12)))
+  merged = points.map(point => distinct.add(point))
+  expect points.map(point => distinct.add(point)) == merged
+}

@@ -48,6 +48,23 @@ test "small holes and lines are meshed, or refused for what's wrong" (seed: u32)
   }
 }
 
+test "holes that nearly touch are meshed, or refused for where they do" (seed: u32) {
+  var rng = random.new(seed)
+  for _ in 0..10 {
+    blur = blurs[rng.below(blurs.size)]
+    holes = List.filled_by(2, _ => near_grid(edit rng, 3, blur))
+    expect_fair_answer(box(0, 0, 0.5, 0.5), holes, [], blur)
+  }
+}
+
+// The second hole starts near a corner of the first, and then has a corner that's nearer still.
+test "a ring closes at the point where it began" {
+  first: Corners = [(0.2, 0.8), (0.1, 0.9), (0.2, 0.9)]
+  second: Corners = [(0.2, 0.8 - 0.9e-14), (0.6, 0.6), (0.6, 0.4), (0.2, 0.8 - 1.5e-14)]
+  mesh = checked(shape(box(0, 0, 1, 1), [first, second]), 0, 300, any_size)
+  expect mesh.chains[10].points.last() == mesh.chains[7].points[0]
+}
+
 // Returns points of a grid that are all within a step of one.
 fn wander(edit rng: random.Rng, count: Size) -> Corners {
   (x, y) = (1 + rng.below(4), 1 + rng.below(4))

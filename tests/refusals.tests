@@ -49,9 +49,20 @@ pub fn risks(shape: Domain<Int>, problem: Problem) -> Bool {
       own = segments.filter(side => side.id.feature == feature)
       own.any(a => own.any(b => are_in_contact(segments, a, b)))
     }
+    :holes_overlap(first, second) =>
+      could_overlap(shape, first, second) or could_overlap(shape, second, first)
     :outside(id) => segments.any(other => are_in_contact(segments, named(shape, id), other))
     else => false
   }
+}
+
+// The holes touch, or one is a single point inside the other, to which a blur would give an area.
+fn could_overlap(shape: Domain<Int>, hole: Size, other: Size) -> Bool {
+  segments = segments_of(shape)
+  own = segments.filter(side => side.id.feature == :hole(hole))
+  others = segments.filter(side => side.id.feature == :hole(other))
+  own.any(a => others.any(b => are_in_contact(segments, a, b)))
+    or own.all(side => side.from == side.to and winding(shape.holes[other], side.from) != 0)
 }
 
 // One side that leads on to the next isn't in contact with it, unless it turns right back.
