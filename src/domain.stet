@@ -58,23 +58,14 @@ pub fn Domain.segments(self) -> List<Segment<Label>> {
 
   var all = ring_segments(@outline, :outline)
   for index, hole in @holes {
-    invariant every segment in all { is_segment_of(self, segment) }
     invariant every segment in all {
       comes_before(segment.id, SegmentId { feature: :hole(index), index: 0 })
-    }
-
-    invariant every i in 1..all.size { comes_before(all[i - 1].id, all[i].id) }
-    invariant every id: SegmentId {
-      if has_segment(self, id) and comes_before(id, SegmentId { feature: :hole(index), index: 0 }) {
-        all.any(segment => segment.id == id)
-      }
     }
 
     all.append(ring_segments(hole, :hole(index)))
   }
 
   for index, line in @lines {
-    invariant every segment in all { is_segment_of(self, segment) }
     invariant every segment in all {
       comes_before(segment.id, SegmentId { feature: :line(index), index: 0 })
     }

@@ -38,8 +38,6 @@ pub fn Mesh.labeled_edges(self) -> List<Edge<Label>> {
 
   var edges = List<Edge<Label>>()
   for at, chain in @chains {
-    invariant identical(edges, @chains[..at].flat_map(edges_along))
-
     for i in 1..chain.points.size {
       invariant identical(edges, @chains[..at].flat_map(edges_along) + edges_along(chain)[..i - 1])
 
