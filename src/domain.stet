@@ -94,6 +94,11 @@ pub fn largest_coordinate<Label: Owned + Copy>(segments: [Segment<Label>]) -> F6
 }
 
 fn Segment.reach(self) -> F64 {
+  spec coordinates = [@from.x, @from.y, @to.x, @to.y]
+  claim result.is_nan() == any x in coordinates { x.is_nan() }
+  claim result.is_nan() or every x in coordinates { x.abs() <= result }
+  claim result.is_nan() or any x in coordinates { x.abs() == result }
+
   max(max(@from.x.abs(), @from.y.abs()), max(@to.x.abs(), @to.y.abs()))
 }
 

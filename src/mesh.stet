@@ -27,6 +27,8 @@ pub data Mesh<Label: Owned + Copy> {
 }
 
 pub fn Mesh.corners(self, triangle: Size) -> [Point; 3] {
+  claim every i in 0..3 { identical(result[i], @points[@triangles[triangle][i]]) }
+
   [a, b, c] = @triangles[triangle]
   [@points[a], @points[b], @points[c]]
 }
