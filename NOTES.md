@@ -15,7 +15,7 @@
 ## Other rules
 - Input points within 1e-14 of the largest coordinate of each other become one, and a segment bends to go through a point that's that close to it. It may then be that close to another, so bends can add up.
 - The largest coordinate has to be from 1e-50 to 1e50, so that measuring a triangle can't overflow or underflow.
-- A triangle meets a limit if it's within one part in 10^12 of it.
+- A triangle meets a limit if it's within one part in 10^12 of it. Rounding adds up to about 1e-13 degrees, which only shows at tiny angles.
 - The worst triangle is the one that misses a limit by the largest factor, taking angles by their sines and counting none of the limit beyond 30 degrees. A hairline gap between two long segments has very skinny triangles, so it can use up the budget unless `min_angle` is 0.
 - A hole may not share part of a side with the outline or another hole, since no triangle could carry that segment. Nor may it lie in another hole.
 - A ring may double back to make a slit with the domain on both sides, but not along the boundary.
