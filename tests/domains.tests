@@ -71,6 +71,12 @@ test "a ring may not double back where the domain ends" {
   expect refusal(shape(plate, [[(1, 0), (2, 0), (3, 0)]])) == "hole 0 {twisted}"
 }
 
+test "a ring may not go around more than once" {
+  hole = box(2, 2, 4, 4)
+  expect refusal(shape(plate, [each(hole + hole, hole + hole + hole)])) == "hole 0 {twisted}"
+  expect refusal(shape(each(plate + plate, plate + plate + plate))) == "the outline {twisted}"
+}
+
 test "the budget has to cover the input's own points" {
   expect checked(shape(plate), 20, 4, any_size).triangles.size == 2
   expect checked(shape(plate), 20, 3, any_size) fails :over_budget(3)
