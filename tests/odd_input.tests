@@ -57,6 +57,29 @@ test "holes that nearly touch are meshed, or refused for where they do" (seed: u
   }
 }
 
+// Chance alone never makes a ring retrace a whole loop.
+test "a ring of several laps is only meshed if it winds around no place twice" (seed: u32) {
+  var rng = random.new(seed)
+  plate = box(0, 0, 0.7, 0.7)
+  for _ in 0..5 {
+    expect_fair_answer(plate, [laps(edit rng, wander(edit rng, 3), wander(edit rng, 3))], [], 0)
+    expect_fair_answer(laps(edit rng, plate, wander(edit rng, 3)), [], [], 0)
+  }
+}
+
+// Joins a few trips around the two loops, either way, by going back to the first one's start.
+fn laps(edit rng: random.Rng, first: Corners, second: Corners) -> Corners {
+  var ring: Corners = []
+  for _ in 0..2 + rng.below(3) {
+    corners = if rng.below(2) == 0 { first } else { second }
+    lap: Corners = [first[0]] + corners + [corners[0]]
+    ring.append(if rng.below(4) == 0 { lap.reversed() } else { lap })
+    ring.push(first[0])
+  }
+
+  ring
+}
+
 // The second hole starts near a corner of the first, and then has a corner that's nearer still.
 test "a ring closes at the point where it began" {
   first: Corners = [(0.2, 0.8), (0.1, 0.9), (0.2, 0.9)]
