@@ -18,7 +18,7 @@
 - A triangle meets a limit if it's within one part in 10^12 of it. Rounding adds up to about 1e-13 degrees, which only shows at tiny angles.
 - The worst triangle is the one that misses a limit by the largest factor, taking angles by their sines and counting none of the limit beyond 30 degrees. A hairline gap between two long segments has very skinny triangles, so it can use up the budget unless `min_angle` is 0.
 - A hole may not share part of a side with the outline or another hole, since no triangle could carry that segment. Nor may it lie in another hole.
-- A ring may double back to make a slit with the domain on both sides, but not along the boundary.
+- A ring may double back to make a slit with the domain on both sides, but not along the boundary. It may not go around any place twice.
 - A repeated point makes a segment of no length, whose chain is one point.
 - Where segments overlap, an edge is in the chain of each.
 - The sizing function is only called for places in the domain or, to within rounding, on its sides. It may return infinity.

@@ -18,6 +18,7 @@ pub fn carve(edit layout: Layout) fails Problem {
   claim if fails { fails :holes_overlap(_, _) | :outside(_) | :twisted(_) }
 
   borders = find_borders(layout)
+  check_laps(layout, borders)
   is_kept = find_regions(layout, borders).map(region => region == Region { is_in_outline: true })
   check_borders(layout, borders, is_kept)
   layout.mesh.retain(is_kept)
@@ -36,6 +37,23 @@ fn find_borders(layout: Layout) -> Borders {
   }
 
   borders
+}
+
+// Checks that no ring makes two more trips along an edge than it makes back. A region only knows
+// whether it's behind an odd number of sides, so it would take two laps of a hole for a slit.
+fn check_laps(layout: Layout, borders: Borders) fails Problem {
+  for _, along in borders {
+    if along.size < 2 { continue }
+    var laps = Map<Feature, Int>()
+    for border in along {
+      feature = layout.strokes[border.segment].id.feature
+      laps.get_or_insert(feature, 0) += if border.is_forward { 1 } else { -1 }
+    }
+
+    for feature, count in laps {
+      if count > 1 and feature is not :line(_) { fail :twisted(feature) }
+    }
+  }
 }
 
 // Spreads inward from the frame, and returns the region of each triangle.

@@ -30,7 +30,8 @@ pub Problem is Shown {
       :scale_out_of_range(largest) =>
         "the largest coordinate is {largest}, and has to be from {min_scale} to {max_scale}"
       :sides_cross(first, second) => "{first} crosses {second}"
-      :twisted(feature) => "{feature} crosses itself, or doubles back along the boundary"
+      :twisted(feature) =>
+        "{feature} crosses itself, goes around twice, or doubles back along the boundary"
       :holes_overlap(first, second) => "holes {first} and {second} overlap or share a side"
       :outside(segment) => "part of {segment} has no area to fill on either side of it"
       :too_close(first, second) =>

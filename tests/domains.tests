@@ -5,7 +5,7 @@ import ./rules { checked }
 import ./shapes { box, shape }
 
 const plate = box(0, 0, 8, 8)
-const twisted = "crosses itself, or doubles back along the boundary"
+const twisted = "crosses itself, goes around twice, or doubles back along the boundary"
 
 fn meshed(domain: Domain<Int>) -> Mesh<Int> { checked(domain, 20, 5000, any_size) }
 
