@@ -13,7 +13,8 @@
 5. A shape that can't be meshed is refused with the place that's wrong. No input hangs or crashes my program.
 
 ## Other rules
-- Input points within 1e-14 of the largest coordinate of each other become one, and a segment bends to go through a point that's that close to it. It may then be that close to another, so bends can add up.
+- The tolerance is 1e-14 of the largest coordinate. Input points that close to each other become one.
+- A side bends to go through a point that's within the tolerance of where I drew it, and a line through one that's within twice that, unless a point that just misses hides it. A segment that has bent also takes in a point within a tenth of the tolerance of its new course, and those bends can add up.
 - The largest coordinate has to be from 1e-50 to 1e50, so that measuring a triangle can't overflow or underflow.
 - A triangle meets a limit if it's within one part in 10^12 of it. Rounding adds up to about 1e-13 degrees, which only shows at tiny angles.
 - The worst triangle is the one that misses a limit by the largest factor, taking angles by their sines and counting none of the limit beyond 30 degrees. A hairline gap between two long segments has very skinny triangles, so it can use up the budget unless `min_angle` is 0.

@@ -156,9 +156,21 @@ fn Layout.obstacle(self, piece: Piece) -> Obstacle {
   }
 }
 
+// Says whether a piece has to go through a vertex. That depends on where its stroke was drawn, or
+// else each bend could lead to another, until a side had moved past points that were inside it.
 fn Layout.touches(self, vertex: Size, piece: Piece) -> Bool {
+  (point, stroke) = (@mesh.points[vertex], @strokes[piece.segment])
   (start, end) = @ends(piece)
-  @mesh.points[vertex].touches(start, end, @tolerance)
+
+  // No crossing could be placed in a gap that's only a few floats wide.
+  if point.touches(start, end, @tolerance / 10.0) { return true }
+
+  // A line that runs along a side has to follow it, though the two may be off in opposite ways.
+  width = if stroke.id.feature is :line(_) { 2.0 * @tolerance } else { @tolerance }
+
+  // Other strokes may share the piece, so it never moves far, wherever its own was drawn.
+  point.touches(start, end, 3.0 * width)
+    and point.touches(@mesh.points[stroke.from], @mesh.points[stroke.to], width)
 }
 
 fn Layout.ends(self, piece: Piece) -> (Point, Point) {

@@ -23,7 +23,13 @@ test "a line may run along a side that bends away from it" {
 // How far inside the side a point is, in tolerances.
 const depths = [-0.9, -0.5, 0.0, 0.5, 0.9, 1.4, 1.8, 2.6]
 
-test "a side goes through just the points that touch it, whatever lines they're on" (seed: u32) {
+test "a side only goes through points that touch it, whatever lines they're on" (seed: u32) {
+  try_near_side(seed)
+}
+
+test "a point that's hidden from the side it touches" { try_near_side(817468426) }
+
+fn try_near_side(seed: Int) {
   var rng = random.new(seed)
   ((x, y), spacing) = (polar(1, 360.0 * rng.float()), F64(10).pow(-1.0 - 11.0 * rng.float()))
   tolerance = 1e-14 * max(x.abs(), y.abs())
@@ -38,6 +44,10 @@ test "a side goes through just the points that touch it, whatever lines they're 
   var lines: List<Corners> = spots.map(spot => [spot, spots[rng.below(spots.size)]])
   lines.push([spots[0], (-0.5 * y, 0.5 * x)])
   mesh = checked(shape([(-x, -y), (x, y), (-y, x)], lines: lines), 0, 200, any_size)
-  expect mesh.chains[0].points.map(at => mesh.points[at])
-    == [Point(-x, -y)] + touching + [Point(x, y)]
+  side = mesh.chains[0].points.map(at => mesh.points[at])
+
+  // A point that only just misses the side can hide one that touches it.
+  may_hide = touching.size < spots.size
+  found = touching.filter(spot => side.has(spot) or not may_hide)
+  expect side == [Point(-x, -y)] + found + [Point(x, y)]
 }

@@ -146,16 +146,25 @@ fn try_notch(seed: Int) {
   _ = checked(notched, 20, 2000, point => 1e-6 + 0.5 * point.distance(Point(x, y)))
 }
 
-// The arc rises to 3e-12, which is more than `checked` allows. The check on each call has to.
-test "a line is drawn aside by an arc of points, each of which touches it in turn" {
+// A line and a row of points, each of which is a step above the way from the last to the line's
+// end.
+fn arc(step: F64) -> Domain<Int> {
   var lines: List<Corners> = [[(0, 0), (1, 0)]], y = 0.0
   for i in 1..1000 {
-    y = y * F64(1000 - i) / F64(1001 - i) + 0.9e-14
+    y = y * F64(1000 - i) / F64(1001 - i) + step
     lines.push(List.filled(2, (F64(i) / 1000.0, y)))
   }
 
-  arc = shape(box(0, -1, 1, 1), lines: lines)
-  mesh = trimesh.generate(arc, Limits { min_angle: 0, max_points: 1005 }, any_size)
+  shape(box(0, -1, 1, 1), lines: lines)
+}
+
+test "a line isn't drawn aside by points that are each within the tolerance of its last bend" {
+  _ = checked(arc(0.9e-14), 0, 1005, any_size)
+}
+
+// The arc rises to 3e-13, which is more than `checked` allows. The check on each call has to.
+test "a line is drawn aside by an arc of points, each of which is in its way but for rounding" {
+  mesh = trimesh.generate(arc(0.9e-15), Limits { min_angle: 0, max_points: 1005 }, any_size)
   expect mesh.chains[4].points.size == 1001
 }
 
