@@ -2,6 +2,7 @@
 // took.
 
 import math { tau }
+import tasks
 import trimesh { Domain, Limits, Line, Point, Side }
 
 data WrongMesh { name: Text }
@@ -32,9 +33,18 @@ fn main() {
     Domain { outline: plate, lines: rails + [line(Point(-1, 0), Point(1, 0))] },
     9,
   )
+
+  axis = [line(Point(-1, 0), Point(1, 0))]
+  ticks = List.filled_by(10_000, i => upright(spread(i, 10_000), 0.0001))
+  run("a line with ticks across it", Domain { outline: plate, lines: axis + ticks }, 9)
 }
 
+// The limit is ten times what the slowest shape needs.
 fn run(name: Str, shape: Domain<Int>, size: F64) {
+  tasks.isolated(limits: tasks.Limits { cpu: :total(60s) }, () => mesh_once(name, shape, size))
+}
+
+fn mesh_once(name: Str, shape: Domain<Int>, size: F64) {
   start = Clock.monotonic()
   mesh = trimesh.generate(shape, Limits { min_angle: 28, max_points: 2_000_000 }, _ => size)
   Console.print("{name}: {mesh.points.size} points in {Clock.monotonic() - start}")
@@ -51,6 +61,8 @@ fn run(name: Str, shape: Domain<Int>, size: F64) {
 fn spread(index: Int, count: Int) -> F64 { F64(2 * index + 1) / F64(count) - 1.0 }
 
 fn line(from: Point, to: Point) -> Line<Int> { Line { points: [from, to], label: 1 } }
+
+fn upright(x: F64, reach: F64) -> Line<Int> { line(Point(x, -reach), Point(x, reach)) }
 
 fn circle(center: Point, radius: F64, sides: Size) -> List<Side<Int>> {
   List.filled_by(sides, i => {
