@@ -28,15 +28,23 @@ fn main() {
     label: 1,
   })
 
-  run(
-    "a line between rails",
-    Domain { outline: plate, lines: rails + [line(Point(-1, 0), Point(1, 0))] },
-    9,
-  )
+  axis = line(Point(-1, 0), Point(1, 0))
+  run("a line between rails", Domain { outline: plate, lines: rails + [axis] }, 9)
 
-  axis = [line(Point(-1, 0), Point(1, 0))]
   ticks = List.filled_by(10_000, i => upright(spread(i, 10_000), 0.0001))
-  run("a line with ticks across it", Domain { outline: plate, lines: axis + ticks }, 9)
+  run_in_any_order("a line with ticks across it", plate, [axis] + ticks)
+
+  teeth = List.filled_by(10_000, i => Point(spread(i, 10_000), 0.0001 * spread(i % 2, 2)))
+  run_in_any_order("a line with a zigzag along it", plate, [axis, Line { points: teeth, label: 1 }])
+
+  ties = List.filled_by(500, i => upright(spread(i, 500), 0.02))
+  run_in_any_order("a line between rails, with ties", plate, rails + [axis] + ties)
+}
+
+// The order in which a caller lists the lines mustn't decide whether the call is quick.
+fn run_in_any_order(name: Str, outline: [Side<Int>], lines: [Line<Int>]) {
+  run(name, Domain { outline, lines }, 9)
+  run("{name}, in reverse", Domain { outline, lines: lines.reversed() }, 9)
 }
 
 // The limit is ten times what the slowest shape needs.
