@@ -1,5 +1,6 @@
 // Makes a triangulation in which every input segment is a chain of fixed edges.
 
+import random
 import ./delaunay
 import ./exact { turn }
 import ./geometry { Point, intersection }
@@ -30,12 +31,22 @@ pub fn Layout.of(drawn: Sketch, max_points: Size) -> Layout fails Problem {
   strokes =
     drawn.strokes.map(each => Stroke { ..each, from: vertices[each.from], to: vertices[each.to] })
   var layout = Layout { mesh, strokes, tolerance: drawn.tolerance, max_points }
-  for segment, stroke in strokes {
+  for segment in laying_order(strokes) {
+    stroke = strokes[segment]
     var pending: List<Piece> = [Piece { from: stroke.from, to: stroke.to, segment }]
     while pending.pop() is some(piece) { pending.append(layout.lay(piece)) }
   }
 
   layout
+}
+
+// Each crossing takes up a fixed edge and lays it again. In a caller's order, that can be nearly
+// the same long edge every time, so the strokes are shuffled, by a fixed seed. The sides go first,
+// so that an edge which one shares with a line is known to be a side's.
+fn laying_order(strokes: [Stroke]) -> List<Size> {
+  var order = List.filled_by(strokes.size, segment => Size(segment)), rng = random.new(1)
+  rng.shuffle(edit order)
+  order.sorted_by(segment => strokes[segment].id.feature is :line(_))
 }
 
 pub fn Layout.chain(self, stroke: Stroke) -> List<Size> { @mesh.chain(stroke.from, stroke.to) }
@@ -83,7 +94,8 @@ fn Layout.cross(edit self, piece: Piece, edge: Size) -> List<Piece> fails Proble
     return [piece] + @divide(other, via)
   }
 
-  (first, second) = (@strokes[other.segment].id, @strokes[piece.segment].id)
+  first = @strokes[min(other.segment, piece.segment)].id
+  second = @strokes[max(other.segment, piece.segment)].id
   if first.feature is not :line(_) and second.feature is not :line(_) {
     fail :sides_cross(first, second)
   }

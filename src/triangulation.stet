@@ -16,7 +16,7 @@ pub const frame_size = 4
 pub data HalfEdge {
   from: Size,
   twin: Size? = none,     // The same edge in the triangle across it, if there is one.
-  segment: Size? = none,  // For a fixed edge, the first input segment that ran along it.
+  segment: Size? = none,  // For a fixed edge, a segment along it, which is a side if any is.
 }
 
 pub type Triangulation {
