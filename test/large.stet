@@ -39,6 +39,14 @@ fn main() {
 
   ties = List.filled_by(500, i => upright(spread(i, 500), 0.02))
   run_in_any_order("a line between rails, with ties", plate, rails + [axis] + ties)
+
+  beds = [-0.02, 0.02].map(y => Line {
+    points: List.filled_by(20_000, i => Point(0.9 * spread(i, 20_000), y)),
+    label: 1,
+  })
+
+  layers = List.filled_by(30, i => 0.01 * spread(i, 30)).map(y => line(Point(-1, y), Point(1, y)))
+  run_in_any_order("layers between two finely drawn beds", plate, beds + layers)
 }
 
 // The order in which a caller lists the lines mustn't decide whether the call is quick.
