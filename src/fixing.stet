@@ -13,8 +13,17 @@ pub fn Triangulation.spokes(self, vertex: Size) -> List<Size> {
 }
 
 // Returns the half-edge from a vertex inside the frame to one that's known to be joined to it.
+// Either may have thousands of edges, so this looks around both in step.
 pub fn Triangulation.edge_between(self, from: Size, to: Size) -> Size {
-  @spokes(from).first_where(edge => @to(edge) == to) else panic("the vertices are joined")
+  var spoke = @outgoing[from], far_spoke = @outgoing[to]
+  while @to(spoke) != to {
+    if @to(far_spoke) == from { return @twin(far_spoke) }
+    if to >= frame_size { far_spoke = @twin(previous(far_spoke)) }
+    spoke = @twin(previous(spoke))
+    if spoke == @outgoing[from] { panic("the vertices are joined") }
+  }
+
+  spoke
 }
 
 // Returns the twin of a half-edge that's known to have one, as all do that are inside the frame.
