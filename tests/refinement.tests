@@ -47,6 +47,11 @@ test "a short budget is spread evenly" {
   for [a, b, _] in mesh.triangles { expect 0.03 < length(mesh.points[a], mesh.points[b]) < 0.13 }
 }
 
+test "a short budget is spread evenly even if the size is the smallest float" {
+  mesh = checked(square(), 25, 300, _ => 5e-324)
+  for [a, b, _] in mesh.triangles { expect 0.03 < length(mesh.points[a], mesh.points[b]) < 0.13 }
+}
+
 test "an angle that's out of reach doesn't spoil what's within reach" {
   mesh = checked(bracket(), each(40.0, 60.0), 1500, _ => 0.2)
   expect not mesh.flaws.is_empty()
