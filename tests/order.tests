@@ -35,6 +35,19 @@ test "one more point goes to the worst triangle, or to a segment in its way" (se
   expect any at, flaw in waiting { misses[at] > 0.999 * worst and is_for(before, flaw, after) }
 }
 
+// Halving a size is exact, and leaves the triangles in the same order.
+test "sizes that are out of reach count only by their ratios, in any units" (seed: u32) {
+  var rng = random.new(seed)
+  power = rng.below(330) - 165
+  unit = F64(1).ldexp(power)
+  domain = shape([(0, 0), (3.0 * unit, 0), (2.0 * unit, unit), (0, 2.0 * unit)])
+  [small, smaller] = [power - 30, rng.below(1000 + power) - 1074].map(exponent => {
+    checked(domain, 0, 60, at => F64(1).ldexp(exponent + if at.x < unit { 0 } else { 1 })).points
+  }) else panic("there are two")
+
+  expect small == smaller
+}
+
 fn miss(corners: [Point; 3], min_angle: F64, size: F64) -> F64 {
   skinniness = min_angle.to_radians().sin() / smallest_angle(corners).to_radians().sin()
   max(skinniness, longest_side(corners) / size)
