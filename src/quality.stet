@@ -10,6 +10,9 @@ const slack = 1e-12
 // shorter than the triangle's own.
 const safe_sine = 0.5
 
+// Keeps the longest side over the smallest size from overflowing. A power of two rounds nothing.
+const urgency_unit = F64(1).ldexp(-300)
+
 pub data Limits {
   min_angle: F64,    // In degrees, from 0 to 60. Above 30, it may take any number of points.
   max_points: Size,  // This includes the input's own points.
@@ -62,9 +65,10 @@ pub fn Quality.is_too_large(self) -> Bool { not @wanted_size >= @longest_side / 
 
 pub fn Quality.is_poor(self, min_sine: F64) -> Bool { @is_skinny(min_sine) or @is_too_large() }
 
-// Returns the factor by which the triangle misses its limits. Mending the worst first spreads a
+// Grows with the factor by which the triangle misses its limits. Mending the worst first spreads a
 // short budget evenly. An angle of over 30 degrees counts for least, as mending those may not end.
 pub fn Quality.urgency(self, min_sine: F64) -> F64 {
-  stretch = @longest_side / @wanted_size
-  if @is_skinny(min_sine) { max(stretch, min(min_sine, safe_sine) / @sine) } else { stretch }
+  stretch = urgency_unit * @longest_side / @wanted_size
+  if not @is_skinny(min_sine) { return stretch }
+  max(stretch, urgency_unit * min(min_sine, safe_sine) / @sine)
 }
