@@ -179,10 +179,12 @@ fn Layout.touches(self, vertex: Size, piece: Piece) -> Bool {
 
   // A line that runs along a side has to follow it, though the two may be off in opposite ways.
   width = if stroke.id.feature is :line(_) { 2.0 * @tolerance } else { @tolerance }
+  if not point.touches(@mesh.points[stroke.from], @mesh.points[stroke.to], width) { return false }
 
-  // Other strokes may share the piece, so it never moves far, wherever its own was drawn.
-  point.touches(start, end, 3.0 * width)
-    and point.touches(@mesh.points[stroke.from], @mesh.points[stroke.to], width)
+  // The piece mustn't move far, since other strokes may share it, or turn so sharply that it comes
+  // to double back.
+  to_nearer_end = min(point.distance(start), point.distance(end))
+  point.touches(start, end, (to_nearer_end / 4.0).clamp(@tolerance, 3.0 * width))
 }
 
 fn Layout.ends(self, piece: Piece) -> (Point, Point) {

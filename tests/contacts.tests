@@ -20,6 +20,14 @@ test "a line may run along a side that bends away from it" {
   expect checked(shape(box(0, 0, 1, 1), lines: lines), 0, 100, any_size).chains[4].points.size == 3
 }
 
+test "a line doesn't double back to take in points that are side by side" {
+  dots: Corners = [(4e-15, 18e-15), (-18e-15, -4e-15), (-11e-15, -17e-15)]
+  var lines: List<Corners> = [[(-0.5, 0), (0.5, 0)]]
+  for dot in dots { lines.push([dot, dot]) }
+  path = checked(shape(box(-1, -1, 1, 1), lines: lines), 0, 100, any_size).chains[4].points
+  expect Set.of(path).size == path.size
+}
+
 // How far inside the side a point is, in tolerances.
 const depths = [-0.9, -0.5, 0.0, 0.5, 0.9, 1.4, 1.8, 2.6]
 
