@@ -21,6 +21,14 @@ test "a corner that's as wide as the limit leaves no flaw" {
   expect checked(wedge(each(30.0, 31.0, 40.0, 45.0, 59.0)), 30, 2000, _ => size).flaws == []
 }
 
+// Each line bends toward the other to take in a point, which leaves a tiny triangle of 14 degrees.
+test "a wide corner isn't called sharp because its segments have bent" {
+  (near, far) = (polar(1e-13, 11), polar(1e-13, 25))
+  lines: List<Corners> = [[polar(0.5, 0), (0, 0), polar(0.5, 36)], [near, far]]
+  mesh = checked(shape(box(-1, -1, 1, 1), lines: lines), 25, 2000, any_size)
+  expect mesh.flaws.all(flaw => flaw.reason == :precision)
+}
+
 test "a spike is still divided to the wanted size" {
   mesh = checked(shape([(0, 0), (10, 0), (7, 0.1)]), 25, 2000, _ => 0.5)
   expect mesh.flaws.all(flaw => flaw.reason is :sharp_corner(_))
