@@ -81,5 +81,17 @@ fn try_scribble(seed: Int) {
   refine_at(edit rng, [path], path[0], 1000)
 }
 
+test "lines that end in a knot a few tolerances wide" (seed: u32) {
+  var rng = random.new(seed)
+  width = F64(10).pow(-14.0 + 2.5 * rng.float())
+  lines: List<Corners> = List.filled_by(2 + rng.below(15), _ => {
+    (x, y) = (0.6 + width * rng.float(), 0.6 + width * rng.float())
+    (dx, dy) = polar([0.0, width, 0.2][rng.below(3)], 360.0 * rng.float())
+    [(x, y), (x + dx, y + dy)]
+  })
+
+  refine_at(edit rng, lines, (0.6, 0.6), 1000)
+}
+
 // Half of the time, this is zero.
 fn up_to(edit rng: random.Rng, most: F64) -> F64 { most * rng.float() * F64(rng.below(2)) }

@@ -39,11 +39,12 @@ fn expect_flaws_listed(mesh: Mesh<Int>, min_angle: F64, size_at: pure fn(Point) 
 
 fn expect_reasons_true(shape: Domain<Int>, mesh: Mesh<Int>, limits: Limits) {
   scale = largest_coordinate(shape)
-  stuck = indivisible_edges(mesh, scale)
+  (segments, stuck) = (segments_of(shape), indivisible_edges(mesh, scale))
   for flaw in mesh.flaws {
     match flaw.reason {
       :sharp_corner(corner) => {
         expect not flaw.is_too_large and spans_corner(mesh, flaw.triangle, corner, limits.min_angle)
+        expect is_drawn_sharp(segments, mesh, flaw.triangle, corner, limits.min_angle)
       }
       :point_budget => { expect mesh.points.size == limits.max_points }
       :precision => {
@@ -107,6 +108,29 @@ fn spans_corner(mesh: Mesh<Int>, triangle: Int, corner: Int, min_angle: F64) -> 
       and meeting.any(chain => side.count(end => chain.points.has(end)) == 1)
       and angle(mesh.points[corner], mesh.points[side[0]], mesh.points[side[1]]) < min_angle
   )
+}
+
+// Says whether the caller drew two segments from the corner to the triangle at under the angle.
+// Bending can take a few degrees off the angle between them, close to the corner.
+fn is_drawn_sharp(
+  segments: [Segment<Int>],
+  mesh: Mesh<Int>,
+  triangle: Int,
+  corner: Int,
+  min_angle: F64,
+) -> Bool {
+  var ways = List<(Int, Point)>()
+  for index, chain in mesh.chains {
+    start = chain.points.find(corner) else continue
+    way = segments[index].to - segments[index].from
+    for at, point in chain.points {
+      if point != corner and mesh.triangles[triangle].has(point) {
+        ways.push((index, if at > start { way } else { way * -1 }))
+      }
+    }
+  }
+
+  ways.any(((i, u)) => ways.any(((j, v)) => i != j and angle(Point(0, 0), u, v) < min_angle + 5.0))
 }
 
 fn expect_chains(shape: Domain<Int>, mesh: Mesh<Int>) {
