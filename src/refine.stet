@@ -168,6 +168,8 @@ fn Refiner.min_length(self) -> F64 { min_length_in_tolerances * @layout.toleranc
 // Says why a poor triangle was left as it is.
 pub fn Refiner.reason(self, triangle: Size, quality: Quality) -> Reason {
   if @excusing_corner(triangle, quality) is some(corner) {
+    // So close to a corner, the segments' bends can make it look sharp when it isn't.
+    if quality.longest_side < @min_length() { return :precision }
     return :sharp_corner(corner - frame_size)
   }
 
