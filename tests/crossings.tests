@@ -43,7 +43,7 @@ test "a scribble on a grid that floats can't hold exactly" (path: Path) {
 
 test "many lines through one point, or all but" (seed: u16) { cross_in_a_blur(seed) }
 
-test "crossings beside flat triangles" { cross_in_a_blur(each(1, 4183, 44491, 64181)) }
+test "crossings beside flat triangles" { cross_in_a_blur(each(1, 1244, 4183, 44491, 64181)) }
 
 test "a line that bends through all three corners of a tiny triangle" { cross_in_a_blur(358) }
 

@@ -19,7 +19,9 @@ fn refine_at(edit rng: random.Rng, lines: [Corners], spot: (F64, F64), max_point
 
 test "a path that nearly retraces itself" (seed: u32) { try_retracing(seed) }
 
-test "a triangle whose way was cleared just before the budget ran out" { try_retracing(2611) }
+test "a triangle whose way was cleared just before the budget ran out" {
+  try_retracing(each(2611, 1376349215))
+}
 
 fn try_retracing(seed: Int) {
   var rng = random.new(seed)
@@ -32,7 +34,9 @@ fn try_retracing(seed: Int) {
   refine_at(edit rng, [path], path[0], 2000)
 }
 
-test "lines that meet or cross at almost no angle" (seed: u32) {
+test "lines that meet or cross at almost no angle" (seed: u32) { try_grazing(seed) }
+
+fn try_grazing(seed: Int) {
   var rng = random.new(seed)
   (x, y, heading) = (0.5 * rng.float(), 0.5 * rng.float(), 360.0 * rng.float())
   (spread, do_cross) = (F64(10).pow(-8.0 - 5.0 * rng.float()), rng.below(2) == 1)
@@ -47,11 +51,14 @@ test "lines that meet or cross at almost no angle" (seed: u32) {
 
 test "lines of any length through one spot" (seed: u32) { try_star(seed) }
 
-test "a triangle that can be mended at a second try" { try_star(1620) }
+test "a triangle that can be mended at a second try" {
+  try_star(1620)
+  try_grazing(3067815246)
+}
 
 test "an edge that can only be split at its middle" {
-  try_star(316)
-  try_scribble(459)
+  for seed in [316, 384738499] { try_star(seed) }
+  for seed in [459, 3691192774] { try_scribble(seed) }
 }
 
 fn try_star(seed: Int) {

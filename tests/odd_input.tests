@@ -113,7 +113,7 @@ fn in_steps(corners: Corners) -> Corners {
 
 test "lines that nearly coincide are meshed" (seed: u32) { try_lines(seed) }
 
-test "a channel that's too thin to divide" { try_lines(each(1872, 1727385757)) }
+test "a channel that's too thin to divide" { try_lines(each(1872, 1727385757, 4146289410)) }
 
 fn try_lines(seed: Int) {
   var rng = random.new(seed)
