@@ -4,6 +4,8 @@
 - The spec doesn't say what a triangle's size is. Here it's the longest edge, which may not exceed the wanted size at any of the triangle's corners or at its centroid.
 - The spec doesn't say what happens when the input alone needs more points than the budget. Here the call fails, since any mesh would break rule 1 or rule 3.
 - The spec has crowded segments split "following Ruppert's method", which splits them all first. Here one is split only when it's a side of the worst triangle or in its way, so that a short budget goes to the worst triangles. A finished mesh may therefore have an obtuse angle facing a segment.
+- The spec doesn't say how skinny a sharp corner may leave a triangle. Here there's no floor: with a limit of 30 degrees, a corner of 28 has left a triangle of 8. Refining those further would cost points, and might not end.
+- The spec doesn't say what happens to details that are near the limit of floats. Where several points or sides are within about ten tolerances (see below) of each other, joining them can get a valid shape refused, or make a chain visit a point twice. Taking every point literally would instead refuse a line that rounding has put just beyond a side.
 
 ## Rules that must always hold
 1. Every segment that I give comes back as an unbroken chain of mesh edges, with its label.
