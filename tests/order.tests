@@ -12,7 +12,7 @@ fn hairline(others: [Corners] = []) -> Domain<Int> {
 
 test "a hairline gap costs few points if no angle is asked for" {
   mesh = checked(hairline(), 0, 200_000, _ => 0.1)
-  expect mesh.flaws == [] and mesh.points.size < 1500
+  expect mesh.flaws == [] and mesh.points.size == 1207
 }
 
 test "a hairline gap doesn't take the points that the rest of the shape needs more" {

@@ -243,7 +243,7 @@ pub fn longest_side(corners: [Point; 3]) -> F64 {
   max(length(a, b), max(length(b, c), length(c, a)))
 }
 
-fn angle(tip: Point, a: Point, b: Point) -> F64 {
+pub fn angle(tip: Point, a: Point, b: Point) -> F64 {
   (u, v) = (a - tip, b - tip)
   (u.x * v.y - u.y * v.x).abs().atan2(u.x * v.x + u.y * v.y).to_degrees()
 }

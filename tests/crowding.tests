@@ -1,0 +1,47 @@
+// Obtuse angles that face labeled edges.
+
+import trimesh { Domain, Mesh, Point, any_size }
+import ./rules { angle, checked }
+import ./shapes { box, shape }
+
+fn obtuse_count(mesh: Mesh<Int>) -> Int {
+  labeled =
+    Set.of(mesh.labeled_edges().flat_map(each => [(each.from, each.to), (each.to, each.from)]))
+  mesh.triangles.flat_map(([a, b, c]) => [(a, b, c), (b, c, a), (c, a, b)]).count(((a, b, tip)) => {
+    labeled.has((a, b)) and angle(mesh.points[tip], mesh.points[a], mesh.points[b]) > 90.000_001
+  })
+}
+
+fn roof() -> Domain<Int> { shape([(0, 0), (4, 0), (2, 1)]) }
+
+test "a crowded side is split though its triangle meets the limits" {
+  mesh = checked(roof(), each(25.0, 5e-324), each(4, 100), any_size)
+  expect mesh.flaws == [] and obtuse_count(mesh) == 0
+  expect mesh.points[3..] == [Point(2, 0)]
+}
+
+test "a crowded side is no flaw, and stays if there's no point to spare or no angle asked for" {
+  (min_angle, max_points) = each((25.0, 3), (0.0, 100))
+  mesh = checked(roof(), min_angle, max_points, any_size)
+  expect mesh.triangles.size == 1 and mesh.flaws == []
+}
+
+test "a line that's crowded from both sides is split" {
+  kite = shape([(0, 0), (2, -1), (4, 0), (2, 1)], lines: [[(0, 0), (4, 0)]])
+  mesh = checked(kite, 25, 100, any_size)
+  expect mesh.flaws == [] and obtuse_count(mesh) == 0 and mesh.chains[4].points.size > 2
+}
+
+test "a sharp corner doesn't excuse a crowded side" {
+  mesh = checked(shape([(0, 0), (10, 0), (2, 0.2)]), 25, 1000, any_size)
+  expect mesh.points.size < 100 and obtuse_count(mesh) == 0
+  expect mesh.flaws.all(flaw => {
+    flaw.reason is :sharp_corner(tip) and [Point(0, 0), Point(10, 0)].has(mesh.points[tip])
+  })
+}
+
+test "a thin layer is left with no crowded edge" {
+  coated = shape(box(0, 0, 1, 0.1), lines: [[(0, 0.0999), (1, 0.0999)]])
+  mesh = checked(coated, 25, 200_000, any_size)
+  expect mesh.flaws == [] and mesh.points.size < 50_000 and obtuse_count(mesh) == 0
+}
