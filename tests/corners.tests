@@ -53,3 +53,25 @@ test "up to 30 degrees, only sharp corners leave flaws" {
   mesh = checked(jagged(edit rng), 30, 50_000, any_size)
   expect mesh.flaws.all(flaw => flaw.reason is :sharp_corner(_))
 }
+
+// Returns a spike, a fan of lines from one point, or such a fan whose lines cross there.
+fn pointed(edit rng: random.Rng) -> Domain<Int> {
+  var heading = 360.0 * rng.float(), ends: Corners = []
+  for _ in 0..2 + rng.below(3) {
+    ends.push(polar(0.1 + 0.8 * rng.float(), heading))
+    heading += 40.0 * F64(10).pow(-4.0 * rng.float())
+  }
+
+  match rng.below(3) {
+    0 => shape([(0, 0), ends[0], ends[1]])
+    1 => shape(box(-1, -1, 1, 1), lines: ends.map(end => [(0, 0), end]))
+    else => shape(box(-1, -1, 1, 1), lines: ends.map(((x, y)) => [(-x / 2.0, -y / 2.0), (x, y)]))
+  }
+}
+
+test "up to 30 degrees, refinement at a sharp corner ends by itself" (seed: u32) {
+  var rng = random.new(seed)
+  min_angle = [1e-3, 10.0, 25.0, 30.0][rng.below(4)]
+  mesh = checked(pointed(edit rng), min_angle, 20_000, any_size)
+  expect mesh.points.size < 20_000 and mesh.flaws.all(flaw => flaw.reason is :sharp_corner(_))
+}

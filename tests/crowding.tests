@@ -1,15 +1,11 @@
 // Obtuse angles that face labeled edges.
 
 import trimesh { Domain, Mesh, Point, any_size }
-import ./rules { angle, checked }
+import ./rules { angle, checked, facing_labels }
 import ./shapes { box, shape }
 
 fn obtuse_count(mesh: Mesh<Int>) -> Int {
-  labeled =
-    Set.of(mesh.labeled_edges().flat_map(each => [(each.from, each.to), (each.to, each.from)]))
-  mesh.triangles.flat_map(([a, b, c]) => [(a, b, c), (b, c, a), (c, a, b)]).count(((a, b, tip)) => {
-    labeled.has((a, b)) and angle(mesh.points[tip], mesh.points[a], mesh.points[b]) > 90.000_001
-  })
+  facing_labels(mesh).count(([p, q, tip]) => angle(tip, p, q) > 90.000_001)
 }
 
 fn roof() -> Domain<Int> { shape([(0, 0), (4, 0), (2, 1)]) }

@@ -1,9 +1,11 @@
 // Where the points of a short budget go.
 
 import random
-import trimesh { Domain, Flaw, Mesh, Point }
-import ./rules { checked, circle_center, is_in_way, length, longest_side, smallest_angle }
-import ./shapes { Corners, shape }
+import trimesh { Domain, Flaw, Mesh, Point, any_size }
+import ./rules {
+  angle, checked, circle_center, facing_labels, is_in_way, length, longest_side, smallest_angle,
+}
+import ./shapes { Corners, box, shape }
 
 // The line is less than a millionth from the top side.
 fn hairline(others: [Corners] = []) -> Domain<Int> {
@@ -27,7 +29,32 @@ test "one more point goes to the worst triangle, or to a segment in its way" (se
   (domain, max_points) = (hairline([scribble]), 11 + rng.below(150))
   before = checked(domain, min_angle, max_points, _ => size)
   after = checked(domain, min_angle, max_points + 1, _ => size)
-  expect after.points[..max_points] == before.points
+  expect_worst_mended(before, after, min_angle, size)
+}
+
+test "an edge is only split for being crowded when no triangle is waiting" (seed: u32) {
+  var rng = random.new(seed)
+  path: Corners = List.filled_by(3, _ => (rng.float(), rng.float()))
+  (domain, min_angle) = (shape(box(0, 0, 1, 1), lines: [path]), 25.0 * rng.float())
+  var before = checked(domain, min_angle, 7, any_size)
+  for max_points in 8..40 {
+    after = checked(domain, min_angle, max_points, any_size)
+    if after.points.size < max_points { break }
+    if before.flaws.any(flaw => flaw.reason == :point_budget) {
+      expect_worst_mended(before, after, min_angle, F64.infinity())
+    } else {
+      expect facing_labels(before).any(([p, q, tip]) => {
+        angle(tip, p, q) > 90.0 and angle(after.points[max_points - 1], p, q) > 179.9
+      })
+    }
+
+    before = after
+  }
+}
+
+// `after` has a budget of one more point.
+fn expect_worst_mended(before: Mesh<Int>, after: Mesh<Int>, min_angle: F64, size: F64) {
+  expect after.points[..before.points.size] == before.points
 
   waiting = before.flaws.filter(flaw => flaw.reason == :point_budget)
   misses = waiting.map(flaw => miss(before.corners(flaw.triangle), min_angle, size))

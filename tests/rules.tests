@@ -18,6 +18,7 @@ pub fn checked(
   expect_cover(shape, mesh)
   expect_flaws_listed(mesh, min_angle, size_at)
   expect_reasons_true(shape, mesh, limits)
+  if min_angle > 0.0 and mesh.points.size < max_points { expect_uncrowded(shape, mesh) }
   mesh
 }
 
@@ -54,6 +55,25 @@ fn expect_reasons_true(shape: Domain<Int>, mesh: Mesh<Int>, limits: Limits) {
   }
 }
 
+// Moving a corner by the tolerance has to be enough to make its angle right.
+fn expect_uncrowded(shape: Domain<Int>, mesh: Mesh<Int>) {
+  scale = largest_coordinate(shape)
+  stuck = indivisible_edges(mesh, scale)
+  for [p, q, tip] in facing_labels(mesh) {
+    depth = -angle(tip, p, q).to_radians().cos() * length(tip, p) * length(tip, q) / length(p, q)
+    expect depth <= 1.1e-14 * scale or stuck.has((p, q)) or stuck.has((q, p))
+  }
+}
+
+// Returns the ends of each labeled edge with a corner that faces it, once for each such corner.
+pub fn facing_labels(mesh: Mesh<Int>) -> List<[Point; 3]> {
+  labeled = Set.of(mesh.labeled_edges().map(edge => undirected((edge.from, edge.to))))
+  mesh.triangles
+    .flat_map(([a, b, c]) => [[a, b, c], [b, c, a], [c, a, b]])
+    .filter(([a, b, _]) => labeled.has(undirected((a, b))))
+    .map(([a, b, c]) => [mesh.points[a], mesh.points[b], mesh.points[c]])
+}
+
 fn is_indivisible(corners: [Point; 3], stuck: [(Point, Point)], scale: F64) -> Bool {
   longest_side(corners) < 2.1e-12 * scale
     or is_flat(corners, scale)
@@ -62,19 +82,9 @@ fn is_indivisible(corners: [Point; 3], stuck: [(Point, Point)], scale: F64) -> B
 
 // Returns the edges of the chains that are too short to split, or have a flat triangle beside them.
 fn indivisible_edges(mesh: Mesh<Int>, scale: F64) -> List<(Point, Point)> {
-  labeled = Set.of(mesh.labeled_edges().map(edge => undirected((edge.from, edge.to))))
-  var stuck = List<(Point, Point)>()
-  for triangle, [a, b, c] in mesh.triangles {
-    for side in [(a, b), (b, c), (c, a)] {
-      if not labeled.has(undirected(side)) { continue }
-      (p, q) = (mesh.points[side.0], mesh.points[side.1])
-      if length(p, q) < 1.1e-12 * scale or is_flat(mesh.corners(triangle), scale) {
-        stuck.push((p, q))
-      }
-    }
-  }
-
-  stuck
+  facing_labels(mesh)
+    .filter(([p, q, tip]) => length(p, q) < 1.1e-12 * scale or is_flat([p, q, tip], scale))
+    .map(([p, q, _]) => (p, q))
 }
 
 fn is_flat(corners: [Point; 3], scale: F64) -> Bool {
