@@ -3,7 +3,6 @@
 ## Open questions
 - The spec doesn't say what a triangle's size is. Here it's the longest edge, which may not exceed the wanted size at any of the triangle's corners or at its centroid.
 - The spec doesn't say what happens when the input alone needs more points than the budget. Here the call fails, since any mesh would break rule 1 or rule 3.
-- The spec has crowded segments split "following Ruppert's method", which splits them all first. Here one is split only when it's a side of the worst triangle or in its way, so that a short budget goes to the worst triangles. A finished mesh may therefore have an obtuse angle facing a segment.
 - The spec doesn't say how skinny a sharp corner may leave a triangle. Here there's no floor: with a limit of 30 degrees, a corner of 28 has left a triangle of 8. Refining those further would cost points, and might not end.
 - The spec doesn't say what happens to details that are near the limit of floats. Where several points or sides are within about ten tolerances (see below) of each other, joining them can get a valid shape refused, or make a chain visit a point twice. Taking every point literally would instead refuse a line that rounding has put just beyond a side.
 
@@ -13,13 +12,16 @@
 3. The mesh never has more points than my budget.
 4. The triangles cover my shape exactly once: none is flat or inside out, none overlaps another or lies in a hole, and neighbors meet along whole edges.
 5. A shape that can't be meshed is refused with the place that's wrong. No input hangs or crashes my program.
+6. If I ask for an angle above 0 and the mesh has points to spare, no obtuse angle faces a labeled edge that floats could divide.
+7. The worst triangle is mended first. An edge is split only for being crowded when no poor triangle is left that could be mended.
 
 ## Other rules
 - The tolerance is 1e-14 of the largest coordinate. Input points that close to each other become one.
 - A side bends to go through a point that's within the tolerance of where I drew it, and a line through one that's within twice that, unless a point that just misses hides it. A segment that has bent also takes in a point within a tenth of the tolerance of its new course, and those bends can add up.
 - The largest coordinate has to be from 1e-50 to 1e50, so that measuring a triangle can't overflow or underflow.
 - A triangle meets a limit if it's within one part in 10^12 of it. Rounding adds up to about 1e-13 degrees, which only shows at tiny angles.
-- The worst triangle is the one that misses a limit by the largest factor, taking angles by their sines and counting none of the limit beyond 30 degrees. A hairline gap between two long segments has very skinny triangles, so it can use up the budget unless `min_angle` is 0.
+- The worst triangle is the one that misses a limit by the largest factor, taking angles by their sines and counting none of the limit beyond 30 degrees. A hairline gap between two long segments has very skinny triangles and crowded edges, so it can use up the budget unless `min_angle` is 0.
+- An angle that faces a labeled edge is right but for rounding if its corner is no more than the tolerance inside the circle that has the edge as its diameter. Where the corner is only a few tolerances from an end of the edge, that can be many degrees.
 - A hole may not share part of a side with the outline or another hole, since no triangle could carry that segment. Nor may it lie in another hole.
 - A ring may double back to make a slit with the domain on both sides, but not along the boundary. It may not go around any place twice.
 - A repeated point makes a segment of no length, whose chain is one point.

@@ -136,6 +136,6 @@ pub fn generate<Label: Owned + Copy>(
   if not 0.0 <= limits.min_angle <= 60.0 { fail :bad_angle(limits.min_angle) }
   var layout = Layout.of(Sketch.of(shape), limits.max_points)
   carve(edit layout)
-  refined = refine(layout, limits.min_sine(), size_at)
+  refined = refine(layout, limits, size_at)
   finish(refined, shape.segments(), limits, size_at)
 }

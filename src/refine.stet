@@ -3,14 +3,15 @@
 // circumcenter, unless that would crowd an edge, in which case the edge is split instead.
 //
 // Ruppert splits every crowded edge before he looks at a triangle. But along a hairline gap that
-// can take the whole budget, and leave the rest of the shape as it was.
+// can take the whole budget, and leave the rest of the shape as it was. So here an edge that's in
+// no poor triangle's way has to wait until there's none left to mend.
 
 import ./constrain { Layout }
 import ./corners { Spans }
 import ./geometry { Point, centroid, circumcenter }
 import ./mesh { Reason }
 import ./problem { Problem }
-import ./quality { Quality }
+import ./quality { Limits, Quality }
 import ./triangulation { Cavity, edges_of, frame_size }
 
 // Nothing is divided that's smaller than this many times the layout's tolerance, since rounding
@@ -23,6 +24,7 @@ type Task { urgency: F64, triangle: Size, version: Size }
 pub type Refiner {
   pub readonly layout: Layout,
   min_sine: F64,
+  do_angles_matter: Bool,  // The sine can't say, since that of a tiny angle underflows.
   spans: Spans = Spans.new(),
 
   // The wanted size at each vertex. The frame is outside the domain, so the caller isn't asked.
@@ -30,10 +32,11 @@ pub type Refiner {
   versions: List<Size> = [],  // For each triangle, how many vertices there were when it was made.
   poor: Heap<Task> = Heap(),
   set_aside: Map<Size, Task> = Map(),  // The triangles that floats couldn't divide when last tried.
+  crowded: Deque<Size> = Deque(),      // Half-edges that were crowded when they were queued.
 }
 
 // Adds points until nothing is left to mend, or the budget is spent.
-pub fn refine(take layout: Layout, min_sine: F64, size_at: pure fn(Point) -> F64) -> Refiner
+pub fn refine(take layout: Layout, limits: Limits, size_at: pure fn(Point) -> F64) -> Refiner
     fails Problem {
   claim if fails {
     fails :bad_size(at, size) and identical(size, size_at(at)) and not size > 0.0
@@ -45,9 +48,15 @@ pub fn refine(take layout: Layout, min_sine: F64, size_at: pure fn(Point) -> F64
   }
 
   var changed = List.filled_by(layout.mesh.triangle_count(), triangle => Size(triangle))
-  var refiner = Refiner { layout, min_sine }
+  var refiner = Refiner {
+    layout,
+    min_sine: limits.min_sine(),
+    do_angles_matter: limits.min_angle > 0.0,
+  }
+
   loop {
     refiner.inspect(changed, size_at)
+    if refiner.do_angles_matter { refiner.queue_crowded(changed) }
     if not refiner.layout.has_room() { break }
     cavity = refiner.next_cavity() else break
     if cavity.split is some(edge) { refiner.spans.record_split(refiner.layout.mesh, edge) }
@@ -68,6 +77,18 @@ fn Refiner.inspect(edit self, triangles: [Size], size_at: pure fn(Point) -> F64)
     if quality.is_poor(@min_sine) and @excusing_corner(triangle, quality) is none {
       task = Task { urgency: quality.urgency(@min_sine), triangle, version: mesh.points.size }
       @poor.push(task, is_more_urgent)
+    }
+  }
+}
+
+// Looks from both sides, since an edge may have been passed over for a flat triangle that's gone.
+fn Refiner.queue_crowded(edit self, triangles: [Size]) {
+  for triangle in triangles {
+    for edge in edges_of(triangle) {
+      if not @layout.mesh.is_fixed(edge) { continue }
+      for side in [some(edge), @layout.mesh.edges[edge].twin] {
+        if side is some(half) and @is_crowded(half) { @crowded.push_back(half) }
+      }
     }
   }
 }
@@ -106,7 +127,15 @@ fn Refiner.next_cavity(edit self) -> Cavity? {
 
   // Later points may have cleared the way for a triangle that was set aside.
   for _, task in replace(edit @set_aside, Map()) { @poor.push(task, is_more_urgent) }
-  @next_in_queue()
+  @next_in_queue() else @next_crowded()
+}
+
+fn Refiner.next_crowded(edit self) -> Cavity? {
+  while @crowded.pop_front() is some(edge) {
+    if @is_crowded(edge) and @plan_split(edge) is some(cavity) { return cavity }
+  }
+
+  none
 }
 
 // A task stays queued while it's tried, since splitting an edge may leave its triangle as it was.
