@@ -33,6 +33,9 @@ pub type Refiner {
   poor: Heap<Task> = Heap(),
   set_aside: Map<Size, Task> = Map(),  // The triangles that floats couldn't divide when last tried.
   crowded: Deque<Size> = Deque(),      // Half-edges that were crowded when they were queued.
+
+  // For a triangle beside a fixed edge, the ones set aside which that edge may be holding up.
+  held_up: Map<Size, Set<Size>> = Map(),
 }
 
 // Adds points until nothing is left to mend, or the budget is spent.
@@ -56,7 +59,11 @@ pub fn refine(take layout: Layout, limits: Limits, size_at: pure fn(Point) -> F6
 
   loop {
     refiner.inspect(changed, size_at)
-    if refiner.do_angles_matter { refiner.queue_crowded(changed) }
+    if refiner.do_angles_matter {
+      refiner.queue_crowded(changed)
+      refiner.queue_held_up(changed)
+    }
+
     if not refiner.layout.has_room() { break }
     cavity = refiner.next_cavity() else break
     if cavity.split is some(edge) { refiner.spans.record_split(refiner.layout.mesh, edge) }
@@ -86,10 +93,29 @@ fn Refiner.queue_crowded(edit self, triangles: [Size]) {
   for triangle in triangles {
     for edge in edges_of(triangle) {
       if not @layout.mesh.is_fixed(edge) { continue }
-      for side in [some(edge), @layout.mesh.edges[edge].twin] {
-        if side is some(half) and @is_crowded(half) { @crowded.push_back(half) }
+      for half in @layout.mesh.halves(edge) {
+        if @is_crowded(half) { @crowded.push_back(half) }
       }
     }
+  }
+}
+
+// A triangle whose way has been cleared goes before any crowded edge. Trying all those that are set
+// aside before each of the edges would take quadratic time.
+fn Refiner.queue_held_up(edit self, changed: [Size]) {
+  for triangle in changed {
+    waiting = @held_up.swap_remove(triangle) else continue
+    for each in waiting {
+      if @set_aside.get(each) is some(task) { @poor.push(task, is_more_urgent) }
+    }
+  }
+}
+
+fn Refiner.watch_obstacles(edit self, triangle: Size) {
+  var edges = @obstacles(triangle)
+  for edge in edges_of(triangle) { edges.extend(@layout.mesh.halves(edge)) }
+  for edge in edges {
+    if @layout.mesh.is_fixed(edge) { @held_up.get_or_insert(edge / 3, Set()).add(triangle) }
   }
 }
 
@@ -123,11 +149,11 @@ fn Refiner.is_crowded(self, edge: Size) -> Bool {
 
 // Chooses the next point, or returns none if there's nothing more that a point would mend.
 fn Refiner.next_cavity(edit self) -> Cavity? {
-  if @next_in_queue() is some(cavity) { return cavity }
+  if (@next_in_queue() else @next_crowded()) is some(cavity) { return cavity }
 
   // Later points may have cleared the way for a triangle that was set aside.
   for _, task in replace(edit @set_aside, Map()) { @poor.push(task, is_more_urgent) }
-  @next_in_queue() else @next_crowded()
+  @next_in_queue()
 }
 
 fn Refiner.next_crowded(edit self) -> Cavity? {
@@ -144,6 +170,7 @@ fn Refiner.next_in_queue(edit self) -> Cavity? {
     if task.version == @versions[task.triangle] {
       if @plan_mend(task.triangle) is some(cavity) { return cavity }
       @set_aside[task.triangle] = task
+      if @do_angles_matter { @watch_obstacles(task.triangle) }
     }
 
     @poor.pop(is_more_urgent)

@@ -66,6 +66,11 @@ pub fn Triangulation.apex(self, edge: Size) -> Size { @from(previous(edge)) }
 
 pub fn Triangulation.is_fixed(self, edge: Size) -> Bool { @edges[edge].segment is not none }
 
+// Returns the half-edge, and its twin if it has one.
+pub fn Triangulation.halves(self, edge: Size) -> List<Size> {
+  if @edges[edge].twin is some(twin) { [edge, twin] } else { [edge] }
+}
+
 pub fn Triangulation.ends(self, edge: Size) -> (Point, Point) {
   (@points[@from(edge)], @points[@to(edge)])
 }

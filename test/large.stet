@@ -47,6 +47,12 @@ fn main() {
 
   layers = List.filled_by(30, i => 0.01 * spread(i, 30)).map(y => line(Point(-1, y), Point(1, y)))
   run_in_any_order("layers between two finely drawn beds", plate, beds + layers)
+
+  // Thousands of triangles are set aside in the speck, before the film's crowded edges are split.
+  speck = List.filled_by(20_000, i => Point(3e-14 * F64(i % 200), 1e-13 * F64(i / 200)))
+  film = line(Point(-1, 1.0 - 2.5e-5), Point(1, 1.0 - 2.5e-5))
+  specked = Domain { outline: plate, lines: speck.map(dot => line(dot, dot)) + [film] }
+  run("a thin film, and a speck that floats can't divide", specked, 9, has_speck: true)
 }
 
 // The order in which a caller lists the lines mustn't decide whether the call is quick.
@@ -56,11 +62,14 @@ fn run_in_any_order(name: Str, outline: [Side<Int>], lines: [Line<Int>]) {
 }
 
 // The limit is ten times what the slowest shape needs.
-fn run(name: Str, shape: Domain<Int>, size: F64) {
-  tasks.isolated(limits: tasks.Limits { cpu: :total(60s) }, () => mesh_once(name, shape, size))
+fn run(name: Str, shape: Domain<Int>, size: F64, has_speck: Bool = false) {
+  tasks.isolated(
+    limits: tasks.Limits { cpu: :total(60s) },
+    () => mesh_once(name, shape, size, has_speck),
+  )
 }
 
-fn mesh_once(name: Str, shape: Domain<Int>, size: F64) {
+fn mesh_once(name: Str, shape: Domain<Int>, size: F64, has_speck: Bool) {
   start = Clock.monotonic()
   mesh = trimesh.generate(shape, Limits { min_angle: 28, max_points: 2_000_000 }, _ => size)
   Console.print("{name}: {mesh.points.size} points in {Clock.monotonic() - start}")
@@ -68,9 +77,10 @@ fn mesh_once(name: Str, shape: Domain<Int>, size: F64) {
   // By Euler's formula, the points and the boundary fix the number of triangles.
   boundary = mesh.labeled_edges().count(edge => edge.label == 0)
   is_whole = mesh.triangles.size == 2 * mesh.points.size - boundary + 2 * shape.holes.size - 2
-  if not is_whole or mesh.flaws.any(flaw => flaw.reason is not :sharp_corner(_)) {
-    fail WrongMesh { name }
-  }
+  is_done = mesh.flaws.all(
+    flaw => flaw.reason is :sharp_corner(_) or (has_speck and flaw.reason is :precision)
+  )
+  if not (is_whole and is_done) { fail WrongMesh { name } }
 }
 
 // Returns the middle of one of `count` equal parts of the range from -1 to 1.

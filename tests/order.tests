@@ -52,6 +52,23 @@ test "an edge is only split for being crowded when no triangle is waiting" (seed
   }
 }
 
+test "a triangle whose way has been cleared goes before a crowded edge" {
+  path: Corners = [
+    (0.5000003, 0.50000000000001),
+    (0.5, 0.5),
+    (0.5000004, 0.50000000000001),
+    (0.5, 0.50000000000006),
+    (0.5000002, 0.50000000000001),
+  ]
+
+  domain = shape(box(-1, -1, 1, 1), lines: [path])
+  meshes = List.filled_by(180, extra => checked(domain, 5, 20 + extra, any_size))
+  for at, before in meshes[..179] {
+    waiting = before.flaws.filter(flaw => flaw.reason == :point_budget)
+    expect waiting.is_empty() or waiting.any(flaw => is_for(before, flaw, meshes[at + 1]))
+  }
+}
+
 // `after` has a budget of one more point.
 fn expect_worst_mended(before: Mesh<Int>, after: Mesh<Int>, min_angle: F64, size: F64) {
   expect after.points[..before.points.size] == before.points
