@@ -2,7 +2,7 @@
 
 import random
 import trimesh { Domain, Point, any_size }
-import ./rules { checked }
+import ./rules { checked, smallest_angle }
 import ./shapes { Corners, box, polar, shape }
 
 // Two lines of different lengths, which meet at the origin.
@@ -74,4 +74,12 @@ test "up to 30 degrees, refinement at a sharp corner ends by itself" (seed: u32)
   min_angle = [1e-3, 10.0, 25.0, 30.0][rng.below(4)]
   mesh = checked(pointed(edit rng), min_angle, 20_000, any_size)
   expect mesh.points.size < 20_000 and mesh.flaws.all(flaw => flaw.reason is :sharp_corner(_))
+}
+
+// The corner is of 23.199 degrees.
+test "a corner doesn't excuse a triangle that's far skinnier than it is" {
+  mesh = checked(shape(box(0, 0, 10, 10), lines: [[(3, 0), (0, 7), (10, 8)]]), 28, 2000, any_size)
+  tip = mesh.points.find(Point(0, 7)) else panic("the corner is kept")
+  expect mesh.points.size < 200 and mesh.flaws.all(flaw => flaw.reason == :sharp_corner(tip))
+  for at in 0..mesh.triangles.size { expect smallest_angle(mesh.corners(at)) >= 11.59 }
 }
