@@ -45,7 +45,7 @@ fn expect_reasons_true(shape: Domain<Int>, mesh: Mesh<Int>, limits: Limits) {
     match flaw.reason {
       :sharp_corner(corner) => {
         expect not flaw.is_too_large and spans_corner(mesh, flaw.triangle, corner, limits.min_angle)
-        expect is_drawn_sharp(segments, mesh, flaw.triangle, corner, limits.min_angle)
+        expect is_drawn_sharp(segments, mesh, flaw.triangle, corner, limits.min_angle, scale)
       }
       :point_budget => { expect mesh.points.size == limits.max_points }
       :precision => {
@@ -109,38 +109,44 @@ pub fn circle_center(corners: [Point; 3]) -> Point {
 }
 
 // Says whether a side of the triangle joins two segments that meet at the corner at under the
-// angle.
+// angle, and at no more than twice the triangle's own.
 fn spans_corner(mesh: Mesh<Int>, triangle: Int, corner: Int, min_angle: F64) -> Bool {
   meeting = mesh.chains.filter(chain => chain.points.has(corner))
+  widest = min(min_angle, 2.0 * smallest_angle(mesh.corners(triangle)) + 1e-12)
   [a, b, c] = mesh.triangles[triangle]
   [[a, b], [b, c], [c, a]].any(
     side => side.all(end => end != corner and meeting.any(chain => chain.points.has(end)))
       and meeting.any(chain => side.count(end => chain.points.has(end)) == 1)
-      and angle(mesh.points[corner], mesh.points[side[0]], mesh.points[side[1]]) < min_angle
+      and angle(mesh.points[corner], mesh.points[side[0]], mesh.points[side[1]]) < widest
   )
 }
 
-// Says whether the caller drew two segments from the corner to the triangle at under the angle.
-// Bending can take a few degrees off the angle between them, close to the corner.
+// Says the same of two segments as the caller drew them. Bending can take a few degrees off the
+// angle between them, close to the corner.
 fn is_drawn_sharp(
   segments: [Segment<Int>],
   mesh: Mesh<Int>,
   triangle: Int,
   corner: Int,
   min_angle: F64,
+  scale: F64,
 ) -> Bool {
-  var ways = List<(Int, Point)>()
+  var ways = List<(Int, Int, Point)>()
   for index, chain in mesh.chains {
     start = chain.points.find(corner) else continue
     way = segments[index].to - segments[index].from
     for at, point in chain.points {
       if point != corner and mesh.triangles[triangle].has(point) {
-        ways.push((index, if at > start { way } else { way * -1 }))
+        ways.push((index, point, if at > start { way } else { way * -1 }))
       }
     }
   }
 
-  ways.any(((i, u)) => ways.any(((j, v)) => i != j and angle(Point(0, 0), u, v) < min_angle + 5.0))
+  smallest = smallest_angle(mesh.corners(triangle))
+  ways.any(((i, a, u)) => ways.any(((j, b, v)) => {
+    bend = (1e-13 * scale / length(mesh.points[corner], mesh.points[a])).to_degrees()
+    i != j and a != b and angle(Point(0, 0), u, v) < min(min_angle + 5.0, 2.0 * smallest + bend)
+  }))
 }
 
 fn expect_chains(shape: Domain<Int>, mesh: Mesh<Int>) {
