@@ -3,7 +3,6 @@
 ## Open questions
 - The spec doesn't say what a triangle's size is. Here it's the longest edge, which may not exceed the wanted size at any of the triangle's corners or at its centroid.
 - The spec doesn't say what happens when the input alone needs more points than the budget. Here the call fails, since any mesh would break rule 1 or rule 3.
-- The spec doesn't say how skinny a sharp corner may leave a triangle. Here there's no floor: with a limit of 30 degrees, a corner of 28 has left a triangle of 8. Refining those further would cost points, and might not end.
 - The spec doesn't say what happens to details that are near the limit of floats. Where several points or sides are within about ten tolerances (see below) of each other, joining them can get a valid shape refused, or make a chain visit a point twice. Taking every point literally would instead refuse a line that rounding has put just beyond a side.
 
 ## Rules that must always hold
@@ -14,6 +13,7 @@
 5. A shape that can't be meshed is refused with the place that's wrong. No input hangs or crashes my program.
 6. If I ask for an angle above 0 and the mesh has points to spare, no obtuse angle faces a labeled edge that floats could divide.
 7. The worst triangle is mended first. An edge is split only for being crowded when no poor triangle is left that could be mended.
+8. A triangle that's blamed on a sharp corner has no angle under half of that corner's, give or take rounding. Refinement at a sharp corner ends by itself at limits up to 30 degrees.
 
 ## Other rules
 - The tolerance is 1e-14 of the largest coordinate. Input points that close to each other become one.

@@ -3,6 +3,9 @@
 // Where two segments meet at a small angle, each midpoint on one crowds the other, without end. So
 // both are split at the same distances from the corner (Ruppert's concentric shells), and a skinny
 // triangle whose shortest side joins two such points is left alone (Miller, Pav and Walkington).
+//
+// That's unless its angle is under half of the corner's. Its circumradius is then more than the
+// shell's radius, so mending it doesn't lead to ever smaller triangles.
 
 import ./geometry { Point, shortest_side }
 import ./triangulation { Triangulation, next, previous }
@@ -83,6 +86,12 @@ pub fn Spans.sharp_corner(self, mesh: Triangulation, triangle: Size, min_sine: F
   (from, to) = mesh.ends(base)
   tip = mesh.points[corner]
   is_on_one_shell = (tip.distance(from) - tip.distance(to)).abs() < shell_width * from.distance(to)
-  is_sharp = not tip.crowds(from, to) and tip.sine_between(from, to) < min_sine
-  if is_on_one_shell and is_sharp { corner } else { none }
+  corner_sine = tip.sine_between(from, to)
+  own_sine = mesh.points[mesh.apex(base)].sine_between(from, to)
+  is_sharp = not tip.crowds(from, to) and corner_sine < min_sine
+  if is_on_one_shell and is_sharp and own_sine.asin() >= corner_sine.asin() / 2.0 {
+    corner
+  } else {
+    none
+  }
 }

@@ -12,7 +12,9 @@ pub data Edge<Label: Owned + Copy> { from: Int, to: Int, label: Label }
 
 // Why a triangle was left as it is.
 pub type Reason =
-  | sharp_corner(Int)  // Two segments meet at this point of the mesh, at less than `min_angle`.
+  // Two segments meet at this point of the mesh, at less than `min_angle`. The triangle has no
+  // angle under half of theirs.
+  | sharp_corner(Int)
   | point_budget  // The mesh has `max_points` points.
   | precision  // The triangle, or an edge in its way, is too small or flat to divide with floats.
 
