@@ -111,11 +111,15 @@ fn Refiner.queue_held_up(edit self, changed: [Size]) {
   }
 }
 
+// Notes just the edges that a triangle is waiting for, as a flat one's cavity can touch thousands.
 fn Refiner.watch_obstacles(edit self, triangle: Size) {
-  var edges = @obstacles(triangle)
-  for edge in edges_of(triangle) { edges.extend(@layout.mesh.halves(edge)) }
-  for edge in edges {
-    if @layout.mesh.is_fixed(edge) { @held_up.get_or_insert(edge / 3, Set()).add(triangle) }
+  var edges = edges_of(triangle).filter(edge => @is_crowded(edge))
+  if @center_cavity(triangle) is some(cavity) {
+    edges.append(cavity.rim.filter(edge => @is_in_way(edge, cavity.point)))
+  }
+
+  for half in edges.flat_map(edge => @layout.mesh.halves(edge)) {
+    @held_up.get_or_insert(half / 3, Set()).add(triangle)
   }
 }
 
@@ -185,18 +189,21 @@ fn Refiner.plan_mend(self, triangle: Size) -> Cavity? {
   }
 
   cavity = try @center_cavity(triangle)
-  mesh = @layout.mesh
-  center = cavity.point
   var is_clear = true
   for edge in cavity.rim {
-    (from, to) = mesh.ends(edge)
-    if mesh.is_fixed(edge) and (center.crowds(from, to) or mesh.side(edge, center) <= 0) {
+    if @is_in_way(edge, cavity.point) {
       if @plan_split(edge) is some(instead) { return instead }
       is_clear = false
     }
   }
 
-  if is_clear and mesh.can_fill(cavity) { cavity } else { none }
+  if is_clear and @layout.mesh.can_fill(cavity) { cavity } else { none }
+}
+
+fn Refiner.is_in_way(self, edge: Size, center: Point) -> Bool {
+  mesh = @layout.mesh
+  (from, to) = mesh.ends(edge)
+  mesh.is_fixed(edge) and (center.crowds(from, to) or mesh.side(edge, center) <= 0)
 }
 
 // Returns the cavity of a triangle's circumcenter, or none if it's too small or flat to have one.

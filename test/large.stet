@@ -53,6 +53,23 @@ fn main() {
   film = line(Point(-1, 1.0 - 2.5e-5), Point(1, 1.0 - 2.5e-5))
   specked = Domain { outline: plate, lines: speck.map(dot => line(dot, dot)) + [film] }
   run("a thin film, and a speck that floats can't divide", specked, 9, has_speck: true)
+
+  tasks.isolated(limits: tasks.Limits { cpu: :total(60s) }, () => mesh_sheaf(plate))
+}
+
+// These lines all but coincide, so thousands of flat triangles between them are set aside.
+fn mesh_sheaf(outline: [Side<Int>]) {
+  lines = [
+    Point(-0.19599027917950101, -0.33435647907346805),
+    Point(-0.11686558946754629, -0.22623060288413804),
+    Point(-0.2158565610893376, -0.36150425236557404),
+    Point(-0.021654731492812745, -0.09612257366203006),
+  ].map(end => line(Point(0.06284390317037265, 0.019346933302211468), end))
+
+  start = Clock.monotonic()
+  limits = Limits { min_angle: 20, max_points: 30_000 }
+  mesh = trimesh.generate(Domain { outline, lines }, limits, _ => 0.2)
+  Console.print("a sheaf of lines: {mesh.points.size} points in {Clock.monotonic() - start}")
 }
 
 // The order in which a caller lists the lines mustn't decide whether the call is quick.
