@@ -28,3 +28,9 @@ test "a triangle that can't be measured doesn't meet the limits" {
   expect not at_least(20).are_met_by([Point(0, 0), Point(3, 0), corner], any_size)
   expect not at_least(F64.nan()).are_met_by(right_triangle, any_size)
 }
+
+test "no triangle meets an impossible angle" {
+  corners = [Point(0, 0), Point(1, 0), Point(0, 1)]
+  expect at_least(each(0.0, 44.0)).are_met_by(corners, any_size)
+  expect not at_least(each(46.0, 170.0, 200.0, -10.0)).are_met_by(corners, any_size)
+}
