@@ -22,7 +22,8 @@ pub fn Limits.min_sine(self) -> F64 { @min_angle.to_radians().sin() * (1.0 - sla
 
 // Says whether a triangle has the minimum angle and the wanted size.
 pub fn Limits.are_met_by(self, corners: [Point; 3], size_at: pure fn(Point) -> F64) -> Bool {
-  claim result == (has_angle(corners, @min_angle) and has_size(corners, size_at))
+  claim result
+    == (0.0 <= @min_angle <= 60.0 and has_angle(corners, @min_angle) and has_size(corners, size_at))
 
   not Quality.measure(corners, size_at).is_poor(@min_sine())
 }
