@@ -133,7 +133,7 @@ pub fn generate<Label: Owned + Copy>(
     any segment in shape.segments() { segment.id == id and not is_finite(segment) }
   }
 
-  if not 0.0 <= limits.min_angle <= 60.0 { fail :bad_angle(limits.min_angle) }
+  if not quality.is_valid_angle(limits.min_angle) { fail :bad_angle(limits.min_angle) }
   var layout = Layout.of(Sketch.of(shape), limits.max_points)
   carve(edit layout)
   refined = refine(layout, limits, size_at)

@@ -18,14 +18,17 @@ pub data Limits {
   max_points: Size,  // This includes the input's own points.
 }
 
+pub fn is_valid_angle(degrees: F64) -> Bool { 0.0 <= degrees <= 60.0 }
+
 pub fn Limits.min_sine(self) -> F64 { @min_angle.to_radians().sin() * (1.0 - slack) }
 
-// Says whether a triangle has the minimum angle and the wanted size.
+// Says whether a triangle has the minimum angle and the wanted size. None has an angle that
+// `generate` would refuse.
 pub fn Limits.are_met_by(self, corners: [Point; 3], size_at: pure fn(Point) -> F64) -> Bool {
   claim result
     == (0.0 <= @min_angle <= 60.0 and has_angle(corners, @min_angle) and has_size(corners, size_at))
 
-  not Quality.measure(corners, size_at).is_poor(@min_sine())
+  is_valid_angle(@min_angle) and not Quality.measure(corners, size_at).is_poor(@min_sine())
 }
 
 pub data Quality {
