@@ -56,6 +56,11 @@ test "a triangle that can be mended at a second try" {
   try_grazing(3067815246)
 }
 
+test "a crowded edge that can be split once the flat triangle behind it is gone" {
+  try_retracing(412)
+  try_star(535)
+}
+
 test "an edge that can only be split at its middle" {
   for seed in [316, 384738499] { try_star(seed) }
   for seed in [459, 3691192774] { try_scribble(seed) }
