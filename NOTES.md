@@ -1,9 +1,7 @@
 # Notes
 
 ## Open questions
-- The spec doesn't say what a triangle's size is. Here it's the longest edge, which may not exceed the wanted size at any of the triangle's corners or at its centroid.
-- The spec doesn't say what happens when the input alone needs more points than the budget. Here the call fails, since any mesh would break rule 1 or rule 3.
-- The spec doesn't say what happens to details that are near the limit of floats. Where several points or sides are within about ten tolerances (see below) of each other, joining them can get a valid shape refused, or make a chain visit a point twice. Taking every point literally would instead refuse a line that rounding has put just beyond a side.
+- Does rule 8 ask refinement to end in a wedge that's near the limit of floats for much of its length, such as one of several lines that leave a point within 1e-7 degrees of each other? Here it's taken not to, and such a wedge can use up the budget.
 
 ## Rules that must always hold
 1. Every segment that I give comes back as an unbroken chain of mesh edges, with its label.
@@ -16,11 +14,14 @@
 8. A triangle that's blamed on a sharp corner has no angle under half of that corner's, give or take rounding. Refinement at a sharp corner ends by itself at limits up to 30 degrees.
 
 ## Other rules
+- A triangle's size is its longest edge, which may not exceed the wanted size at any of its corners or at its centroid.
+- If the input alone needs more points than the budget, the call fails.
 - The tolerance is 1e-14 of the largest coordinate. Input points that close to each other become one.
+- Where several points or sides are within about ten tolerances of each other, a valid shape may be refused, or a chain may visit a point twice.
 - A side bends to go through a point that's within the tolerance of where I drew it, and a line through one that's within twice that, unless a point that just misses hides it. A segment that has bent also takes in a point within a tenth of the tolerance of its new course, and those bends can add up.
 - The largest coordinate has to be from 1e-50 to 1e50, so that measuring a triangle can't overflow or underflow.
 - A triangle meets a limit if it's within one part in 10^12 of it. Rounding adds up to about 1e-13 degrees, which only shows at tiny angles.
-- The worst triangle is the one that misses a limit by the largest factor, taking angles by their sines and counting none of the limit beyond 30 degrees. A hairline gap between two long segments has very skinny triangles and crowded edges, so it can use up the budget unless `min_angle` is 0.
+- The worst triangle is the one that misses a limit by the largest factor, taking angles by their sines and counting none of the limit beyond 30 degrees.
 - An angle that faces a labeled edge is right but for rounding if its corner is no more than the tolerance inside the circle that has the edge as its diameter. Where the corner is only a few tolerances from an end of the edge, that can be many degrees.
 - A hole may not share part of a side with the outline or another hole, since no triangle could carry that segment. Nor may it lie in another hole.
 - A ring may double back to make a slit with the domain on both sides, but not along the boundary. It may not go around any place twice.

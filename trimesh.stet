@@ -43,6 +43,9 @@ pub fn any_size(_point: Point) -> F64 { F64.infinity() }
 // Meshes the shape. `size_at` gives the longest edge that's wanted at a place, which has to be
 // positive. A triangle is held to the least of the sizes at its corners and its centroid.
 //
+// If `min_angle` is above 0 and there are points to spare, no obtuse angle faces a labeled edge
+// that floats could divide.
+//
 // Running out of points isn't a failure, so look at the mesh's `flaws`.
 pub fn generate<Label: Owned + Copy>(
   shape: Domain<Label>,
