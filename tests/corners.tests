@@ -70,11 +70,27 @@ fn pointed(edit rng: random.Rng) -> Domain<Int> {
 }
 
 test "up to 30 degrees, refinement at a sharp corner ends by itself" (seed: u32) {
+  try_pointed(seed)
+}
+
+test "three lines whose crossings are rounded apart" { try_pointed(3516217412) }
+
+fn try_pointed(seed: Int) {
   var rng = random.new(seed)
   min_angle = [1e-3, 10.0, 25.0, 30.0][rng.below(4)]
-  mesh = checked(pointed(edit rng), min_angle, 20_000, any_size)
-  expect mesh.points.size < 20_000 and mesh.flaws.all(flaw => flaw.reason is :sharp_corner(_))
+  domain = pointed(edit rng)
+  mesh = checked(domain, min_angle, 20_000, any_size)
+  expect mesh.points.size < 20_000
+
+  // Rounding can make several crossings of one, and floats can't divide what's between them.
+  is_knotted = checked(domain, 0, 99, any_size).points.count(is_at_origin) > 1
+  for flaw in mesh.flaws {
+    expect flaw.reason is :sharp_corner(_)
+      or (is_knotted and mesh.corners(flaw.triangle).any(is_at_origin))
+  }
 }
+
+fn is_at_origin(point: Point) -> Bool { point.x.hypot(point.y) < 1e-10 }
 
 // The corner is of 23.199 degrees.
 test "a corner doesn't excuse a triangle that's far skinnier than it is" {
