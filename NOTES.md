@@ -1,20 +1,21 @@
 # Notes
 
 ## Open questions
-- Does rule 8 ask refinement to end in a wedge that's near the limit of floats for much of its length, such as one of several lines that leave a point within 1e-7 degrees of each other? Here it's taken not to, and such a wedge can use up the budget.
+- May a program that takes a Mesh apart by a pattern of all four of its old fields have to add `..`? Here it's taken that it may, since every mesh has to list its regions. No other type gains a field or a case, which is why markers have a call and a type of refusal of their own.
 
 ## Rules that must always hold
 1. Every segment that I give comes back as an unbroken chain of mesh edges, with its label.
-2. Every triangle meets my angle and my size, or is listed with a reason that's true.
+2. Every triangle meets my angle, my sizing function and its region's size, or is listed with a reason that's true.
 3. The mesh never has more points than my budget.
 4. The triangles cover my shape exactly once: none is flat or inside out, none overlaps another or lies in a hole, and neighbors meet along whole edges.
 5. A shape that can't be meshed is refused with the place that's wrong. No input hangs or crashes my program.
 6. If I ask for an angle above 0 and the mesh has points to spare, no obtuse angle faces a labeled edge that floats could divide.
 7. The worst triangle is mended first. An edge is split only for being crowded when no poor triangle is left that could be mended.
-8. A triangle that's blamed on a sharp corner has no angle under half of that corner's, give or take rounding. Refinement at a sharp corner ends by itself at limits up to 30 degrees.
+8. A triangle that's blamed on a sharp corner has no angle under half of that corner's, give or take rounding. Refinement at a sharp corner ends by itself at limits up to 30 degrees. But a wedge that's near the limit of floats for much of its length may use up the budget.
+9. Every triangle is in exactly one region, and has the material of the marker in that region, or none if there's no marker. That's so even when the budget runs out.
 
 ## Other rules
-- A triangle's size is its longest edge, which may not exceed the wanted size at any of its corners or at its centroid.
+- A triangle's size is its longest edge, which may not exceed the wanted size at any of its corners or at its centroid, nor its own region's size. A neighboring region's never counts.
 - If the input alone needs more points than the budget, the call fails.
 - The tolerance is 1e-14 of the largest coordinate. Input points that close to each other become one.
 - Where several points or sides are within about ten tolerances of each other, a valid shape may be refused, or a chain may visit a point twice.
@@ -29,3 +30,9 @@
 - Where segments overlap, an edge is in the chain of each.
 - The sizing function is only called for places in the domain or, to within rounding, on its sides. It may return infinity.
 - The same input always gives the same mesh. Its points aren't in the input's order, so find yours at the ends of the chains.
+- Two triangles are in the same region if one can be reached from the other by crossing only unlabeled edges.
+- Marked regions come first, in their markers' order. The order of the others, and every region's area, depend only on the shape.
+- Markers without sizes change no point, triangle, chain or flaw.
+- Each labeled edge has the triangles on its left and right, looking along its own segment, or none for a side that's outside the shape.
+- The angle, the shape and the budget are judged before any marker, and the sizing function after them all. The earliest wrong marker is named, for the first of these that applies: its place isn't finite, its size isn't positive, it's on a segment, it's outside, or an earlier marker is in its region.
+- A marker is on a segment if it's on it as I drew it, or within eight tolerances of it as it has bent, even from outside the shape. A segment of no length is no obstacle.
