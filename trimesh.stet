@@ -10,8 +10,8 @@ import ./src/geometry
 import ./src/mesh
 import ./src/problem
 import ./src/promises {
-  follows_edges, has_angle, has_size, is_beyond_floats, is_finite, is_sealed, runs_along,
-  turns_left,
+  are_beside, follows_edges, has_angle, has_size, is_beyond_floats, is_finite, is_sealed,
+  runs_along, turns_left,
 }
 import ./src/quality
 import ./src/refine { refine }
@@ -27,6 +27,7 @@ pub type Feature = domain.Feature
 pub type Mesh<Label: Owned + Copy> = mesh.Mesh<Label>
 pub type Chain<Label: Owned + Copy> = mesh.Chain<Label>
 pub type Edge<Label: Owned + Copy> = mesh.Edge<Label>
+pub type Flanks = mesh.Flanks
 pub type Flaw = mesh.Flaw
 pub type Reason = mesh.Reason
 pub type Limits = quality.Limits
@@ -72,6 +73,14 @@ pub fn generate<Label: Owned + Copy>(
   claim if succeeds {
     every at, segment in shape.segments() {
       runs_along(result.chains[at].points, result.points, segment.from, segment.to, scale)
+    }
+  }
+
+  // A triangle that's given as left or right of a labeled edge is on that side of it.
+  claim if succeeds { result.flanks.size == result.labeled_edges().size }
+  claim if succeeds {
+    every at, edge in result.labeled_edges() {
+      are_beside(result.flanks[at], edge.from, edge.to, result.triangles)
     }
   }
 

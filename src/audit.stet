@@ -89,7 +89,7 @@ pub fn are_sides_paired<Label: Owned + Copy>(
   unmet.is_empty()
 }
 
-fn side_at(triangles: [[Int; 3]], edge: Size) -> (Int, Int) {
+pub fn side_at(triangles: [[Int; 3]], edge: Size) -> (Int, Int) {
   (triangles[edge / 3][edge % 3], triangles[edge / 3][(edge + 1) % 3])
 }
 

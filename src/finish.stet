@@ -3,15 +3,17 @@
 
 import ./audit {
   Ends, are_counterclockwise, are_sides_paired, chain_edges, is_indivisible, is_on_segment,
-  is_unbroken, undirected,
+  is_unbroken, side_at, undirected,
 }
 import ./domain { Segment, largest_coordinate }
 import ./geometry { Point }
-import ./mesh { Chain, Flaw, Mesh }
-import ./promises { follows_edges, has_angle, has_size, is_beyond_floats, runs_along }
+import ./mesh { Chain, Flanks, Flaw, Mesh }
+import ./promises {
+  are_beside, edges_along, follows_edges, has_angle, has_size, is_beyond_floats, runs_along,
+}
 import ./quality { Limits, Quality }
 import ./refine { Refiner }
-import ./triangulation { Triangulation, frame_size }
+import ./triangulation { HalfEdge, Triangulation, edges_of, frame_size }
 
 // Drops the frame's corners, gives the chains their labels, and lists the flaws.
 pub fn finish<Label: Owned + Copy>(
@@ -34,7 +36,8 @@ pub fn finish<Label: Owned + Copy>(
 
   var made = Mesh { points: layout.mesh.points[frame_size..], triangles, chains, flaws: [] }
   scale = largest_coordinate(segments)
-  check_chains(made, segments, scale, triangles_beside(layout.mesh))
+  beside = triangles_beside(layout.mesh)
+  check_chains(made, segments, scale, beside)
   if not are_counterclockwise(made.triangles, made.points) {
     panic("a triangle is flat or inside out")
   }
@@ -43,6 +46,7 @@ pub fn finish<Label: Owned + Copy>(
     panic("the triangles don't end just where the shape does")
   }
 
+  made.flanks = list_flanks(made.chains, made.triangles, layout.mesh.edges, beside)
   made.flaws = list_flaws(made, refined, limits, size_at)
   check_precision(made, refined, scale)
   made
@@ -79,6 +83,57 @@ fn check_chains<Label: Owned + Copy>(
       panic("a chain isn't on its segment")
     }
   }
+}
+
+fn list_flanks<Label: Owned + Copy>(
+  chains: [Chain<Label>],
+  triangles: [[Int; 3]],
+  halves: [HalfEdge],
+  beside: Map<Ends, Size>,
+) -> List<Flanks> {
+  claim result.size == chains.flat_map(edges_along).size
+  claim every at, edge in chains.flat_map(edges_along) {
+    are_beside(result[at], edge.from, edge.to, triangles)
+  }
+
+  var flanks = List<Flanks>()
+  for chain in chains {
+    for i in 1..chain.points.size {
+      (from, to) = (chain.points[i - 1], chain.points[i])
+      near = beside.get(undirected(from, to)) else panic("the chain is unbroken")
+      flanks.push(find_flanks(from, to, near, triangles, halves))
+    }
+  }
+
+  flanks
+}
+
+// `near` is one of the triangles beside the edge.
+fn find_flanks(
+  from: Int,
+  to: Int,
+  near: Size,
+  triangles: [[Int; 3]],
+  halves: [HalfEdge],
+) -> Flanks {
+  claim are_beside(result, from, to, triangles)
+
+  for side in edges_of(near) {
+    ends = side_at(triangles, side)
+    if ends != (from, to) and ends != (to, from) { continue }
+    far = halves[side].twin.map(twin => twin / 3)
+    if halves[side].twin is some(twin) and side_at(triangles, twin) != (ends.1, ends.0) {
+      panic("the sides are paired")
+    }
+
+    return if ends.0 == from {
+      Flanks { left: near, right: far }
+    } else {
+      Flanks { left: far, right: near }
+    }
+  }
+
+  panic("the triangle is beside the edge")
 }
 
 fn list_flaws<Label: Owned + Copy>(

@@ -10,6 +10,10 @@ pub data Chain<Label: Owned + Copy> { segment: SegmentId, label: Label, points: 
 
 pub data Edge<Label: Owned + Copy> { from: Int, to: Int, label: Label }
 
+// The triangles beside a labeled edge, looking along its segment. There's none on a side that's
+// outside the shape.
+pub data Flanks { left: Int?, right: Int? }
+
 // Why a triangle was left as it is.
 pub type Reason =
   // Two segments meet at this point of the mesh, at less than `min_angle`. The triangle has no
@@ -26,6 +30,7 @@ pub data Mesh<Label: Owned + Copy> {
   triangles: List<[Int; 3]>,   // Indexes of `points`, counterclockwise.
   chains: List<Chain<Label>>,  // One for each input segment, in the order of `Domain.segments`.
   flaws: List<Flaw>,           // In the order of `triangles`.
+  flanks: List<Flanks> = [],   // One for each of `labeled_edges()`, in that order.
 }
 
 pub fn Mesh.corners(self, triangle: Size) -> [Point; 3] {

@@ -7,7 +7,7 @@
 import ./domain { Domain, Segment, SegmentId, Side }
 import ./exact { turn }
 import ./geometry { Point, circumcenter }
-import ./mesh { Chain, Edge }
+import ./mesh { Chain, Edge, Flanks }
 
 // The shape has a segment by this name.
 pub spec fn has_segment<Label: Owned + Copy>(shape: Domain<Label>, id: SegmentId) -> Bool {
@@ -87,6 +87,21 @@ pub spec fn follows_edges(path: [Int], triangles: [[Int; 3]]) -> Bool {
     path[i - 1] != path[i]
       and any corners in triangles { corners.has(path[i - 1]) and corners.has(path[i]) }
   }
+}
+
+// There's a triangle on at least one side of the edge, and each is on the side that it's said to
+// be.
+pub spec fn are_beside(flanks: Flanks, from: Int, to: Int, triangles: [[Int; 3]]) -> Bool {
+  (flanks.left is not none or flanks.right is not none)
+    and (if flanks.left is some(left) { is_left_of(triangles, left, from, to) })
+    and (if flanks.right is some(right) { is_left_of(triangles, right, to, from) })
+}
+
+// A counterclockwise triangle is on the left of each of its sides.
+spec fn is_left_of(triangles: [[Int; 3]], triangle: Int, from: Int, to: Int) -> Bool {
+  if not 0 <= triangle < triangles.size { return false }
+  [a, b, c] = triangles[triangle]
+  (a, b) == (from, to) or (b, c) == (from, to) or (c, a) == (from, to)
 }
 
 // The path starts at `from`, ends at `to` and goes straight between them. `scale` is the shape's

@@ -1,7 +1,7 @@
 // Checks a mesh against the rules in NOTES.md. This shares no geometry with the package, so that
 // one slip can't fool both.
 
-import trimesh { Domain, Feature, Limits, Mesh, Point, Segment, SegmentId, Side }
+import trimesh { Domain, Feature, Flanks, Limits, Mesh, Point, Segment, SegmentId, Side }
 import ./signs { are_crossed, lies_on, orientation }
 
 // Meshes a shape, and checks the result before returning it.
@@ -16,6 +16,7 @@ pub fn checked(
   expect mesh.points.size <= max_points
   expect_chains(shape, mesh)
   expect_cover(shape, mesh)
+  expect_flanks(mesh)
   expect_flaws_listed(mesh, min_angle, size_at)
   expect_reasons_true(shape, mesh, limits)
   if min_angle > 0.0 and mesh.points.size < max_points { expect_uncrowded(shape, mesh) }
@@ -164,6 +165,23 @@ fn expect_chains(shape: Domain<Int>, mesh: Mesh<Int>) {
       expect length(from, path[i]) > length(from, path[i - 1]) - slack
     }
   }
+}
+
+fn expect_flanks(mesh: Mesh<Int>) {
+  on_left = triangles_on_left(mesh)
+  expect mesh.flanks == mesh.labeled_edges().map(edge => Flanks {
+    left: on_left.get((edge.from, edge.to)),
+    right: on_left.get((edge.to, edge.from)),
+  })
+}
+
+fn triangles_on_left(mesh: Mesh<Int>) -> Map<(Int, Int), Int> {
+  var on_left = Map<(Int, Int), Int>()
+  for triangle, [a, b, c] in mesh.triangles {
+    for side in [(a, b), (b, c), (c, a)] { on_left[side] = triangle }
+  }
+
+  on_left
 }
 
 // If all the triangles are counterclockwise, their unpaired edges are just the boundary, that never
