@@ -147,7 +147,8 @@ pub fn generate<Label: Owned + Copy>(
 
   if not quality.is_valid_angle(limits.min_angle) { fail :bad_angle(limits.min_angle) }
   var layout = Layout.of(Sketch.of(shape), limits.max_points)
-  carve(edit layout)
+  is_kept = carve(layout)
+  layout.mesh.retain(is_kept)
   refined = refine(layout, limits, size_at)
   finish(refined, shape.segments(), limits, size_at)
 }

@@ -1,4 +1,4 @@
-// Cuts away the triangles that are outside the outline or inside a hole.
+// Finds the triangles to cut away, which are outside the outline or inside a hole.
 
 import ./constrain { Layout }
 import ./domain { Feature }
@@ -6,7 +6,7 @@ import ./problem { Problem }
 import ./triangulation { edges_of }
 
 // Where a triangle lies.
-type Region { is_in_outline: Bool = false, hole: Size? = none }
+type Zone { is_in_outline: Bool = false, hole: Size? = none }
 
 // A stroke's use of a half-edge.
 type Border { segment: Size, is_forward: Bool }
@@ -14,15 +14,16 @@ type Border { segment: Size, is_forward: Bool }
 // The strokes that run along each half-edge, which is named by its ends.
 type Borders = Map<(Size, Size), List<Border>>
 
-pub fn carve(edit layout: Layout) fails Problem {
+// Says of each triangle whether it's to be kept.
+pub fn carve(layout: Layout) -> List<Bool> fails Problem {
   claim if fails { fails :holes_overlap(_, _) | :outside(_) | :twisted(_) }
 
   borders = find_borders(layout)
   check_laps(layout, borders)
-  is_kept = find_regions(layout, borders).map(region => region == Region { is_in_outline: true })
+  is_kept = find_zones(layout, borders).map(zone => zone == Zone { is_in_outline: true })
   check_borders(layout, borders, is_kept)
-  layout.mesh.retain(is_kept)
-  check_dots(layout)
+  check_dots(layout, is_kept)
+  is_kept
 }
 
 fn find_borders(layout: Layout) -> Borders {
@@ -39,7 +40,7 @@ fn find_borders(layout: Layout) -> Borders {
   borders
 }
 
-// Checks that no ring makes two more trips along an edge than it makes back. A region only knows
+// Checks that no ring makes two more trips along an edge than it makes back. A zone only knows
 // whether it's behind an odd number of sides, so it would take two laps of a hole for a slit.
 fn check_laps(layout: Layout, borders: Borders) fails Problem {
   for _, along in borders {
@@ -56,18 +57,18 @@ fn check_laps(layout: Layout, borders: Borders) fails Problem {
   }
 }
 
-// Spreads inward from the frame, and returns the region of each triangle.
-fn find_regions(layout: Layout, borders: Borders) -> List<Region?> fails Problem {
+// Spreads inward from the frame, and returns the zone of each triangle.
+fn find_zones(layout: Layout, borders: Borders) -> List<Zone?> fails Problem {
   mesh = layout.mesh
   start = (mesh.edges.find_where(half => half.twin is none) else panic("the frame has sides")) / 3
-  var regions: List<Region?> = List.filled(mesh.triangle_count(), none)
-  var pending: List<(Size, Region)> = [(start, Region {})]
-  while pending.pop() is some((triangle, region)) {
-    if regions[triangle] is not none { continue }
-    regions[triangle] = region
+  var zones: List<Zone?> = List.filled(mesh.triangle_count(), none)
+  var pending: List<(Size, Zone)> = [(start, Zone {})]
+  while pending.pop() is some((triangle, zone)) {
+    if zones[triangle] is not none { continue }
+    zones[triangle] = zone
     for edge in edges_of(triangle) {
       twin = mesh.edges[edge].twin else continue
-      var beyond = region
+      var beyond = zone
       if borders.get((mesh.from(edge), mesh.to(edge))) is some(crossed) {
         for border in crossed {
           beyond = beyond.across(layout.strokes[border.segment].id.feature)
@@ -78,20 +79,20 @@ fn find_regions(layout: Layout, borders: Borders) -> List<Region?> fails Problem
     }
   }
 
-  regions
+  zones
 }
 
-// Returns the region on the other side of one of the feature's segments.
-fn Region.across(self, feature: Feature) -> Region fails Problem {
+// Returns the zone on the other side of one of the feature's segments.
+fn Zone.across(self, feature: Feature) -> Zone fails Problem {
   match feature {
-    :outline => Region { ..self, is_in_outline: not @is_in_outline }
+    :outline => Zone { ..self, is_in_outline: not @is_in_outline }
     :hole(index) => {
-      current = @hole else return Region { ..self, hole: index }
+      current = @hole else return Zone { ..self, hole: index }
       if current != index {
         fail :holes_overlap(min(current, index), max(current, index))
       }
 
-      Region { ..self, hole: none }
+      Zone { ..self, hole: none }
     }
     :line(_) => self
   }
@@ -117,9 +118,12 @@ fn check_borders(layout: Layout, borders: Borders, is_kept: [Bool]) fails Proble
 }
 
 // Checks the segments of no length, which have a vertex and no edge.
-fn check_dots(layout: Layout) fails Problem {
+fn check_dots(layout: Layout, is_kept: [Bool]) fails Problem {
   var is_used = List.filled(layout.mesh.points.size, false)
-  for half in layout.mesh.edges { is_used[half.from] = true }
+  for edge, half in layout.mesh.edges {
+    if is_kept[edge / 3] { is_used[half.from] = true }
+  }
+
   if layout.strokes.first_where(stroke => not is_used[stroke.from]) is some(lost) {
     fail :outside(lost.id)
   }
