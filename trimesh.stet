@@ -10,11 +10,12 @@ import ./src/geometry
 import ./src/mesh
 import ./src/problem
 import ./src/promises {
-  are_beside, follows_edges, has_angle, has_size, is_beyond_floats, is_finite, is_sealed,
-  runs_along, turns_left,
+  are_beside, follows_edges, has_angle, has_size, is_beyond_floats, is_finite, is_partitioned,
+  is_sealed, runs_along, turns_left,
 }
 import ./src/quality
 import ./src/refine { refine }
+import ./src/regions { Regions }
 import ./src/sketch { Sketch }
 
 pub type Point = geometry.Point
@@ -28,6 +29,7 @@ pub type Mesh<Label: Owned + Copy> = mesh.Mesh<Label>
 pub type Chain<Label: Owned + Copy> = mesh.Chain<Label>
 pub type Edge<Label: Owned + Copy> = mesh.Edge<Label>
 pub type Flanks = mesh.Flanks
+pub type Region<Label: Owned + Copy> = mesh.Region<Label>
 pub type Flaw = mesh.Flaw
 pub type Reason = mesh.Reason
 pub type Limits = quality.Limits
@@ -91,6 +93,11 @@ pub fn generate<Label: Owned + Copy>(
 
   claim if succeeds { is_sealed(result.triangles, result.chains) }
 
+  // Each triangle is in one region, and only labeled edges have different ones on their two sides.
+  claim if succeeds {
+    is_partitioned(result.triangles, result.chains, result.triangle_regions, result.regions.size)
+  }
+
   // A triangle that misses a limit is listed.
   claim if succeeds {
     every at in 0..result.triangles.size {
@@ -148,7 +155,8 @@ pub fn generate<Label: Owned + Copy>(
   if not quality.is_valid_angle(limits.min_angle) { fail :bad_angle(limits.min_angle) }
   var layout = Layout.of(Sketch.of(shape), limits.max_points)
   is_kept = carve(layout)
+  regions = Regions.of(layout, is_kept)
   layout.mesh.retain(is_kept)
-  refined = refine(layout, limits, size_at)
+  refined = refine(layout, regions, limits, size_at)
   finish(refined, shape.segments(), limits, size_at)
 }

@@ -5,8 +5,8 @@ import ./exact { turn }
 import ./geometry { Point, centroid, circumcenter, cross, side_lengths }
 import ./mesh { Chain, Mesh }
 import ./promises {
-  follows_edges, is_backed, is_beyond_floats, is_on_chain, is_stuck_in_way, is_tiny_or_flat,
-  is_on_ring, is_sealed, is_step_along, runs_along, turns_left,
+  follows_edges, is_backed, is_beyond_floats, is_joined, is_on_chain, is_partitioned,
+  is_stuck_in_way, is_tiny_or_flat, is_on_ring, is_sealed, is_step_along, runs_along, turns_left,
 }
 import ./triangulation { HalfEdge }
 
@@ -119,6 +119,35 @@ pub fn chain_edges<Label: Owned + Copy>(chains: [Chain<Label>]) -> Set<Ends> {
   }
 
   edges
+}
+
+// Says whether each triangle has one of `count` regions, which only end at labeled edges. `halves`
+// suggests each triangle's neighbors, and isn't trusted.
+pub fn are_regions_whole<Label: Owned + Copy>(
+  triangles: [[Int; 3]],
+  chains: [Chain<Label>],
+  regions: [Int],
+  count: Size,
+  halves: [HalfEdge],
+) -> Bool {
+  claim if result { is_partitioned(triangles, chains, regions, count) }
+
+  if regions.size != triangles.size or not regions.all(region => 0 <= region < count) {
+    return false
+  }
+
+  labeled = chain_edges(chains)
+  for edge in 0..3 * triangles.size {
+    invariant every done in 0..edge { is_joined(triangles, chains, regions, done) }
+
+    (from, to) = side_at(triangles, edge)
+    is_inner = halves[edge].twin is some(twin)
+      and regions[twin / 3] == regions[edge / 3]
+      and side_at(triangles, twin) == (to, from)
+    if not (is_inner or labeled.has(undirected(from, to))) { return false }
+  }
+
+  true
 }
 
 // Says whether `precision` is a true reason for leaving a triangle. `suspects` suggests the sides

@@ -90,6 +90,20 @@ test "the check of the cover doesn't trust the pairs that it's given" {
   expect not are_sides_paired(doubled, ring, paired(doubled))
 }
 
+fn divides_square(regions: [Int], lines: [List<Int>]) -> Bool {
+  chains = [chain_of(:outline, [0, 1, 2, 3, 0])] + lines.map(path => chain_of(:line(0), path))
+  are_regions_whole(halves, chains, regions, 2, paired(halves))
+}
+
+test divides_square {
+  [1, 1], []        => true
+  [0, 1], [[2, 0]]  => true
+  [0, 1], []        => false  // Nothing parts the two.
+  [0, 2], [[2, 0]]  => false
+  [-1, 0], [[2, 0]] => false
+  [0], [[2, 0]]     => false
+}
+
 // Triangle 0 has its circumcenter far below the edge from 0 to 1, under which triangle 1 lies.
 // Triangle 2 is as thin as that one, and inside the same circle, but off to one side.
 fn is_first_indivisible(depth: F64, labeled: [List<Int>]) -> Bool {

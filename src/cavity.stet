@@ -95,7 +95,7 @@ pub fn Triangulation.can_fill(self, cavity: Cavity) -> Bool {
 }
 
 // Adds the point of a cavity that can be filled, joins it to the rim, and returns the new
-// triangles.
+// triangles. They're in the rim's order, but for flips of edges that aren't fixed.
 pub fn Triangulation.fill(edit self, cavity: Cavity) -> List<Size> {
   claim @points.size == old @points.size + 1
 

@@ -2,12 +2,12 @@
 // promised of it doesn't depend on refinement's own records being right.
 
 import ./audit {
-  Ends, are_counterclockwise, are_sides_paired, chain_edges, is_indivisible, is_on_segment,
-  is_unbroken, side_at, undirected,
+  Ends, are_counterclockwise, are_regions_whole, are_sides_paired, chain_edges, is_indivisible,
+  is_on_segment, is_unbroken, side_at, undirected,
 }
 import ./domain { Segment, largest_coordinate }
 import ./geometry { Point }
-import ./mesh { Chain, Flanks, Flaw, Mesh }
+import ./mesh { Chain, Flanks, Flaw, Mesh, Region }
 import ./promises {
   are_beside, edges_along, follows_edges, has_angle, has_size, is_beyond_floats, runs_along,
 }
@@ -15,7 +15,7 @@ import ./quality { Limits, Quality }
 import ./refine { Refiner }
 import ./triangulation { HalfEdge, Triangulation, edges_of, frame_size }
 
-// Drops the frame's corners, gives the chains their labels, and lists the flaws.
+// Drops the frame's corners, gives the chains their labels, and lists the regions and flaws.
 pub fn finish<Label: Owned + Copy>(
   refined: Refiner,
   segments: [Segment<Label>],
@@ -34,7 +34,15 @@ pub fn finish<Label: Owned + Copy>(
     points: layout.chain(layout.strokes[at]).map(vertex => vertex - frame_size),
   })
 
-  var made = Mesh { points: layout.mesh.points[frame_size..], triangles, chains, flaws: [] }
+  var made = Mesh {
+    points: layout.mesh.points[frame_size..],
+    triangles,
+    chains,
+    flaws: [],
+    regions: refined.regions.areas.map(area => Region<Label> { area, material: none }),
+    triangle_regions: refined.regions.of_triangle.map(region => Int(region)),
+  }
+
   scale = largest_coordinate(segments)
   beside = triangles_beside(layout.mesh)
   check_chains(made, segments, scale, beside)
@@ -44,6 +52,12 @@ pub fn finish<Label: Owned + Copy>(
 
   if not are_sides_paired(made.triangles, made.chains, layout.mesh.edges) {
     panic("the triangles don't end just where the shape does")
+  }
+
+  if not are_regions_whole(
+    made.triangles, made.chains, made.triangle_regions, made.regions.size, layout.mesh.edges,
+  ) {
+    panic("a region ends at an edge that has no label")
   }
 
   made.flanks = list_flanks(made.chains, made.triangles, layout.mesh.edges, beside)

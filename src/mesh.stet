@@ -14,6 +14,9 @@ pub data Edge<Label: Owned + Copy> { from: Int, to: Int, label: Label }
 // outside the shape.
 pub data Flanks { left: Int?, right: Int? }
 
+// Triangles that can be reached from each other by crossing only unlabeled edges.
+pub data Region<Label: Owned + Copy> { area: F64, material: Label? }
+
 // Why a triangle was left as it is.
 pub type Reason =
   // Two segments meet at this point of the mesh, at less than `min_angle`. The triangle has no
@@ -31,6 +34,8 @@ pub data Mesh<Label: Owned + Copy> {
   chains: List<Chain<Label>>,  // One for each input segment, in the order of `Domain.segments`.
   flaws: List<Flaw>,           // In the order of `triangles`.
   flanks: List<Flanks> = [],   // One for each of `labeled_edges()`, in that order.
+  regions: List<Region<Label>> = [],
+  triangle_regions: List<Int> = [],  // For each triangle, an index of `regions`.
 }
 
 pub fn Mesh.corners(self, triangle: Size) -> [Point; 3] {

@@ -155,6 +155,34 @@ pub spec fn is_backed<Label: Owned + Copy>(
   }
 }
 
+// `regions` gives each triangle one of `count` regions, and none of those ends at an unlabeled
+// edge.
+pub spec fn is_partitioned<Label: Owned + Copy>(
+  triangles: [[Int; 3]],
+  chains: [Chain<Label>],
+  regions: [Int],
+  count: Int,
+) -> Bool {
+  regions.size == triangles.size
+    and every region in regions { 0 <= region < count }
+    and every side in 0..3 * triangles.size { is_joined(triangles, chains, regions, side) }
+}
+
+// The side is labeled, or beyond it there's a triangle of the same region.
+pub spec fn is_joined<Label: Owned + Copy>(
+  triangles: [[Int; 3]],
+  chains: [Chain<Label>],
+  regions: [Int],
+  side: Int,
+) -> Bool {
+  require 0 <= side < 3 * triangles.size and regions.size == triangles.size
+
+  (from, to) = (triangles[side / 3][side % 3], triangles[side / 3][(side + 1) % 3])
+  is_on_chain(chains, from, to) or any other in 0..triangles.size {
+    is_left_of(triangles, other, to, from) and regions[other] == regions[side / 3]
+  }
+}
+
 // The two points are neighbors on a chain of the outline or a hole.
 pub spec fn is_on_ring<Label: Owned + Copy>(chains: [Chain<Label>], a: Int, b: Int) -> Bool {
   any chain in chains {

@@ -12,6 +12,7 @@ import ./geometry { Point, centroid, circumcenter }
 import ./mesh { Reason }
 import ./problem { Problem }
 import ./quality { Limits, Quality }
+import ./regions { Regions }
 import ./triangulation { Cavity, edges_of, frame_size }
 
 // Nothing is divided that's smaller than this many times the layout's tolerance, since rounding
@@ -23,6 +24,7 @@ type Task { urgency: F64, triangle: Size, version: Size }
 
 pub type Refiner {
   pub readonly layout: Layout,
+  pub readonly regions: Regions,
   min_sine: F64,
   do_angles_matter: Bool,  // The sine can't say, since that of a tiny angle underflows.
   spans: Spans = Spans.new(),
@@ -39,8 +41,12 @@ pub type Refiner {
 }
 
 // Adds points until nothing is left to mend, or the budget is spent.
-pub fn refine(take layout: Layout, limits: Limits, size_at: pure fn(Point) -> F64) -> Refiner
-    fails Problem {
+pub fn refine(
+  take layout: Layout,
+  take regions: Regions,
+  limits: Limits,
+  size_at: pure fn(Point) -> F64,
+) -> Refiner fails Problem {
   claim if fails {
     fails :bad_size(at, size) and identical(size, size_at(at)) and not size > 0.0
   }
@@ -53,6 +59,7 @@ pub fn refine(take layout: Layout, limits: Limits, size_at: pure fn(Point) -> F6
   var changed = List.filled_by(layout.mesh.triangle_count(), triangle => Size(triangle))
   var refiner = Refiner {
     layout,
+    regions,
     min_sine: limits.min_sine(),
     do_angles_matter: limits.min_angle > 0.0,
   }
@@ -68,6 +75,7 @@ pub fn refine(take layout: Layout, limits: Limits, size_at: pure fn(Point) -> F6
     cavity = refiner.next_cavity() else break
     if cavity.split is some(edge) { refiner.spans.record_split(refiner.layout.mesh, edge) }
     changed = refiner.layout.mesh.fill(cavity)
+    refiner.regions.record_fill(cavity, changed)
   }
 
   refiner

@@ -17,6 +17,7 @@ pub fn checked(
   expect_chains(shape, mesh)
   expect_cover(shape, mesh)
   expect_flanks(mesh)
+  expect_regions(shape, mesh)
   expect_flaws_listed(mesh, min_angle, size_at)
   expect_reasons_true(shape, mesh, limits)
   if min_angle > 0.0 and mesh.points.size < max_points { expect_uncrowded(shape, mesh) }
@@ -173,6 +174,37 @@ fn expect_flanks(mesh: Mesh<Int>) {
     left: on_left.get((edge.from, edge.to)),
     right: on_left.get((edge.to, edge.from)),
   })
+}
+
+// Spreads through each region of the finished mesh. The package does that before it refines.
+fn expect_regions(shape: Domain<Int>, mesh: Mesh<Int>) {
+  labeled = Set.of(mesh.labeled_edges().map(edge => undirected((edge.from, edge.to))))
+  (on_left, slack) = (triangles_on_left(mesh), rounding(shape))
+  var is_reached = List.filled(mesh.triangles.size, false), found = List<Int>()
+  expect mesh.triangle_regions.size == mesh.triangles.size
+  for start, region in mesh.triangle_regions {
+    if is_reached[start] { continue }
+    var pending: List<Int> = [start], covered = 0.0, perimeter = 0.0
+    while pending.pop() is some(triangle) {
+      if replace(edit is_reached[triangle], true) { continue }
+      expect mesh.triangle_regions[triangle] == region
+      covered += area(mesh.corners(triangle))
+      [a, b, c] = mesh.triangles[triangle]
+      for (from, to) in [(a, b), (b, c), (c, a)] {
+        if labeled.has(undirected((from, to))) {
+          perimeter += length(mesh.points[from], mesh.points[to])
+        } else {
+          pending.push(on_left.get((to, from)) else panic("only labeled edges end the mesh"))
+        }
+      }
+    }
+
+    listed = mesh.regions[region].area
+    expect listed >= 0.0 and (listed - covered).abs() <= 1e-12 * covered + 0.01 * slack * perimeter
+    found.push(region)
+  }
+
+  expect found.sorted() == List.filled_by(mesh.regions.size, region => region)
 }
 
 fn triangles_on_left(mesh: Mesh<Int>) -> Map<(Int, Int), Int> {
