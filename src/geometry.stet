@@ -22,6 +22,13 @@ pub fn Point.touches(self, a: Point, b: Point, tolerance: F64) -> Bool {
   @crowds(a, b) and cross(b - a, self - a).abs() <= tolerance * a.distance(b)
 }
 
+// Says whether the point is within `reach` of some part of the segment from a to b.
+pub fn Point.is_near(self, a: Point, b: Point, reach: F64) -> Bool {
+  if dot(self - a, b - a) <= 0.0 { return @distance(a) <= reach }
+  if dot(self - b, a - b) <= 0.0 { return @distance(b) <= reach }
+  cross(b - a, self - a).abs() <= reach * a.distance(b)
+}
+
 // Returns the point where the segment from a to b crosses the line through c and d. It's on the
 // segment even if they're nearly parallel.
 pub fn intersection(a: Point, b: Point, c: Point, d: Point) -> Point {
