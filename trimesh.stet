@@ -22,6 +22,7 @@ pub type Point = geometry.Point
 pub type Domain<Label: Owned + Copy> = domain.Domain<Label>
 pub type Side<Label: Owned + Copy> = domain.Side<Label>
 pub type Line<Label: Owned + Copy> = domain.Line<Label>
+pub type Marker<Label: Owned + Copy> = domain.Marker<Label>
 pub type Segment<Label: Owned + Copy> = domain.Segment<Label>
 pub type SegmentId = domain.SegmentId
 pub type Feature = domain.Feature
@@ -34,6 +35,7 @@ pub type Flaw = mesh.Flaw
 pub type Reason = mesh.Reason
 pub type Limits = quality.Limits
 pub type Problem = problem.Problem
+pub type MarkerProblem = problem.MarkerProblem
 
 // Returns an outline or a hole whose sides all have the same label.
 pub fn ring<Label: Owned + Copy>(corners: [Point], label: Label) -> List<Side<Label>> {
@@ -55,6 +57,19 @@ pub fn generate<Label: Owned + Copy>(
   limits: Limits,
   size_at: pure fn(Point) -> F64,
 ) -> Mesh<Label> fails Problem {
+  // This is no more than a call of `generate_with_markers`, so all of its claims hold here too.
+  generate_with_markers(shape, [], limits, size_at) catch MarkerProblem(_) {
+    panic("there's no marker to refuse")
+  }
+}
+
+// Does the same, and gives each marker's material to the region that holds its place.
+pub fn generate_with_markers<Label: Owned + Copy>(
+  shape: Domain<Label>,
+  markers: [Marker<Label>],
+  limits: Limits,
+  size_at: pure fn(Point) -> F64,
+) -> Mesh<Label> fails Problem | MarkerProblem {
   // The point budget is never exceeded.
   claim if succeeds { result.points.size <= limits.max_points }
 
@@ -96,6 +111,17 @@ pub fn generate<Label: Owned + Copy>(
   // Each triangle is in one region, and only labeled edges have different ones on their two sides.
   claim if succeeds {
     is_partitioned(result.triangles, result.chains, result.triangle_regions, result.regions.size)
+  }
+
+  // The first regions have the markers' materials, in order, and the others have none.
+  claim if succeeds {
+    every at, marker in markers {
+      at < result.regions.size and identical(result.regions[at].material, some(marker.material))
+    }
+  }
+
+  claim if succeeds {
+    every at in markers.size..result.regions.size { result.regions[at].material is none }
   }
 
   // A triangle that misses a limit is listed.
@@ -155,8 +181,8 @@ pub fn generate<Label: Owned + Copy>(
   if not quality.is_valid_angle(limits.min_angle) { fail :bad_angle(limits.min_angle) }
   var layout = Layout.of(Sketch.of(shape), limits.max_points)
   is_kept = carve(layout)
-  regions = Regions.of(layout, is_kept)
+  regions = Regions.of(layout, is_kept, markers)
   layout.mesh.retain(is_kept)
   refined = refine(layout, regions, limits, size_at)
-  finish(refined, shape.segments(), limits, size_at)
+  finish(refined, shape.segments(), markers, limits, size_at)
 }

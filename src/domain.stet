@@ -19,6 +19,9 @@ pub data Domain<Label: Owned + Copy> {
   lines: List<Line<Label>> = [],
 }
 
+// Gives its material to the region that holds its place.
+pub data Marker<Label: Owned + Copy> { place: Point, material: Label }
+
 // A hole or a line is named by its index in the Domain.
 pub type Feature = outline | hole(Size) | line(Size)
 

@@ -5,7 +5,7 @@ import ./audit {
   Ends, are_counterclockwise, are_regions_whole, are_sides_paired, chain_edges, is_indivisible,
   is_on_segment, is_unbroken, side_at, undirected,
 }
-import ./domain { Segment, largest_coordinate }
+import ./domain { Marker, Segment, largest_coordinate }
 import ./geometry { Point }
 import ./mesh { Chain, Flanks, Flaw, Mesh, Region }
 import ./promises {
@@ -19,6 +19,7 @@ import ./triangulation { HalfEdge, Triangulation, edges_of, frame_size }
 pub fn finish<Label: Owned + Copy>(
   refined: Refiner,
   segments: [Segment<Label>],
+  markers: [Marker<Label>],
   limits: Limits,
   size_at: pure fn(Point) -> F64,
 ) -> Mesh<Label> {
@@ -39,7 +40,7 @@ pub fn finish<Label: Owned + Copy>(
     triangles,
     chains,
     flaws: [],
-    regions: refined.regions.areas.map(area => Region<Label> { area, material: none }),
+    regions: list_regions(refined.regions.areas, markers),
     triangle_regions: refined.regions.of_triangle.map(region => Int(region)),
   }
 
@@ -64,6 +65,16 @@ pub fn finish<Label: Owned + Copy>(
   made.flaws = list_flaws(made, refined, limits, size_at)
   check_precision(made, refined, scale)
   made
+}
+
+fn list_regions<Label: Owned + Copy>(
+  areas: [F64],
+  markers: [Marker<Label>],
+) -> List<Region<Label>> {
+  List.filled_by(areas.size, at => Region<Label> {
+    area: areas[at],
+    material: if at < markers.size { some(markers[at].material) } else { none },
+  })
 }
 
 // Returns a triangle beside each fixed edge.

@@ -30,11 +30,11 @@ pub data Flaw { triangle: Int, is_skinny: Bool, is_too_large: Bool, reason: Reas
 
 pub data Mesh<Label: Owned + Copy> {
   points: List<Point>,
-  triangles: List<[Int; 3]>,   // Indexes of `points`, counterclockwise.
+  triangles: List<[Int; 3]>,  // Indexes of `points`, counterclockwise.
   chains: List<Chain<Label>>,  // One for each input segment, in the order of `Domain.segments`.
-  flaws: List<Flaw>,           // In the order of `triangles`.
-  flanks: List<Flanks> = [],   // One for each of `labeled_edges()`, in that order.
-  regions: List<Region<Label>> = [],
+  flaws: List<Flaw>,  // In the order of `triangles`.
+  flanks: List<Flanks> = [],  // One for each of `labeled_edges()`, in that order.
+  regions: List<Region<Label>> = [],  // The marked ones are first, in their markers' order.
   triangle_regions: List<Int> = [],  // For each triangle, an index of `regions`.
 }
 
@@ -43,6 +43,11 @@ pub fn Mesh.corners(self, triangle: Size) -> [Point; 3] {
 
   [a, b, c] = @triangles[triangle]
   [@points[a], @points[b], @points[c]]
+}
+
+// Returns the material of the marker in the triangle's region, if there is one.
+pub fn Mesh.material(self, triangle: Size) -> Label? {
+  @regions[@triangle_regions[triangle]].material
 }
 
 // Returns every edge of every chain, in its segment's direction. Where segments overlap, an edge is

@@ -42,3 +42,22 @@ pub Problem is Shown {
     }
   }
 }
+
+// A marker is named by its index. These aren't cases of Problem, so that a caller who gives no
+// markers needn't handle them.
+pub type MarkerProblem =
+  | place_not_finite(Size)
+  | outside_shape(Size)
+  | on_segment(Size, SegmentId)
+  | same_region(Size, Size)  // The earlier marker is first.
+
+pub MarkerProblem is Shown {
+  fn text(self) -> Text {
+    match self {
+      :place_not_finite(marker) => "marker {marker} has a coordinate that isn't finite"
+      :outside_shape(marker) => "marker {marker} is outside the outline or in a hole"
+      :on_segment(marker, segment) => "marker {marker} is on {segment}"
+      :same_region(first, second) => "markers {first} and {second} are in the same region, so a border between them may have a gap"
+    }
+  }
+}

@@ -13,3 +13,12 @@ test said {
   :bad_angle(61)             => "min_angle is 61, and has to be from 0 to 60 degrees"
   :bad_size(Point(1, 2), -3) => "the size at (1, 2) is -3, and has to be positive"
 }
+
+fn said_of_marker(problem: MarkerProblem) -> Text { "{problem}" }
+
+test said_of_marker {
+  :place_not_finite(2) => "marker 2 has a coordinate that isn't finite"
+  :outside_shape(2)    => "marker 2 is outside the outline or in a hole"
+  :on_segment(2, side) => "marker 2 is on segment 1 of hole 2"
+  :same_region(0, 2)   => "markers 0 and 2 are in the same region, so a border between them may have a gap"
+}

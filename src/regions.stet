@@ -2,15 +2,27 @@
 // before refinement, so that no limit can affect their order.
 
 import ./constrain { Layout }
-import ./geometry { cross }
+import ./domain { Marker }
+import ./geometry { Point, cross }
+import ./locate { locate, segment_near }
+import ./problem { MarkerProblem }
+import ./sketch { Stroke }
 import ./triangulation { Cavity, Triangulation, edges_of }
 
+// A marker that's this many tolerances from a chain may be on the segment that the caller drew.
+const reach_in_tolerances = 8.0
+
+// Marker i is in region i.
 pub type Regions { pub readonly of_triangle: List<Size>, pub readonly areas: List<F64> }
 
 // The triangles are numbered as they'll be when only those that are kept are left.
-pub fn Regions.of(layout: Layout, is_kept: [Bool]) -> Regions {
+pub fn Regions.of<Label: Owned + Copy>(
+  layout: Layout,
+  is_kept: [Bool],
+  markers: [Marker<Label>],
+) -> Regions fails MarkerProblem {
   mesh = layout.mesh
-  var found: List<Size?> = List.filled(is_kept.size, none), count: Size = 0
+  var found = mark(layout, is_kept, markers), count = markers.size
   for triangle in 0..is_kept.size {
     if is_kept[triangle] and found[triangle] is none {
       spread(mesh, triangle, count, edit found)
@@ -27,6 +39,57 @@ pub fn Regions.of(layout: Layout, is_kept: [Bool]) -> Regions {
   }
 
   regions
+}
+
+// Returns the marker in each triangle's region, or refuses the earliest one that's wrong.
+fn mark<Label: Owned + Copy>(
+  layout: Layout,
+  is_kept: [Bool],
+  markers: [Marker<Label>],
+) -> List<Size?> fails MarkerProblem {
+  mesh = layout.mesh
+  var found: List<Size?> = List.filled(is_kept.size, none)
+  if markers.is_empty() { return found }
+
+  homes = locate(mesh, markers.map(marker => marker.place))
+  strayed = layout.strokes.filter(stroke => has_strayed(layout, stroke))
+  for index, marker in markers {
+    place = marker.place
+    if not (place.x.is_finite() and place.y.is_finite()) { fail :place_not_finite(index) }
+    home = homes[index] else fail :outside_shape(index)
+    if stroke_at(layout, strayed, home, place) is some(stroke) {
+      fail :on_segment(index, stroke.id)
+    }
+
+    if not is_kept[home] { fail :outside_shape(index) }
+    if found[home] is some(earlier) { fail :same_region(earlier, index) }
+    spread(mesh, home, index, edit found)
+  }
+
+  found
+}
+
+// Returns a stroke that a place is on. Only those that have strayed can't be found by their edges.
+fn stroke_at(layout: Layout, strayed: [Stroke], home: Size, place: Point) -> Stroke? {
+  reach = reach_in_tolerances * layout.tolerance
+  if segment_near(layout.mesh, home, place, reach) is some(segment) {
+    return layout.strokes[segment]
+  }
+
+  strayed.first_where(stroke => is_near_stroke(layout, place, stroke, 2.0))
+}
+
+// A row of points can draw a chain out of reach of its segment. The margin here, and the width
+// above, allow for a stroke's ends having moved by a tolerance.
+fn has_strayed(layout: Layout, stroke: Stroke) -> Bool {
+  not layout.chain(stroke).all(
+    vertex => is_near_stroke(layout, layout.mesh.points[vertex], stroke, reach_in_tolerances - 2.0)
+  )
+}
+
+fn is_near_stroke(layout: Layout, point: Point, stroke: Stroke, tolerances: F64) -> Bool {
+  points = layout.mesh.points
+  point.is_near(points[stroke.from], points[stroke.to], tolerances * layout.tolerance)
 }
 
 // Gives the region to every triangle that can be reached without crossing a fixed edge.

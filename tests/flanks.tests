@@ -4,7 +4,7 @@ import trimesh { Flanks, Mesh }
 import ./rules { checked }
 import ./shapes { box, shape }
 
-fn flanks_of(mesh: Mesh<Int>, label: Int) -> List<Flanks> {
+pub fn flanks_of(mesh: Mesh<Int>, label: Int) -> List<Flanks> {
   var found = List<Flanks>()
   for at, edge in mesh.labeled_edges() {
     if edge.label == label { found.push(mesh.flanks[at]) }

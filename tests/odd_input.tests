@@ -4,7 +4,7 @@ import random
 import trimesh { Domain, Limits, Point, any_size }
 import ./refusals { deserves, is_wrong, risks }
 import ./rules { checked }
-import ./shapes { Corners, box, polar, shape }
+import ./shapes { Corners, box, marker, polar, shape }
 
 // From no error at all, through the tolerance, to a gap that can be meshed.
 const blurs = [0.0, 1e-16, 1e-15, 5e-15, 2e-14, 1e-13, 1e-12, 1e-10]
@@ -166,6 +166,15 @@ test "a line isn't drawn aside by points that are each within the tolerance of i
 test "a line is drawn aside by an arc of points, each of which is in its way but for rounding" {
   mesh = trimesh.generate(arc(0.9e-15), Limits { min_angle: 0, max_points: 1005 }, any_size)
   expect mesh.chains[4].points.size == 1001
+}
+
+test "a marker on a line is refused, however far the line is drawn aside" {
+  limits = Limits { min_angle: 0, max_points: 1005 }
+  markers = [marker(0.6325, each(0.0, 3.3e-13), 1)]
+  expect trimesh.generate_with_markers(arc(0.9e-15), markers, limits, any_size) fails :on_segment(
+    0,
+    _,
+  )
 }
 
 // These rely on the checks that each call makes, since the tests' own geometry can't take

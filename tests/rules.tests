@@ -1,7 +1,7 @@
 // Checks a mesh against the rules in NOTES.md. This shares no geometry with the package, so that
 // one slip can't fool both.
 
-import trimesh { Domain, Feature, Flanks, Limits, Mesh, Point, Segment, SegmentId, Side }
+import trimesh { Domain, Feature, Flanks, Limits, Marker, Mesh, Point, Segment, SegmentId, Side }
 import ./signs { are_crossed, lies_on, orientation }
 
 // Meshes a shape, and checks the result before returning it.
@@ -13,15 +13,40 @@ pub fn checked(
 ) -> Mesh<Int> {
   limits = Limits { min_angle, max_points }
   mesh = trimesh.generate(shape, limits, size_at)
+  expect_rules(shape, [], limits, size_at, mesh)
+  mesh
+}
+
+pub fn checked_with_markers(
+  shape: Domain<Int>,
+  markers: [Marker<Int>],
+  min_angle: F64,
+  max_points: Size,
+  size_at: pure fn(Point) -> F64,
+) -> Mesh<Int> {
+  limits = Limits { min_angle, max_points }
+  mesh = trimesh.generate_with_markers(shape, markers, limits, size_at)
+  expect_rules(shape, markers, limits, size_at, mesh)
+  mesh
+}
+
+fn expect_rules(
+  shape: Domain<Int>,
+  markers: [Marker<Int>],
+  limits: Limits,
+  size_at: pure fn(Point) -> F64,
+  mesh: Mesh<Int>,
+) {
+  Limits { min_angle, max_points } = limits
   expect mesh.points.size <= max_points
   expect_chains(shape, mesh)
   expect_cover(shape, mesh)
   expect_flanks(mesh)
   expect_regions(shape, mesh)
+  expect_materials(markers, mesh)
   expect_flaws_listed(mesh, min_angle, size_at)
   expect_reasons_true(shape, mesh, limits)
   if min_angle > 0.0 and mesh.points.size < max_points { expect_uncrowded(shape, mesh) }
-  mesh
 }
 
 // A triangle within rounding of a limit may be listed or not.
@@ -205,6 +230,25 @@ fn expect_regions(shape: Domain<Int>, mesh: Mesh<Int>) {
   }
 
   expect found.sorted() == List.filled_by(mesh.regions.size, region => region)
+}
+
+fn expect_materials(markers: [Marker<Int>], mesh: Mesh<Int>) {
+  for at, marker in markers { expect region_at(mesh, marker.place) == at }
+  for triangle, region in mesh.triangle_regions {
+    expect mesh.material(triangle) == markers.get(region)?.material
+  }
+}
+
+// Looks at every triangle until one holds the place.
+pub fn region_at(mesh: Mesh<Int>, place: Point) -> Int? {
+  for triangle, region in mesh.triangle_regions {
+    [a, b, c] = mesh.corners(triangle)
+    if not min(a.x, min(b.x, c.x)) <= place.x <= max(a.x, max(b.x, c.x)) { continue }
+    if not min(a.y, min(b.y, c.y)) <= place.y <= max(a.y, max(b.y, c.y)) { continue }
+    if [(a, b), (b, c), (c, a)].all(((p, q)) => orientation(p, q, place) >= 0) { return region }
+  }
+
+  none
 }
 
 fn triangles_on_left(mesh: Mesh<Int>) -> Map<(Int, Int), Int> {

@@ -1,6 +1,6 @@
 // Short ways to write the shapes that tests use. Every side and line gets a different label.
 
-import trimesh { Domain, Line, Point, Side }
+import trimesh { Domain, Line, Marker, Point, Side }
 
 pub type Corners = List<(F64, F64)>
 
@@ -14,6 +14,10 @@ pub fn shape(outline: Corners, holes: [Corners] = [], lines: [Corners] = []) -> 
 
 pub fn box(left: F64, bottom: F64, right: F64, top: F64) -> Corners {
   [(left, bottom), (right, bottom), (right, top), (left, top)]
+}
+
+pub fn marker(x: F64, y: F64, material: Int) -> Marker<Int> {
+  Marker { place: Point(x, y), material }
 }
 
 pub fn polar(radius: F64, degrees: F64) -> (F64, F64) {
