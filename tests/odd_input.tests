@@ -1,7 +1,7 @@
 // Shapes that nobody would draw on purpose. Each has to be refused or meshed by the rules.
 
 import random
-import trimesh { Domain, Limits, Point, any_size }
+import trimesh { Domain, Limits, Marker, Point, any_size }
 import ./refusals { deserves, is_wrong, risks }
 import ./rules { checked }
 import ./shapes { Corners, box, marker, polar, shape }
@@ -187,6 +187,13 @@ test "no shape or limit causes a panic" (
 ) {
   limits = Limits { min_angle: each(min_angle, 25.0), max_points: budget }
   _ = trimesh.generate(domain, limits, _ => size) catch _ { return }
+}
+
+test "no marker causes a panic" (markers: [Marker<Int>]) {
+  reach = each(1e-50, 3.0, 1e50)
+  domain = shape(box(-reach, -reach, reach, reach), lines: [[(-reach, -reach), (reach, reach)]])
+  limits = Limits { min_angle: 25, max_points: 50 }
+  _ = trimesh.generate_with_markers(domain, markers, limits, any_size) catch _ { return }
 }
 
 test "coordinates of very different sizes are meshed" (seed: u32) { try_extremes(seed) }
