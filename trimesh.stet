@@ -10,8 +10,8 @@ import ./src/geometry
 import ./src/mesh
 import ./src/problem
 import ./src/promises {
-  are_beside, follows_edges, has_angle, has_size, is_beyond_floats, is_finite, is_partitioned,
-  is_sealed, runs_along, turns_left,
+  are_beside, follows_edges, has_angle, has_sound_numbers, is_beyond_floats, is_finite,
+  is_partitioned, is_sealed, is_small_enough, runs_along, turns_left,
 }
 import ./src/quality
 import ./src/refine { refine }
@@ -63,7 +63,8 @@ pub fn generate<Label: Owned + Copy>(
   }
 }
 
-// Does the same, and gives each marker's material to the region that holds its place.
+// Does the same, and gives each marker's material to the region that holds its place. A triangle
+// is held to its own region's size as well as to `size_at`.
 pub fn generate_with_markers<Label: Owned + Copy>(
   shape: Domain<Label>,
   markers: [Marker<Label>],
@@ -127,7 +128,8 @@ pub fn generate_with_markers<Label: Owned + Copy>(
   // A triangle that misses a limit is listed.
   claim if succeeds {
     every at in 0..result.triangles.size {
-      (has_angle(result.corners(at), limits.min_angle) and has_size(result.corners(at), size_at))
+      (has_angle(result.corners(at), limits.min_angle)
+          and is_small_enough(result, at, markers, size_at))
         or result.flaws.any(flaw => flaw.triangle == at)
     }
   }
@@ -137,7 +139,7 @@ pub fn generate_with_markers<Label: Owned + Copy>(
     every flaw in result.flaws {
       0 <= flaw.triangle < result.triangles.size
         and flaw.is_skinny != has_angle(result.corners(flaw.triangle), limits.min_angle)
-        and flaw.is_too_large != has_size(result.corners(flaw.triangle), size_at)
+        and flaw.is_too_large != is_small_enough(result, flaw.triangle, markers, size_at)
         and (flaw.is_skinny or flaw.is_too_large)
     }
   }
@@ -177,6 +179,25 @@ pub fn generate_with_markers<Label: Owned + Copy>(
   claim if fails :not_finite(id) {
     any segment in shape.segments() { segment.id == id and not is_finite(segment) }
   }
+
+  // No marker with a meaningless number is accepted, or passed over for a later one.
+  claim if succeeds {
+    every marker in markers { has_sound_numbers(marker) }
+  }
+
+  claim if fails :place_not_finite(at)
+      | :size_not_positive(at)
+      | :outside_shape(at)
+      | :on_segment(at, _)
+      | :same_region(_, at) {
+    at < markers.size and every marker in markers[..at] { has_sound_numbers(marker) }
+  }
+
+  claim if fails :place_not_finite(at) {
+    not (markers[at].place.x.is_finite() and markers[at].place.y.is_finite())
+  }
+
+  claim if fails :size_not_positive(at) { not markers[at].size > 0.0 }
 
   if not quality.is_valid_angle(limits.min_angle) { fail :bad_angle(limits.min_angle) }
   var layout = Layout.of(Sketch.of(shape), limits.max_points)

@@ -20,7 +20,11 @@ pub data Domain<Label: Owned + Copy> {
 }
 
 // Gives its material to the region that holds its place.
-pub data Marker<Label: Owned + Copy> { place: Point, material: Label }
+pub data Marker<Label: Owned + Copy> {
+  place: Point,
+  material: Label,
+  size: F64 = F64.infinity(),  // The longest edge that's wanted in the region.
+}
 
 // A hole or a line is named by its index in the Domain.
 pub type Feature = outline | hole(Size) | line(Size)

@@ -9,7 +9,7 @@ import ./domain { Marker, Segment, largest_coordinate }
 import ./geometry { Point }
 import ./mesh { Chain, Flanks, Flaw, Mesh, Region }
 import ./promises {
-  are_beside, edges_along, follows_edges, has_angle, has_size, is_beyond_floats, runs_along,
+  are_beside, edges_along, follows_edges, has_angle, is_beyond_floats, is_small_enough, runs_along,
 }
 import ./quality { Limits, Quality }
 import ./refine { Refiner }
@@ -62,7 +62,7 @@ pub fn finish<Label: Owned + Copy>(
   }
 
   made.flanks = list_flanks(made.chains, made.triangles, layout.mesh.edges, beside)
-  made.flaws = list_flaws(made, refined, limits, size_at)
+  made.flaws = list_flaws(made, refined, markers, limits, size_at)
   check_precision(made, refined, scale)
   made
 }
@@ -164,18 +164,19 @@ fn find_flanks(
 fn list_flaws<Label: Owned + Copy>(
   made: Mesh<Label>,
   refined: Refiner,
+  markers: [Marker<Label>],
   limits: Limits,
   size_at: pure fn(Point) -> F64,
 ) -> List<Flaw> {
   claim every at in 0..made.triangles.size {
-    (has_angle(made.corners(at), limits.min_angle) and has_size(made.corners(at), size_at))
+    (has_angle(made.corners(at), limits.min_angle) and is_small_enough(made, at, markers, size_at))
       or result.any(flaw => flaw.triangle == at)
   }
 
   claim every flaw in result {
     0 <= flaw.triangle < made.triangles.size
       and flaw.is_skinny != has_angle(made.corners(flaw.triangle), limits.min_angle)
-      and flaw.is_too_large != has_size(made.corners(flaw.triangle), size_at)
+      and flaw.is_too_large != is_small_enough(made, flaw.triangle, markers, size_at)
       and (flaw.is_skinny or flaw.is_too_large)
   }
 
@@ -192,7 +193,11 @@ fn list_flaws<Label: Owned + Copy>(
   min_sine = limits.min_sine()
   var flaws = List<Flaw>()
   for triangle in 0..made.triangles.size {
-    quality = Quality.measure(made.corners(triangle), size_at)
+    var quality = Quality.measure(made.corners(triangle), size_at)
+    if markers.get(made.triangle_regions[triangle]) is some(marker) {
+      quality = quality.held_to(marker.size)
+    }
+
     if quality.is_poor(min_sine) {
       flaws.push(Flaw {
         triangle,

@@ -47,6 +47,7 @@ pub Problem is Shown {
 // markers needn't handle them.
 pub type MarkerProblem =
   | place_not_finite(Size)
+  | size_not_positive(Size)
   | outside_shape(Size)
   | on_segment(Size, SegmentId)
   | same_region(Size, Size)  // The earlier marker is first.
@@ -55,6 +56,7 @@ pub MarkerProblem is Shown {
   fn text(self) -> Text {
     match self {
       :place_not_finite(marker) => "marker {marker} has a coordinate that isn't finite"
+      :size_not_positive(marker) => "marker {marker} has a size that isn't positive"
       :outside_shape(marker) => "marker {marker} is outside the outline or in a hole"
       :on_segment(marker, segment) => "marker {marker} is on {segment}"
       :same_region(first, second) => "markers {first} and {second} are in the same region, so a border between them may have a gap"

@@ -17,8 +17,9 @@ test said {
 fn said_of_marker(problem: MarkerProblem) -> Text { "{problem}" }
 
 test said_of_marker {
-  :place_not_finite(2) => "marker 2 has a coordinate that isn't finite"
-  :outside_shape(2)    => "marker 2 is outside the outline or in a hole"
-  :on_segment(2, side) => "marker 2 is on segment 1 of hole 2"
-  :same_region(0, 2)   => "markers 0 and 2 are in the same region, so a border between them may have a gap"
+  :place_not_finite(2)  => "marker 2 has a coordinate that isn't finite"
+  :size_not_positive(2) => "marker 2 has a size that isn't positive"
+  :outside_shape(2)     => "marker 2 is outside the outline or in a hole"
+  :on_segment(2, side)  => "marker 2 is on segment 1 of hole 2"
+  :same_region(0, 2)    => "markers 0 and 2 are in the same region, so a border between them may have a gap"
 }

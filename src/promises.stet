@@ -4,10 +4,10 @@
 // The arithmetic here is that of floats. A comparison with a NaN is false, so each term is worded
 // to be true only of what's good.
 
-import ./domain { Domain, Segment, SegmentId, Side }
+import ./domain { Domain, Marker, Segment, SegmentId, Side }
 import ./exact { turn }
 import ./geometry { Point, circumcenter }
-import ./mesh { Chain, Edge, Flanks }
+import ./mesh { Chain, Edge, Flanks, Mesh }
 
 // The shape has a segment by this name.
 pub spec fn has_segment<Label: Owned + Copy>(shape: Domain<Label>, id: SegmentId) -> Bool {
@@ -54,6 +54,10 @@ spec fn is_side_of<Label: Owned + Copy>(ring: [Side<Label>], segment: Segment<La
 pub spec fn is_finite<Label: Owned + Copy>(segment: Segment<Label>) -> Bool {
   (from, to) = (segment.from, segment.to)
   from.x.is_finite() and from.y.is_finite() and to.x.is_finite() and to.y.is_finite()
+}
+
+pub spec fn has_sound_numbers<Label: Owned + Copy>(marker: Marker<Label>) -> Bool {
+  marker.place.x.is_finite() and marker.place.y.is_finite() and marker.size > 0.0
 }
 
 pub spec fn edges_along<Label: Owned + Copy>(chain: Chain<Label>) -> [Edge<Label>] {
@@ -216,6 +220,24 @@ pub spec fn has_size(corners: [Point; 3], size_at: pure fn(Point) -> F64) -> Boo
     and size_at(b) >= needed
     and size_at(c) >= needed
     and size_at(middle(corners)) >= needed
+}
+
+// No side is longer than `size`, to one part in 10^12.
+pub spec fn is_within(corners: [Point; 3], size: F64) -> Bool {
+  opaque
+  size >= longest_side(corners) / (1.0 + 1e-12)
+}
+
+// The triangle meets the sizing function, and the size of its region's marker if there is one.
+pub spec fn is_small_enough<Label: Owned + Copy>(
+  made: Mesh<Label>,
+  triangle: Size,
+  markers: [Marker<Label>],
+  size_at: pure fn(Point) -> F64,
+) -> Bool {
+  (corners, region) = (made.corners(triangle), made.triangle_regions[triangle])
+  has_size(corners, size_at)
+    and (if 0 <= region < markers.size { is_within(corners, markers[region].size) })
 }
 
 // The triangle is too small or too flat to divide, or it's waiting for an edge of a chain that is.

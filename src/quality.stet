@@ -62,6 +62,11 @@ pub fn Quality.of(corners: [Point; 3], corner_sizes: [F64; 3], centroid_size: F6
   }
 }
 
+// Holds the triangle to its region's size as well.
+pub fn Quality.held_to(self, size: F64) -> Quality {
+  Quality { ..self, wanted_size: min(@wanted_size, size) }
+}
+
 // These two are worded so that a NaN misses the limit.
 pub fn Quality.is_skinny(self, min_sine: F64) -> Bool { not @sine >= min_sine }
 

@@ -137,6 +137,7 @@ fn Refiner.quality(self, triangle: Size, size_at: pure fn(Point) -> F64) -> Qual
   [a, b, c] = @layout.mesh.corners(triangle)
   corners = @layout.mesh.corner_points(triangle)
   Quality.of(corners, [@sizes[a], @sizes[b], @sizes[c]], wanted_size(centroid(corners), size_at))
+    .held_to(@regions.size_for(triangle))
 }
 
 fn wanted_size(point: Point, size_at: pure fn(Point) -> F64) -> F64 fails Problem {

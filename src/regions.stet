@@ -13,7 +13,11 @@ import ./triangulation { Cavity, Triangulation, edges_of }
 const reach_in_tolerances = 8.0
 
 // Marker i is in region i.
-pub type Regions { pub readonly of_triangle: List<Size>, pub readonly areas: List<F64> }
+pub type Regions {
+  pub readonly of_triangle: List<Size>,
+  pub readonly areas: List<F64>,
+  sizes: List<F64>,
+}
 
 // The triangles are numbered as they'll be when only those that are kept are left.
 pub fn Regions.of<Label: Owned + Copy>(
@@ -30,7 +34,8 @@ pub fn Regions.of<Label: Owned + Copy>(
     }
   }
 
-  var regions = Regions { of_triangle: [], areas: List.filled(count, 0.0) }
+  sizes = markers.map(marker => marker.size) + List.filled(count - markers.size, F64.infinity())
+  var regions = Regions { of_triangle: [], areas: List.filled(count, 0.0), sizes }
   for triangle in 0..found.size {
     region = found[triangle] else continue
     [a, b, c] = mesh.corner_points(triangle)
@@ -56,6 +61,7 @@ fn mark<Label: Owned + Copy>(
   for index, marker in markers {
     place = marker.place
     if not (place.x.is_finite() and place.y.is_finite()) { fail :place_not_finite(index) }
+    if not marker.size > 0.0 { fail :size_not_positive(index) }
     home = homes[index] else fail :outside_shape(index)
     if stroke_at(layout, strayed, home, place) is some(stroke) {
       fail :on_segment(index, stroke.id)
@@ -103,6 +109,9 @@ fn spread(mesh: Triangulation, start: Size, region: Size, edit found: [Size?]) {
     }
   }
 }
+
+// Returns the longest edge that's wanted in the triangle's own region.
+pub fn Regions.size_for(self, triangle: Size) -> F64 { @sizes[@of_triangle[triangle]] }
 
 // Call this just after a cavity is filled. One that divides a fixed edge can be in two regions, so
 // each new triangle takes the region of the old one that had its edge of the rim.

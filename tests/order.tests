@@ -1,11 +1,12 @@
 // Where the points of a short budget go.
 
 import random
-import trimesh { Domain, Flaw, Mesh, Point, any_size }
+import trimesh { Domain, Flaw, Marker, Mesh, Point, any_size }
 import ./rules {
-  angle, checked, circle_center, facing_labels, is_in_way, length, longest_side, smallest_angle,
+  angle, checked, checked_with_markers, circle_center, facing_labels, is_in_way, length,
+  longest_side, region_size, smallest_angle,
 }
-import ./shapes { Corners, box, shape }
+import ./shapes { Corners, box, marker, shape }
 
 // The line is less than a millionth from the top side.
 fn hairline(others: [Corners] = []) -> Domain<Int> {
@@ -30,6 +31,16 @@ test "one more point goes to the worst triangle, or to a segment in its way" (se
   before = checked(domain, min_angle, max_points, _ => size)
   after = checked(domain, min_angle, max_points + 1, _ => size)
   expect_worst_mended(before, after, min_angle, size)
+}
+
+test "a region's size counts toward which triangle is worst" (seed: u32) {
+  var rng = random.new(seed)
+  domain = shape(box(0, 0, 3, 1), lines: [[(1, 0), (0.8, 1)], [(2, 0), (2.3, 1)]])
+  markers = [0.5, 2.5].map(x => marker(x, 0.5, 0, 0.01 + 0.1 * rng.float()))
+  (size, max_points) = (0.02 + 0.2 * rng.float(), 8 + rng.below(150))
+  before = checked_with_markers(domain, markers, 25, max_points, _ => size)
+  after = checked_with_markers(domain, markers, 25, max_points + 1, _ => size)
+  expect_worst_mended(before, after, 25, size, markers)
 }
 
 test "an edge is only split for being crowded when no triangle is waiting" (seed: u32) {
@@ -70,11 +81,21 @@ test "a triangle whose way has been cleared goes before a crowded edge" {
 }
 
 // `after` has a budget of one more point.
-fn expect_worst_mended(before: Mesh<Int>, after: Mesh<Int>, min_angle: F64, size: F64) {
+fn expect_worst_mended(
+  before: Mesh<Int>,
+  after: Mesh<Int>,
+  min_angle: F64,
+  size: F64,
+  markers: [Marker<Int>] = [],
+) {
   expect after.points[..before.points.size] == before.points
 
   waiting = before.flaws.filter(flaw => flaw.reason == :point_budget)
-  misses = waiting.map(flaw => miss(before.corners(flaw.triangle), min_angle, size))
+  misses = waiting.map(flaw => {
+    wanted = min(size, region_size(before, markers, flaw.triangle))
+    miss(before.corners(flaw.triangle), min_angle, wanted)
+  })
+
   worst = misses.max() else panic("the budget is short")
   expect any at, flaw in waiting { misses[at] > 0.999 * worst and is_for(before, flaw, after) }
 }

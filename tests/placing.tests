@@ -15,6 +15,7 @@ fn expected_problems(
   var regions = List<Int>()
   for index, each in markers {
     if not each.place.x.is_finite() { return [:place_not_finite(index)] }
+    if each.size == 0.0 { return [:size_not_positive(index)] }
     under = segments_of(domain)
       .filter(side => side.from != side.to and lies_on(each.place, side.from, side.to))
     if not under.is_empty() {
@@ -39,7 +40,12 @@ test "the earliest wrong marker is named, and the others change nothing in the m
   for _ in 0..5 {
     markers = List.filled_by(1 + rng.below(4), material => {
       x = if rng.below(30) == 0 { F64.nan() } else { F64(rng.below(26)) / 4.0 }
-      marker(x, F64(rng.below(17)) / 4.0, material)
+      marker(
+        x,
+        F64(rng.below(17)) / 4.0,
+        material,
+        if rng.below(30) == 0 { 0.0 } else { F64.infinity() },
+      )
     })
 
     expected = expected_problems(domain, plain, markers)

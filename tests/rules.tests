@@ -44,25 +44,34 @@ fn expect_rules(
   expect_flanks(mesh)
   expect_regions(shape, mesh)
   expect_materials(markers, mesh)
-  expect_flaws_listed(mesh, min_angle, size_at)
+  expect_flaws_listed(mesh, markers, min_angle, size_at)
   expect_reasons_true(shape, mesh, limits)
   if min_angle > 0.0 and mesh.points.size < max_points { expect_uncrowded(shape, mesh) }
 }
 
 // A triangle within rounding of a limit may be listed or not.
-fn expect_flaws_listed(mesh: Mesh<Int>, min_angle: F64, size_at: pure fn(Point) -> F64) {
+fn expect_flaws_listed(
+  mesh: Mesh<Int>,
+  markers: [Marker<Int>],
+  min_angle: F64,
+  size_at: pure fn(Point) -> F64,
+) {
   listed = Map.of(mesh.flaws, flaw => (flaw.triangle, flaw))
   expect listed.size == mesh.flaws.size and listed.keys().is_sorted()
   expect mesh.flaws.all(flaw => flaw.is_skinny or flaw.is_too_large)
   for triangle in 0..mesh.triangles.size {
     [a, b, c] = mesh.corners(triangle)
-    size = least([a, b, c, (a + b + c) / 3].map(size_at))
+    size = min(least([a, b, c, (a + b + c) / 3].map(size_at)), region_size(mesh, markers, triangle))
     excess = longest_side([a, b, c]) / size - 1.0
     shortfall = min_angle - smallest_angle([a, b, c])
     flaw = listed.get(triangle)
     expect (flaw?.is_skinny else false) == (shortfall > 0.0) or shortfall.abs() < 1e-9
     expect (flaw?.is_too_large else false) == (excess > 0.0) or excess.abs() < 1e-11
   }
+}
+
+pub fn region_size(mesh: Mesh<Int>, markers: [Marker<Int>], triangle: Int) -> F64 {
+  markers.get(mesh.triangle_regions[triangle])?.size else F64.infinity()
 }
 
 fn expect_reasons_true(shape: Domain<Int>, mesh: Mesh<Int>, limits: Limits) {

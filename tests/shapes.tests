@@ -16,8 +16,8 @@ pub fn box(left: F64, bottom: F64, right: F64, top: F64) -> Corners {
   [(left, bottom), (right, bottom), (right, top), (left, top)]
 }
 
-pub fn marker(x: F64, y: F64, material: Int) -> Marker<Int> {
-  Marker { place: Point(x, y), material }
+pub fn marker(x: F64, y: F64, material: Int, size: F64 = F64.infinity()) -> Marker<Int> {
+  Marker { place: Point(x, y), material, size }
 }
 
 pub fn polar(radius: F64, degrees: F64) -> (F64, F64) {
