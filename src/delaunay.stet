@@ -52,7 +52,7 @@ fn insertion_order(points: [Point], low: Point, width: F64) -> List<Size> {
 }
 
 // Returns how far along a Hilbert curve through the unit square a point is.
-pub fn hilbert_position(point: Point) -> Int {
+fn hilbert_position(point: Point) -> Int {
   last = (1 << grid_bits) - 1
   var x = (point.x * F64(last)).to_int_clamped(0, last)
   var y = (point.y * F64(last)).to_int_clamped(0, last)

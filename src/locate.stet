@@ -1,49 +1,77 @@
 // Finds places in a triangulation that still fills its frame.
+//
+// A line sweeps across it from left to right, and up where x is the same. Walking from each place
+// to the next would take quadratic time among thin layers.
 
-import ./delaunay { hilbert_position }
 import ./geometry { Point }
 import ./triangulation { Triangulation, edges_of }
 
-// Returns a triangle that holds each place, or none for one that isn't in the frame. The places are
-// visited along a Hilbert curve, which keeps the walks short.
-pub fn locate(mesh: Triangulation, places: [Point]) -> List<Size?> {
-  (low, high) = (mesh.points[0], mesh.points[2])
-  var order = List.filled_by(places.size, index => Size(index))
-  order.retain(index => low.x <= places[index].x <= high.x and low.y <= places[index].y <= high.y)
-  positions = places.map(place => hilbert_position((place - low) / (high.x - low.x)))
-  order.sort_by_int(index => positions[index])
+// The half-edges that the sweep has entered and not yet left, from the bottom up. Each has its
+// triangle above it. They're kept in runs, so that a change doesn't have to move them all.
+type Front { runs: List<List<Size>> = [[]], run_size: Size }
 
-  var homes: List<Size?> = List.filled(places.size, none), nearby: Size = 0
-  var last_visitor = List.filled(mesh.triangle_count(), -1)
-  for index in order {
-    nearby = walk_through(mesh, nearby, places[index], index, edit last_visitor)
-    homes[index] = nearby
+// Returns a triangle that holds each place, or none for one that isn't inside the frame.
+pub fn locate(mesh: Triangulation, places: [Point], run_size: Size = 256) -> List<Size?> {
+  var starting = List.filled(mesh.points.size, List<Size>())
+  for edge in 0..mesh.edges.size {
+    (from, to) = mesh.ends(edge)
+    if is_sooner(from, to) { starting[mesh.from(edge)].push(edge) }
+  }
+
+  (low, high, vertices) = (mesh.points[0], mesh.points[2], sweep_order(mesh.points))
+  var homes: List<Size?> = List.filled(places.size, none), front = Front { run_size }, passed = 0
+  for index in sweep_order(places) {
+    place = places[index]
+    if not (low.x < place.x < high.x and low.y < place.y < high.y) { continue }
+    while is_sooner(mesh.points[vertices[passed]], place) {
+      front.pass(mesh, vertices[passed], starting[vertices[passed]])
+      passed += 1
+    }
+
+    (run, at) = front.find(mesh, place)
+    homes[index] = front.runs[run][at - 1] / 3
   }
 
   homes
 }
 
-// Crosses any edge that the place is beyond. Among fixed edges that could lead in a circle, so this
-// marks the triangles that it has been in, and goes back to another way out when it meets one.
-fn walk_through(
-  mesh: Triangulation,
-  start: Size,
-  place: Point,
-  visitor: Int,
-  edit last_visitor: [Int],
-) -> Size {
-  var pending: List<Size> = [start]
-  while pending.pop() is some(triangle) {
-    if replace(edit last_visitor[triangle], visitor) == visitor { continue }
-    waiting = pending.size
-    for edge in edges_of(triangle) {
-      if mesh.side(edge, place) < 0 { pending.push(mesh.twin(edge) / 3) }
-    }
+// Leaves out any point that isn't finite, since a NaN has no place in the order.
+fn sweep_order(points: [Point]) -> List<Size> {
+  var order = List.filled_by(points.size, index => Size(index))
+  order.retain(index => points[index].x.is_finite() and points[index].y.is_finite())
+  order.sort_with((a, b) => is_sooner(points[a], points[b]))
+  order
+}
 
-    if pending.size == waiting { return triangle }
+fn is_sooner(a: Point, b: Point) -> Bool { a.x < b.x or (a.x == b.x and a.y < b.y) }
+
+// Returns the run that has the last edge under a point, and how many of its edges are under it.
+fn Front.find(self, mesh: Triangulation, point: Point) -> (Size, Size) {
+  run = @runs[1..].partition_point(edges => is_under(mesh, edges[0], point))
+  (run, @runs[run].partition_point(edge => is_under(mesh, edge, point)))
+}
+
+// The first test only saves time, as it takes big integers to find that three points are in line.
+fn is_under(mesh: Triangulation, edge: Size, point: Point) -> Bool {
+  mesh.ends(edge).1 != point and mesh.side(edge, point) > 0
+}
+
+// Replaces the edges that end at a vertex by those that start there. Inside the frame there's
+// always one of those, so no run is emptied.
+fn Front.pass(edit self, mesh: Triangulation, vertex: Size, take starting: List<Size>) {
+  (run, at) = @find(mesh, mesh.points[vertex])
+  while run + 1 < @runs.size and mesh.to(@runs[run + 1][0]) == vertex {
+    following = @runs.remove(run + 1)
+    @runs[run].append(following)
   }
 
-  panic("the straight way to the place is among those that are tried")
+  ending = @runs[run][at..].partition_point(edge => mesh.to(edge) == vertex)
+  starting.sort_with((a, b) => is_under(mesh, a, mesh.ends(b).1))
+  @runs[run].replace_range(at, at + ending, starting)
+  if @runs[run].size > 2 * @run_size {
+    shorter = @runs[run].chunks(@run_size).map(edges => copy edges)
+    @runs.replace_range(run, run + 1, shorter)
+  }
 }
 
 // Returns a segment that has a fixed edge within `reach` of a place. `home` holds the place.

@@ -10,7 +10,7 @@ fn laid(paths: [List<Point>]) -> Triangulation {
 }
 
 fn expect_located(mesh: Triangulation, places: [Point]) {
-  for at, home in locate(mesh, places) {
+  for at, home in locate(mesh, places, each(1, 3, 256)) {
     expect home is some(triangle)
       and edges_of(triangle).all(edge => mesh.side(edge, places[at]) >= 0)
   }
@@ -19,7 +19,7 @@ fn expect_located(mesh: Triangulation, places: [Point]) {
 test "each place is found, even on an edge or a vertex" (seed: u32) {
   var rng = random.new(seed)
   spots = List.filled_by(40, _ => Point(F64(rng.below(9)), F64(rng.below(9))))
-  expect_located(laid([spots[..10]]), spots + [Point(-8, -8), Point(16, 3)])
+  expect_located(laid([spots[..10]]), spots + [Point(-7.9, -7.9), Point(15.9, 3), Point(-0.0, 5)])
 }
 
 fn equilateral(middle: Point, radius: F64, degrees: F64) -> List<Point> {
@@ -36,19 +36,15 @@ fn try_pinwheel(heading: F64, twist: F64) {
   mesh = laid(
     List.filled_by(3, i => List.filled(1, inner[i]) + [outer[i], inner[(i + 1) % 3], inner[i]])
   )
-  var last_visitor = List.filled(mesh.triangle_count(), -1)
-  for start in 0..mesh.triangle_count() {
-    home = walk_through(mesh, start, middle, start, edit last_visitor)
-    expect edges_of(home).all(edge => mesh.side(edge, middle) >= 0)
-  }
+  expect_located(mesh, [middle] + inner + outer)
 }
 
-test "a walk doesn't circle among fixed edges" {
+test "a place is found where a walk would circle" {
   try_pinwheel(F64(5 * each(0..24)), each(10.0, 30.0))
 }
 
-test "a place that isn't in the frame has no triangle" {
-  far = each(1e60, -9.0, F64.infinity(), F64.nan())
+test "a place that isn't inside the frame has no triangle" {
+  far = each(1e60, -9.0, -8.0, 16.0, F64.infinity(), F64.nan())
   expect locate(laid([]), [Point(far, 1), Point(1, far)]) == [none, none]
 }
 
