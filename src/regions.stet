@@ -116,6 +116,12 @@ pub fn Regions.size_for(self, triangle: Size) -> F64 { @sizes[@of_triangle[trian
 // Call this just after a cavity is filled. One that divides a fixed edge can be in two regions, so
 // each new triangle takes the region of the old one that had its edge of the rim.
 pub fn Regions.record_fill(edit self, cavity: Cavity, fan: [Size]) {
+  if cavity.split is none {
+    // It's all in one region, and the fan has reused its triangles and added the rest at the end.
+    @of_triangle.grow_to(fan[fan.size - 1] + 1, @of_triangle[fan[0]])
+    return
+  }
+
   inherited = cavity.rim.map(edge => @of_triangle[edge / 3])
   for at, triangle in fan {
     @of_triangle.grow_to(triangle + 1, inherited[at])
