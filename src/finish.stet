@@ -122,8 +122,19 @@ fn list_flanks<Label: Owned + Copy>(
   }
 
   var flanks = List<Flanks>()
-  for chain in chains {
+  for done, chain in chains {
+    invariant flanks.size == chains[..done].flat_map(edges_along).size
+    invariant every at, edge in chains[..done].flat_map(edges_along) {
+      are_beside(flanks[at], edge.from, edge.to, triangles)
+    }
+
+    spec earlier = chains[..done].flat_map(edges_along)
     for i in 1..chain.points.size {
+      invariant flanks.size == earlier.size + i - 1
+      invariant every at, edge in earlier + edges_along(chain)[..i - 1] {
+        are_beside(flanks[at], edge.from, edge.to, triangles)
+      }
+
       (from, to) = (chain.points[i - 1], chain.points[i])
       near = beside.get(undirected(from, to)) else panic("the chain is unbroken")
       flanks.push(find_flanks(from, to, near, triangles, halves))
@@ -193,11 +204,7 @@ fn list_flaws<Label: Owned + Copy>(
   min_sine = limits.min_sine()
   var flaws = List<Flaw>()
   for triangle in 0..made.triangles.size {
-    var quality = Quality.measure(made.corners(triangle), size_at)
-    if markers.get(made.triangle_regions[triangle]) is some(marker) {
-      quality = quality.held_to(marker.size)
-    }
-
+    quality = measure(made, triangle, markers, size_at)
     if quality.is_poor(min_sine) {
       flaws.push(Flaw {
         triangle,
@@ -209,6 +216,22 @@ fn list_flaws<Label: Owned + Copy>(
   }
 
   flaws
+}
+
+fn measure<Label: Owned + Copy>(
+  made: Mesh<Label>,
+  triangle: Size,
+  markers: [Marker<Label>],
+  size_at: pure fn(Point) -> F64,
+) -> Quality {
+  claim result.is_too_large() != is_small_enough(made, triangle, markers, size_at)
+  claim every limits: Limits {
+    result.is_skinny(limits.min_sine()) != has_angle(made.corners(triangle), limits.min_angle)
+  }
+
+  quality = Quality.measure(made.corners(triangle), size_at)
+  marker = markers.get(made.triangle_regions[triangle]) else return quality
+  quality.held_to(marker.size)
 }
 
 fn check_precision<Label: Owned + Copy>(made: Mesh<Label>, refined: Refiner, scale: F64) {

@@ -96,6 +96,7 @@ pub spec fn follows_edges(path: [Int], triangles: [[Int; 3]]) -> Bool {
 // There's a triangle on at least one side of the edge, and each is on the side that it's said to
 // be.
 pub spec fn are_beside(flanks: Flanks, from: Int, to: Int, triangles: [[Int; 3]]) -> Bool {
+  opaque
   (flanks.left is not none or flanks.right is not none)
     and (if flanks.left is some(left) { is_left_of(triangles, left, from, to) })
     and (if flanks.right is some(right) { is_left_of(triangles, right, to, from) })

@@ -1,7 +1,7 @@
 // What a caller asks of a mesh, and how a triangle measures up.
 
 import ./geometry { Point, centroid, cross, side_lengths }
-import ./promises { has_angle, has_size }
+import ./promises { has_angle, has_size, is_within }
 
 // Without this, rounding could make half of a square miss a limit of 45 degrees.
 const slack = 1e-12
@@ -40,6 +40,10 @@ pub data Quality {
 // Holds a triangle to the least of the wanted sizes at its corners and its centroid.
 pub fn Quality.measure(corners: [Point; 3], size_at: pure fn(Point) -> F64) -> Quality {
   claim result.is_too_large() != has_size(corners, size_at)
+  claim every size: F64 {
+    result.held_to(size).is_too_large() != (has_size(corners, size_at) and is_within(corners, size))
+  }
+
   claim every limits: Limits {
     result.is_skinny(limits.min_sine()) != has_angle(corners, limits.min_angle)
   }

@@ -52,6 +52,7 @@ pub fn refine(
   }
 
   claim if succeeds { result.layout.max_points == old layout.max_points }
+  claim if succeeds { result.regions.areas.size == old regions.areas.size }
   claim if succeeds {
     result.layout.mesh.point_count() <= max(old layout.mesh.point_count(), old layout.max_points)
   }

@@ -25,6 +25,8 @@ pub fn Regions.of<Label: Owned + Copy>(
   is_kept: [Bool],
   markers: [Marker<Label>],
 ) -> Regions fails MarkerProblem {
+  claim if succeeds { result.areas.size >= markers.size }
+
   mesh = layout.mesh
   var found = mark(layout, is_kept, markers), count = markers.size
   for triangle in 0..is_kept.size {
