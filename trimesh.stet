@@ -10,8 +10,8 @@ import ./src/geometry
 import ./src/mesh
 import ./src/problem
 import ./src/promises {
-  are_beside, follows_edges, has_angle, has_sound_numbers, is_beyond_floats, is_finite,
-  is_partitioned, is_sealed, is_small_enough, runs_along, turns_left,
+  are_beside, follows_edges, has_angle, has_sound_numbers, is_beyond_floats, is_fair_to_numbers,
+  is_finite, is_partitioned, is_sealed, is_small_enough, runs_along, turns_left,
 }
 import ./src/quality
 import ./src/refine { refine }
@@ -185,19 +185,7 @@ pub fn generate_with_markers<Label: Owned + Copy>(
     every marker in markers { has_sound_numbers(marker) }
   }
 
-  claim if fails :place_not_finite(at)
-      | :size_not_positive(at)
-      | :outside_shape(at)
-      | :on_segment(at, _)
-      | :same_region(_, at) {
-    at < markers.size and every marker in markers[..at] { has_sound_numbers(marker) }
-  }
-
-  claim if fails :place_not_finite(at) {
-    not (markers[at].place.x.is_finite() and markers[at].place.y.is_finite())
-  }
-
-  claim if fails :size_not_positive(at) { not markers[at].size > 0.0 }
+  claim if fails MarkerProblem(refusal) { is_fair_to_numbers(refusal, markers) }
 
   if not quality.is_valid_angle(limits.min_angle) { fail :bad_angle(limits.min_angle) }
   var layout = Layout.of(Sketch.of(shape), limits.max_points)

@@ -8,6 +8,7 @@ import ./domain { Domain, Marker, Segment, SegmentId, Side }
 import ./exact { turn }
 import ./geometry { Point, circumcenter }
 import ./mesh { Chain, Edge, Flanks, Mesh }
+import ./problem { MarkerProblem }
 
 // The shape has a segment by this name.
 pub spec fn has_segment<Label: Owned + Copy>(shape: Domain<Label>, id: SegmentId) -> Bool {
@@ -58,6 +59,26 @@ pub spec fn is_finite<Label: Owned + Copy>(segment: Segment<Label>) -> Bool {
 
 pub spec fn has_sound_numbers<Label: Owned + Copy>(marker: Marker<Label>) -> Bool {
   marker.place.x.is_finite() and marker.place.y.is_finite() and marker.size > 0.0
+}
+
+// The refusal names a marker, passes over none with a meaningless number, and only blames a number
+// that's wrong.
+pub spec fn is_fair_to_numbers<Label: Owned + Copy>(
+  refusal: MarkerProblem,
+  markers: [Marker<Label>],
+) -> Bool {
+  opaque
+  at = match refusal {
+    :place_not_finite(index) | :size_not_positive(index) | :outside_shape(index) => index
+    :on_segment(index, _) | :same_region(_, index) => index
+  }
+
+  at < markers.size
+    and every marker in markers[..at] { has_sound_numbers(marker) }
+    and (if refusal is :place_not_finite(_) {
+      not (markers[at].place.x.is_finite() and markers[at].place.y.is_finite())
+    })
+    and (if refusal is :size_not_positive(_) { not markers[at].size > 0.0 })
 }
 
 pub spec fn edges_along<Label: Owned + Copy>(chain: Chain<Label>) -> [Edge<Label>] {

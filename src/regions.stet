@@ -6,6 +6,7 @@ import ./domain { Marker }
 import ./geometry { Point, cross }
 import ./locate { locate, segment_near }
 import ./problem { MarkerProblem }
+import ./promises { has_sound_numbers, is_fair_to_numbers }
 import ./sketch { Stroke }
 import ./triangulation { Cavity, Triangulation, edges_of }
 
@@ -26,6 +27,11 @@ pub fn Regions.of<Label: Owned + Copy>(
   markers: [Marker<Label>],
 ) -> Regions fails MarkerProblem {
   claim if succeeds { result.areas.size >= markers.size }
+  claim if succeeds {
+    every marker in markers { has_sound_numbers(marker) }
+  }
+
+  claim if fails MarkerProblem(refusal) { is_fair_to_numbers(refusal, markers) }
 
   mesh = layout.mesh
   var found = mark(layout, is_kept, markers), count = markers.size
@@ -54,6 +60,12 @@ fn mark<Label: Owned + Copy>(
   is_kept: [Bool],
   markers: [Marker<Label>],
 ) -> List<Size?> fails MarkerProblem {
+  claim if succeeds {
+    every marker in markers { has_sound_numbers(marker) }
+  }
+
+  claim if fails MarkerProblem(refusal) { is_fair_to_numbers(refusal, markers) }
+
   mesh = layout.mesh
   var found: List<Size?> = List.filled(is_kept.size, none)
   if markers.is_empty() { return found }
