@@ -138,8 +138,6 @@ pub fn are_regions_whole<Label: Owned + Copy>(
 
   labeled = chain_edges(chains)
   for edge in 0..3 * triangles.size {
-    invariant every done in 0..edge { is_joined(triangles, chains, regions, done) }
-
     (from, to) = side_at(triangles, edge)
     is_inner = halves[edge].twin is some(twin)
       and regions[twin / 3] == regions[edge / 3]

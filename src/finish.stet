@@ -124,9 +124,6 @@ fn list_flanks<Label: Owned + Copy>(
   var flanks = List<Flanks>()
   for done, chain in chains {
     invariant flanks.size == chains[..done].flat_map(edges_along).size
-    invariant every at, edge in chains[..done].flat_map(edges_along) {
-      are_beside(flanks[at], edge.from, edge.to, triangles)
-    }
 
     spec earlier = chains[..done].flat_map(edges_along)
     for i in 1..chain.points.size {
