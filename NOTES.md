@@ -1,7 +1,7 @@
 # Notes
 
 ## Open questions
-- May a program that takes a Mesh apart by a pattern of all four of its old fields have to add `..`? Here it's taken that it may, since every mesh has to list its regions. No other type gains a field or a case, which is why markers have a call and a type of refusal of their own.
+- May smoothing leave a point where it is? Moving every free point to its neighbors' average can break rules 2, 4, 6 and 8, as it does on most large meshes. Here it's taken that those rules come first, so such a move is left out.
 
 ## Rules that must always hold
 1. Every segment that I give comes back as an unbroken chain of mesh edges, with its label.
@@ -13,6 +13,8 @@
 7. The worst triangle is mended first. An edge is split only for being crowded when no poor triangle is left that could be mended.
 8. A triangle that's blamed on a sharp corner has no angle under half of that corner's, give or take rounding. Refinement at a sharp corner ends by itself at limits up to 30 degrees. But a wedge that's near the limit of floats for much of its length may use up the budget.
 9. Every triangle is in exactly one region, and has the material of the marker in that region, or none if there's no marker. That's so even when the budget runs out.
+10. Smoothing moves only free points, which are on no side or line and aren't pinned, and never changes which points are joined.
+11. With no passes of smoothing, I get just the mesh that refinement made, in the same time.
 
 ## Other rules
 - A triangle's size is its longest edge, which may not exceed the wanted size at any of its corners or at its centroid, nor its own region's size. A neighboring region's never counts.
@@ -36,3 +38,9 @@
 - Each labeled edge has the triangles on its left and right, looking along its own segment, or none for a side that's outside the shape.
 - The angle, the shape and the budget are judged before any marker, and the sizing function after them all. The earliest wrong marker is named, for the first of these that applies: its place isn't finite, its size isn't positive, it's on a segment, it's outside, or an earlier marker is in its region.
 - A marker is on a segment if it's on it as I drew it, or within eight tolerances of it as it has bent, even from outside the shape. A segment of no length is no obstacle.
+- A program that builds today still builds after a change, except that a record may gain a field with a default, so a pattern of all its fields may need `..`.
+- Smoothing comes after refinement. Each pass takes the free points in the mesh's order, and moves each to the average of the points that it's joined to, as they stand. More than 100 passes count as 100, and a negative number as none.
+- If that would end in a mesh that breaks a rule, the passes are made without each move that would break one as the mesh then stands. A point goes all the way to the average or stays, and is tried again in the next pass.
+- Smoothing never makes a triangle miss a limit that it met, even when the budget is used up, since the budget wouldn't be the reason. A listed triangle may change while its reason stays true, and leaves the list if it comes to meet the limits.
+- Smoothing leaves no triangle thinner than the tolerance that wasn't so already, and doesn't move a point that makes such a triangle with a labeled edge.
+- Smoothing causes no refusal. A move is left out if the sizing function has no positive size for it.
