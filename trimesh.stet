@@ -57,7 +57,17 @@ pub fn generate<Label: Owned + Copy>(
   limits: Limits,
   size_at: pure fn(Point) -> F64,
 ) -> Mesh<Label> fails Problem {
-  // This is no more than a call of `generate_with_markers`, so all of its claims hold here too.
+  // It gives just the mesh or the refusal that `generate_with_markers` gives for no markers, so all
+  // of that function's claims hold here too.
+  claim if succeeds {
+    identical(result, generate_with_markers(shape, [], limits, size_at))
+  }
+
+  claim if fails Problem(refusal) {
+    generate_with_markers(shape, [], limits, size_at) fails Problem(same)
+      and identical(refusal, same)
+  }
+
   generate_with_markers(shape, [], limits, size_at) catch MarkerProblem(_) {
     panic("there's no marker to refuse")
   }
