@@ -77,9 +77,16 @@ fn shell_point(corner: Point, end: Point) -> Point {
   corner + (end - corner) * (F64(1).ldexp(exponent) / length)
 }
 
-// Returns the corner that a skinny triangle owes its shape to, if there is one.
-pub fn Spans.sharp_corner(self, mesh: Triangulation, triangle: Size, min_sine: F64) -> Size? {
-  base = 3 * triangle + shortest_side(mesh.corner_points(triangle))
+// Returns the corner that a skinny triangle owes its shape to, if there is one. `corners` are the
+// triangle's own, but for any that smoothing has moved, which are on no segment.
+pub fn Spans.sharp_corner(
+  self,
+  mesh: Triangulation,
+  triangle: Size,
+  corners: [Point; 3],
+  min_sine: F64,
+) -> Size? {
+  base = 3 * triangle + shortest_side(corners)
   if mesh.is_fixed(next(base)) and mesh.is_fixed(previous(base)) { return mesh.apex(base) }
 
   corner = try @shared_corner(try @of_vertex.get(mesh.from(base)), mesh.to(base))
@@ -87,7 +94,7 @@ pub fn Spans.sharp_corner(self, mesh: Triangulation, triangle: Size, min_sine: F
   tip = mesh.points[corner]
   is_on_one_shell = (tip.distance(from) - tip.distance(to)).abs() < shell_width * from.distance(to)
   corner_sine = tip.sine_between(from, to)
-  own_sine = mesh.points[mesh.apex(base)].sine_between(from, to)
+  own_sine = corners[previous(base) % 3].sine_between(from, to)
   is_sharp = not tip.crowds(from, to) and corner_sine < min_sine
   if is_on_one_shell and is_sharp and own_sine.asin() >= corner_sine.asin() / 2.0 {
     corner

@@ -13,9 +13,11 @@ import ./promises {
 }
 import ./quality { Limits, Quality }
 import ./refine { Refiner }
+import ./smooth { smooth }
 import ./triangulation { HalfEdge, Triangulation, edges_of, frame_size }
 
-// Drops the frame's corners, gives the chains their labels, and lists the regions and flaws.
+// Drops the frame's corners, gives the chains their labels, smooths, and lists the regions and
+// flaws.
 pub fn finish<Label: Owned + Copy>(
   refined: Refiner,
   segments: [Segment<Label>],
@@ -43,6 +45,8 @@ pub fn finish<Label: Owned + Copy>(
     regions: list_regions(refined.regions.areas, markers),
     triangle_regions: refined.regions.of_triangle.map(region => Int(region)),
   }
+
+  smooth(edit made, refined, limits.smoothing_passes, size_at)
 
   scale = largest_coordinate(segments)
   beside = triangles_beside(layout.mesh)
@@ -207,7 +211,7 @@ fn list_flaws<Label: Owned + Copy>(
         triangle,
         is_skinny: quality.is_skinny(min_sine),
         is_too_large: quality.is_too_large(),
-        reason: refined.reason(triangle, quality),
+        reason: refined.reason(triangle, made.corners(triangle), quality),
       })
     }
   }

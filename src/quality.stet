@@ -16,6 +16,9 @@ const urgency_unit = F64(1).ldexp(-300)
 pub data Limits {
   min_angle: F64,    // In degrees, from 0 to 60. Above 30, it may take any number of points.
   max_points: Size,  // This includes the input's own points.
+
+  // How many times each free point is moved to the middle of its neighbors. Over 100 count as 100.
+  smoothing_passes: Int = 0,
 }
 
 pub fn is_valid_angle(degrees: F64) -> Bool { 0.0 <= degrees <= 60.0 }

@@ -30,7 +30,7 @@ pub type Refiner {
   spans: Spans = Spans.new(),
 
   // The wanted size at each vertex. The frame is outside the domain, so the caller isn't asked.
-  sizes: List<F64> = List.filled(frame_size, F64.infinity()),
+  pub readonly sizes: List<F64> = List.filled(frame_size, F64.infinity()),
   versions: List<Size> = [],  // For each triangle, how many vertices there were when it was made.
   poor: Heap<Task> = Heap(),
   set_aside: Map<Size, Task> = Map(),  // The triangles that floats couldn't divide when last tried.
@@ -90,7 +90,8 @@ fn Refiner.inspect(edit self, triangles: [Size], size_at: pure fn(Point) -> F64)
   for triangle in triangles {
     @versions[triangle] = mesh.points.size
     quality = @quality(triangle, size_at)
-    if quality.is_poor(@min_sine) and @excusing_corner(triangle, quality) is none {
+    if quality.is_poor(@min_sine)
+        and @excusing_corner(triangle, mesh.corner_points(triangle), quality) is none {
       task = Task { urgency: quality.urgency(@min_sine), triangle, version: mesh.points.size }
       @poor.push(task, is_more_urgent)
     }
@@ -148,16 +149,21 @@ fn wanted_size(point: Point, size_at: pure fn(Point) -> F64) -> F64 fails Proble
 }
 
 // A sharp corner excuses a triangle's shape, but never its size.
-fn Refiner.excusing_corner(self, triangle: Size, quality: Quality) -> Size? {
-  if quality.is_too_large() { none } else { @spans.sharp_corner(@layout.mesh, triangle, @min_sine) }
+fn Refiner.excusing_corner(self, triangle: Size, corners: [Point; 3], quality: Quality) -> Size? {
+  if quality.is_too_large() { return none }
+  @spans.sharp_corner(@layout.mesh, triangle, corners, @min_sine)
 }
 
-// A vertex that's only inside the circle by rounding doesn't count. In a thin wedge, most are.
 fn Refiner.is_crowded(self, edge: Size) -> Bool {
   mesh = @layout.mesh
   if not mesh.is_fixed(edge) { return false }
   (from, to) = mesh.ends(edge)
-  depth = from.distance(to) / 2.0 - mesh.points[mesh.apex(edge)].distance((from + to) / 2)
+  @is_obtuse_at(mesh.points[mesh.apex(edge)], from, to)
+}
+
+// A vertex that's only inside the circle by rounding doesn't count. In a thin wedge, most are.
+fn Refiner.is_obtuse_at(self, apex: Point, from: Point, to: Point) -> Bool {
+  depth = from.distance(to) / 2.0 - apex.distance((from + to) / 2)
   depth > @layout.tolerance
 }
 
@@ -238,9 +244,9 @@ fn Refiner.plan_split(self, edge: Size) -> Cavity? {
 
 fn Refiner.min_length(self) -> F64 { min_length_in_tolerances * @layout.tolerance }
 
-// Says why a poor triangle was left as it is.
-pub fn Refiner.reason(self, triangle: Size, quality: Quality) -> Reason {
-  if @excusing_corner(triangle, quality) is some(corner) {
+// Says why a poor triangle was left as it is. `corners` are its own, or ones that `allows` accepts.
+pub fn Refiner.reason(self, triangle: Size, corners: [Point; 3], quality: Quality) -> Reason {
+  if @excusing_corner(triangle, corners, quality) is some(corner) {
     // So close to a corner, the segments' bends can make it look sharp when it isn't.
     if quality.longest_side < @min_length() { return :precision }
     return :sharp_corner(corner - frame_size)
@@ -249,6 +255,35 @@ pub fn Refiner.reason(self, triangle: Size, quality: Quality) -> Reason {
   if @set_aside.has(triangle) and @plan_mend(triangle) is none { return :precision }
   if @layout.has_room() { panic("a poor triangle was never tried") }
   :point_budget
+}
+
+// Says whether smoothing may move a triangle to these corners, which have to be in the shape. It
+// may not crowd an edge, miss a limit that it met, or stay poor for a reason that's no longer true.
+pub fn Refiner.allows(
+  self,
+  triangle: Size,
+  corners: [Point; 3],
+  corner_sizes: [F64; 3],
+  size_at: pure fn(Point) -> F64,
+) -> Bool {
+  if @do_angles_matter and @layout.has_room() and @would_crowd(triangle, corners) { return false }
+  quality = Quality.of(corners, corner_sizes, size_at(centroid(corners)))
+    .held_to(@regions.size_for(triangle))
+  if not quality.is_poor(@min_sine) { return true }
+  if not quality.wanted_size > 0.0 { return false }
+
+  before = @quality(triangle, size_at) catch _ { panic("refinement has measured every triangle") }
+  if quality.is_skinny(@min_sine) and not before.is_skinny(@min_sine) { return false }
+  if quality.is_too_large() and not before.is_too_large() { return false }
+  @excusing_corner(triangle, corners, quality) is not none
+    or @reason(triangle, @layout.mesh.corner_points(triangle), before) is :point_budget
+}
+
+fn Refiner.would_crowd(self, triangle: Size, corners: [Point; 3]) -> Bool {
+  edges_of(triangle).any(edge => {
+    (from, to, apex) = (corners[edge % 3], corners[(edge + 1) % 3], corners[(edge + 2) % 3])
+    @is_obtuse_at(apex, from, to) and @layout.mesh.is_fixed(edge)
+  })
 }
 
 // Returns both halves of each edge that could be keeping a triangle from being mended.

@@ -30,6 +30,38 @@ pub fn checked_with_markers(
   mesh
 }
 
+// Meshes a shape with smoothing, and checks the result against the rules and against the mesh
+// without it. Returns that one first.
+pub fn checked_with_smoothing(
+  shape: Domain<Int>,
+  markers: [Marker<Int>],
+  limits: Limits,
+  size_at: pure fn(Point) -> F64,
+) -> (Mesh<Int>, Mesh<Int>) {
+  mesh = trimesh.generate_with_markers(shape, markers, limits, size_at)
+  rough =
+    trimesh.generate_with_markers(shape, markers, Limits { ..limits, smoothing_passes: 0 }, size_at)
+  expect_rules(shape, markers, limits, size_at, mesh)
+  expect_only_smoothed(rough, mesh)
+  (rough, mesh)
+}
+
+// Only free points have moved, and no triangle misses a limit that it met.
+fn expect_only_smoothed(rough: Mesh<Int>, mesh: Mesh<Int>) {
+  expect mesh.points.size == rough.points.size
+  expect Mesh { ..mesh, points: rough.points, flaws: rough.flaws } == rough
+  for chain in rough.chains {
+    expect chain.points.all(point => mesh.points[point] == rough.points[point])
+  }
+
+  listed = Map.of(rough.flaws, flaw => (flaw.triangle, flaw))
+  for flaw in mesh.flaws {
+    before = listed.get(flaw.triangle)
+    expect not flaw.is_skinny or before?.is_skinny == true
+    expect not flaw.is_too_large or before?.is_too_large == true
+  }
+}
+
 fn expect_rules(
   shape: Domain<Int>,
   markers: [Marker<Int>],
@@ -37,7 +69,7 @@ fn expect_rules(
   size_at: pure fn(Point) -> F64,
   mesh: Mesh<Int>,
 ) {
-  Limits { min_angle, max_points } = limits
+  Limits { min_angle, max_points, .. } = limits
   expect mesh.points.size <= max_points
   expect_chains(shape, mesh)
   expect_cover(shape, mesh)

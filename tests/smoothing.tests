@@ -1,0 +1,119 @@
+// Where smoothing puts the free points.
+
+import trimesh { Domain, Limits, Marker, Mesh, Point, any_size }
+import ./rules { angle, checked_with_smoothing, length }
+import ./shapes { box, marker, shape }
+
+const steel = 1
+const copper = 2
+
+fn limits(passes: Int) -> Limits {
+  Limits { min_angle: 25, max_points: 20_000, smoothing_passes: passes }
+}
+
+fn smoothed(domain: Domain<Int>, size: F64, passes: Int, markers: [Marker<Int>] = []) -> Mesh<Int> {
+  (_, mesh) = checked_with_smoothing(domain, markers, limits(passes), _ => size)
+  expect mesh.flaws == []
+  mesh
+}
+
+fn free_places(mesh: Mesh<Int>) -> List<Point> {
+  labeled = Set.of(mesh.chains.flat_map(chain => chain.points))
+  List
+    .filled_by(mesh.points.size, point => point)
+    .filter(point => not labeled.has(point))
+    .map(point => mesh.points[point])
+}
+
+fn expect_free_at(mesh: Mesh<Int>, places: [(F64, F64)]) {
+  found = free_places(mesh)
+  expect found.size == places.size
+  for at, (x, y) in places { expect length(found[at], Point(x, y)) < 1e-14 }
+}
+
+fn obtuse_count(mesh: Mesh<Int>) -> Int {
+  List
+    .filled_by(mesh.triangles.size, triangle => mesh.corners(triangle))
+    .count(([a, b, c]) => max(angle(a, b, c), max(angle(b, c, a), angle(c, a, b))) > 90.000_001)
+}
+
+test "a free point goes to the middle of its neighbors, and stays there" {
+  domain = shape([(0, 0), (6, 0), (4, 4), (0, 4)])
+  rough = smoothed(domain, 4, 0)
+  expect rough.points.size == 9 and rough.triangles.size == 8 and obtuse_count(rough) == 1
+  expect_free_at(rough, [(2.9, 2.1)])
+
+  mesh = smoothed(domain, 4, each(1, 2, 50))
+  expect_free_at(mesh, [(7.0 / 3.0, 2)])
+  expect obtuse_count(mesh) == 0
+}
+
+fn ramp(passes: Int) -> Mesh<Int> {
+  smoothed(shape([(0, 0), (4, 0), (4, 2), (0, 4)]), 2.5, passes)
+}
+
+test "a point sees where the ones before it have gone" {
+  expect ramp(0).points.size == 9
+  expect_free_at(ramp(0), [(2.5, 1.5), (1, 1)])
+  expect_free_at(ramp(1), [(2.6, 1.2), (1.32, 1.24)])
+  expect_free_at(ramp(2), [(2.664, 1.248), (1.3328, 1.2496)])
+}
+
+test "a billion passes give what 100 do" {
+  expect_free_at(ramp(100), [(8.0 / 3.0, 1.25), (4.0 / 3.0, 1.25)])
+  expect ramp(each(1_000_000_000, Int.max_value())) == ramp(100)
+}
+
+test "the hundredth pass is the last" {
+  [fewer, most, more] = [99, 100, 101].map(passes => smoothed(shape(box(0, 0, 4, 3)), 0.5, passes))
+    else panic("there are three")
+  expect fewer != most and more == most
+}
+
+test "there's no smoothing by default, or for a negative number of passes" {
+  domain = shape(box(0, 0, 4, 3))
+  plain = trimesh.generate(domain, Limits { min_angle: 25, max_points: 20_000 }, _ => 0.8)
+  expect smoothed(domain, 0.8, each(0, -1, Int.min_value())) == plain
+}
+
+test "a pinned point stays" {
+  domain = shape(box(0, 0, 4, 4), lines: [[(1, 1), (1, 1)]])
+  expect_free_at(smoothed(domain, 3, 0), [(2.5, 1.5)])
+
+  mesh = smoothed(domain, 3, 3)
+  expect_free_at(mesh, [(13.0 / 6.0, 1.5)])
+  expect mesh.points.size == 10 and mesh.points.has(Point(1, 1))
+}
+
+test "one pass mends most obtuse triangles, by either call" {
+  domain = shape(box(0, 0, 4, 3))
+  (rough, mesh) = (smoothed(domain, 0.8, 0), smoothed(domain, 0.8, 1))
+  expect mesh.points.size == 60 and mesh.triangles.size == 90
+  expect obtuse_count(rough) == 11 and obtuse_count(mesh) == 2
+  expect trimesh.generate(domain, limits(1), _ => 0.8) == mesh
+}
+
+fn bar(markers: [Marker<Int>], passes: Int) -> Mesh<Int> {
+  smoothed(shape(box(0, 0, 4, 2), lines: [[(1, 0), (1, 2)]]), F64.infinity(), passes, markers)
+}
+
+test "each triangle keeps its material, and each region its area" {
+  markers = [marker(3, 1, steel, 0.4), marker(0.5, 1, copper)]
+  (rough, mesh) = (bar(markers, 0), bar(markers, 3))
+  expect mesh.points.size == 129 and mesh.triangles.size == 216
+  expect obtuse_count(rough) == 23 and obtuse_count(mesh) == 14
+  expect mesh.points.size - free_places(mesh).size == 47
+  expect mesh.regions.map(region => (region.material, region.area))
+    == [(some(steel), 6.0), (some(copper), 2.0)]
+  expect every triangle in 0..216 { mesh.material(triangle) == rough.material(triangle) }
+}
+
+test "a mesh with no free point stays as it is" {
+  mesh = bar([], 5)
+  expect mesh.points.size == 6 and mesh.triangles.size == 4 and mesh == bar([], 0)
+}
+
+test "what's refused without smoothing is refused with it" {
+  expect bar([marker(1, 1, steel)], each(0, 5)) fails :on_segment(0, _)
+  expect smoothed(shape([(0, 0), (2, 2), (2, 0), (0, 2)]), 1, 5) fails :sides_cross(_, _)
+}
