@@ -257,26 +257,43 @@ pub fn Refiner.reason(self, triangle: Size, corners: [Point; 3], quality: Qualit
   :point_budget
 }
 
-// Says whether smoothing may move a triangle to these corners, which have to be in the shape. It
-// may not crowd an edge, miss a limit that it met, or stay poor for a reason that's no longer true.
+// What a triangle is held to when smoothing moves it. It may only miss a limit that it missed
+// before, and only for a reason that's still true.
+pub type Leeway {
+  region_size: F64,
+  may_be_skinny: Bool,
+  may_be_too_large: Bool,
+  is_budget_to_blame: Bool,
+}
+
+pub fn Refiner.leeway(self, triangle: Size, size_at: pure fn(Point) -> F64) -> Leeway {
+  quality = @quality(triangle, size_at) catch _ { panic("refinement has measured every triangle") }
+  Leeway {
+    region_size: @regions.size_for(triangle),
+    may_be_skinny: quality.is_skinny(@min_sine),
+    may_be_too_large: quality.is_too_large(),
+    is_budget_to_blame: quality.is_poor(@min_sine)
+      and @reason(triangle, @layout.mesh.corner_points(triangle), quality) is :point_budget,
+  }
+}
+
+// Says whether smoothing may move a triangle to these corners, which have to be in the shape.
 pub fn Refiner.allows(
   self,
   triangle: Size,
+  leeway: Leeway,
   corners: [Point; 3],
   corner_sizes: [F64; 3],
   size_at: pure fn(Point) -> F64,
 ) -> Bool {
   if @do_angles_matter and @layout.has_room() and @would_crowd(triangle, corners) { return false }
-  quality = Quality.of(corners, corner_sizes, size_at(centroid(corners)))
-    .held_to(@regions.size_for(triangle))
+  quality =
+    Quality.of(corners, corner_sizes, size_at(centroid(corners))).held_to(leeway.region_size)
   if not quality.is_poor(@min_sine) { return true }
   if not quality.wanted_size > 0.0 { return false }
-
-  before = @quality(triangle, size_at) catch _ { panic("refinement has measured every triangle") }
-  if quality.is_skinny(@min_sine) and not before.is_skinny(@min_sine) { return false }
-  if quality.is_too_large() and not before.is_too_large() { return false }
-  @excusing_corner(triangle, corners, quality) is not none
-    or @reason(triangle, @layout.mesh.corner_points(triangle), before) is :point_budget
+  if quality.is_skinny(@min_sine) and not leeway.may_be_skinny { return false }
+  if quality.is_too_large() and not leeway.may_be_too_large { return false }
+  leeway.is_budget_to_blame or @excusing_corner(triangle, corners, quality) is not none
 }
 
 fn Refiner.would_crowd(self, triangle: Size, corners: [Point; 3]) -> Bool {

@@ -5,14 +5,15 @@
 
 import ./geometry { Point, cross, side_lengths }
 import ./mesh { Mesh }
-import ./refine { Refiner }
+import ./refine { Leeway, Refiner }
 import ./triangulation { frame_size }
 
 const max_passes = 100
 
-// The triangles around each point. A pass reads these in order, which is several times as fast as
-// walking around each point by its half-edges.
-type Fans { starts: List<Size>, triangles: List<Size> }
+// Most of a pass is spent waiting for memory, so all that it needs of a point or a triangle is kept
+// in one place.
+type Node { place: Point, size: F64 }
+type Cell { corners: [Int; 3], leeway: Leeway }
 
 // `made` has the points and the triangles of `refined`, which is left as it was.
 pub fn smooth<Label: Owned + Copy>(
@@ -24,23 +25,24 @@ pub fn smooth<Label: Owned + Copy>(
   if passes <= 0 { return }
   movable = movable_points(made, refined)
   fans = Fans.of(made.triangles, made.points.size)
-  var sizes = copy refined.sizes[frame_size..]
+  var smoother = Smoother {
+    nodes: List.filled_by(made.points.size, at => Node {
+      place: made.points[at],
+      size: refined.sizes[at + frame_size],
+    }),
+    cells: List.filled_by(made.triangles.size, at => Cell {
+      corners: made.triangles[at],
+      leeway: refined.leeway(at, size_at),
+    }),
+  }
+
   for _ in 0..min(passes, max_passes) {
     for point in movable {
-      fan = fans.around(point)
-      (place, size) = (made.points[point], sizes[point])
-      made.points[point] = average_around(made, point, fan)
-
-      // The sizing function is only asked once the new place is known to be in the shape.
-      if are_upright(made, fan, refined) {
-        sizes[point] = size_at(made.points[point])
-        if are_allowed(made, fan, refined, sizes, size_at) { continue }
-      }
-
-      made.points[point] = place
-      sizes[point] = size
+      smoother.try_move(point, fans.around(point), refined, size_at)
     }
   }
+
+  for point in movable { made.points[point] = smoother.nodes[point].place }
 }
 
 // Returns the free points in order, but for any that makes a flat triangle with a labeled edge.
@@ -61,44 +63,52 @@ fn movable_points<Label: Owned + Copy>(made: Mesh<Label>, refined: Refiner) -> L
   List.filled_by(is_held.size, point => Size(point)).filter(point => not is_held[point])
 }
 
-fn Fans.of(triangles: [[Int; 3]], point_count: Size) -> Fans {
-  var starts: List<Size> = List.filled(point_count + 1, 0)
-  for corners in triangles {
-    for point in corners { starts[point] += 1 }
+type Smoother { nodes: List<Node>, cells: List<Cell> }
+
+// `fan` has the half-edges that leave the point.
+fn Smoother.try_move(
+  edit self,
+  point: Size,
+  fan: [Size],
+  refined: Refiner,
+  size_at: pure fn(Point) -> F64,
+) {
+  (before, place) = (@nodes[point], @average_around(fan))
+  @nodes[point].place = place
+
+  // The sizing function is only asked once the new place is known to be in the shape.
+  if fan.all(edge => is_upright(@corners(edge / 3), refined.layout.tolerance)) {
+    @nodes[point].size = size_at(place)
+    if fan.all(edge => @is_allowed(edge / 3, refined, size_at)) { return }
   }
 
-  // Each start begins at the end of its fan, and moves back as the fan is filled.
-  for point in 1..starts.size { starts[point] += starts[point - 1] }
-  var around: List<Size> = List.filled(3 * triangles.size, 0)
-  for triangle, corners in triangles {
-    for point in corners {
-      starts[point] -= 1
-      around[starts[point]] = triangle
-    }
-  }
-
-  Fans { starts, triangles: around }
+  @nodes[point] = before
 }
 
-fn Fans.around(self, point: Size) -> [Size] { @triangles[@starts[point]..@starts[point + 1]] }
-
-// A free point has triangles all around it, so each neighbor follows it in just one of them.
-fn average_around<Label: Owned + Copy>(made: Mesh<Label>, point: Size, fan: [Size]) -> Point {
+// A free point has triangles all around it, so a half-edge leaves it for each of its neighbors.
+fn Smoother.average_around(self, fan: [Size]) -> Point {
   var sum = Point(0, 0)
-  for triangle in fan {
-    [a, b, c] = made.triangles[triangle]
-    sum = sum + made.points[if point == a { b } else if point == b { c } else { a }]
+  for edge in fan {
+    sum = sum + @nodes[@cells[edge / 3].corners[(edge + 1) % 3]].place
   }
 
   sum / F64(fan.size)
 }
 
-fn are_upright<Label: Owned + Copy>(
-  made: Mesh<Label>,
-  triangles: [Size],
+fn Smoother.corners(self, triangle: Size) -> [Point; 3] {
+  [a, b, c] = @cells[triangle].corners
+  [@nodes[a].place, @nodes[b].place, @nodes[c].place]
+}
+
+fn Smoother.is_allowed(
+  self,
+  triangle: Size,
   refined: Refiner,
+  size_at: pure fn(Point) -> F64,
 ) -> Bool {
-  triangles.all(triangle => is_upright(made.corners(triangle), refined.layout.tolerance))
+  Cell { corners: [a, b, c], leeway } = @cells[triangle]
+  sizes = [@nodes[a].size, @nodes[b].size, @nodes[c].size]
+  refined.allows(triangle, leeway, @corners(triangle), sizes, size_at)
 }
 
 // Says whether a triangle is counterclockwise and thicker than the tolerance, which is more than
@@ -109,16 +119,27 @@ fn is_upright(corners: [Point; 3], tolerance: F64) -> Bool {
   cross(b - a, c - a) > tolerance * max(ab, max(bc, ca))
 }
 
-// `sizes` has the wanted size at each point.
-fn are_allowed<Label: Owned + Copy>(
-  made: Mesh<Label>,
-  triangles: [Size],
-  refined: Refiner,
-  sizes: [F64],
-  size_at: pure fn(Point) -> F64,
-) -> Bool {
-  triangles.all(triangle => {
-    [a, b, c] = made.triangles[triangle]
-    refined.allows(triangle, made.corners(triangle), [sizes[a], sizes[b], sizes[c]], size_at)
-  })
+// The half-edges that leave each point. A pass reads these in order, where walking around a point
+// from twin to twin would wait for memory at each step.
+type Fans { starts: List<Size>, edges: List<Size> }
+
+fn Fans.of(triangles: [[Int; 3]], point_count: Size) -> Fans {
+  var starts: List<Size> = List.filled(point_count + 1, 0)
+  for corners in triangles {
+    for point in corners { starts[point] += 1 }
+  }
+
+  // Each start begins at the end of its fan, and moves back as the fan is filled.
+  for point in 1..starts.size { starts[point] += starts[point - 1] }
+  var edges: List<Size> = List.filled(3 * triangles.size, 0)
+  for triangle, corners in triangles {
+    for at, point in corners {
+      starts[point] -= 1
+      edges[starts[point]] = 3 * triangle + at
+    }
+  }
+
+  Fans { starts, edges }
 }
+
+fn Fans.around(self, point: Size) -> [Size] { @edges[@starts[point]..@starts[point + 1]] }

@@ -1,0 +1,47 @@
+// Smooths meshes of a million points, and prints how long that took.
+
+import trimesh { Domain, Limits, Mesh, Point }
+
+data WrongMesh { name: Text }
+data TooSlow { name: Text }
+
+const corners = [Point(-1, -1), Point(1.1, -0.9), Point(0.8, 1), Point(-0.9, 1.2)]
+
+fn main() {
+  run("a graded plate", 2_000_000, point => 0.0003 + 0.0056 * point.distance(Point(0, 0)))
+  run("a plate that has used up its budget", 1_000_000, _ => 1e-9)
+}
+
+// The times are the best of up to four, since other work on the machine can double one.
+fn run(name: Str, max_points: Size, size_at: pure fn(Point) -> F64) {
+  plate = Domain { outline: trimesh.ring(corners, 0) }
+  limits = Limits { min_angle: 25, max_points }
+  var without = 1h, with_passes = 1h
+  for _ in 0..4 {
+    start = Clock.monotonic()
+    rough = trimesh.generate(plate, limits, size_at)
+    between = Clock.monotonic()
+    mesh = trimesh.generate(plate, Limits { ..limits, smoothing_passes: 3 }, size_at)
+    with_passes = min(with_passes, Clock.monotonic() - between)
+    without = min(without, between - start)
+
+    Console.print("{name}: {mesh.points.size} points in {without}, or {with_passes} with 3 passes")
+    if mesh.points.size < 1_000_000 or not is_evened_out(rough, mesh) { fail WrongMesh { name } }
+    if with_passes <= without * 2 { return }
+  }
+
+  fail TooSlow { name }
+}
+
+fn is_evened_out(rough: Mesh<Int>, mesh: Mesh<Int>) -> Bool {
+  mesh.triangles == rough.triangles
+    and mesh.flaws.size <= rough.flaws.size
+    and obtuse_count(mesh) < obtuse_count(rough) / 3
+}
+
+fn obtuse_count(mesh: Mesh<Int>) -> Int {
+  mesh.triangles.count(([a, b, c]) => [(a, b, c), (b, c, a), (c, a, b)].any(((tip, p, q)) => {
+    (u, v) = (mesh.points[p] - mesh.points[tip], mesh.points[q] - mesh.points[tip])
+    u.x * v.x + u.y * v.y < -1e-9 * (u.x * v.y - u.y * v.x)
+  }))
+}
