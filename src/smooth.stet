@@ -1,7 +1,8 @@
 // Moves each free point to the average of the points that it's joined to.
 //
-// That can turn a triangle inside out, or spoil what refinement achieved. So a move that would
-// break one of the mesh's rules is left out.
+// That can turn a triangle inside out, or spoil what refinement achieved. If it ends in a mesh that
+// breaks a rule, the passes are made again, and each move that would break one is left out. They
+// aren't made that way at first, since one move often mends what another has spoiled.
 
 import ./geometry { Point, cross, side_lengths }
 import ./mesh { Mesh }
@@ -26,19 +27,26 @@ pub fn smooth<Label: Owned + Copy>(
   movable = movable_points(made, refined)
   fans = Fans.of(made.triangles, made.points.size)
   var smoother = Smoother {
-    nodes: List.filled_by(made.points.size, at => Node {
-      place: made.points[at],
-      size: refined.sizes[at + frame_size],
-    }),
+    nodes: nodes_of(refined),
     cells: List.filled_by(made.triangles.size, at => Cell {
       corners: made.triangles[at],
       leeway: refined.leeway(at, size_at),
     }),
   }
 
-  for _ in 0..min(passes, max_passes) {
+  count = min(passes, max_passes)
+  for _ in 0..count {
     for point in movable {
-      smoother.try_move(point, fans.around(point), refined, size_at)
+      smoother.nodes[point].place = smoother.average_around(fans.around(point))
+    }
+  }
+
+  if not smoother.keeps_rules(movable, refined, size_at) {
+    smoother.nodes = nodes_of(refined)
+    for _ in 0..count {
+      for point in movable {
+        smoother.try_move(point, fans.around(point), refined, size_at)
+      }
     }
   }
 
@@ -65,7 +73,38 @@ fn movable_points<Label: Owned + Copy>(made: Mesh<Label>, refined: Refiner) -> L
 
 type Smoother { nodes: List<Node>, cells: List<Cell> }
 
-// `fan` has the half-edges that leave the point.
+fn nodes_of(refined: Refiner) -> List<Node> {
+  points = refined.layout.mesh.points
+  List.filled_by(points.size - frame_size, at => Node {
+    place: points[at + frame_size],
+    size: refined.sizes[at + frame_size],
+  })
+}
+
+// Judges each triangle that has one of the moved points, whose sizes it brings up to date.
+fn Smoother.keeps_rules(
+  edit self,
+  moved: [Size],
+  refined: Refiner,
+  size_at: pure fn(Point) -> F64,
+) -> Bool {
+  var is_moved = List.filled(@nodes.size, false)
+  for point in moved { is_moved[point] = true }
+  changed = List
+    .filled_by(@cells.size, triangle => Size(triangle))
+    .filter(triangle => @cells[triangle].corners.any(point => is_moved[point]))
+
+  // The sizing function is only asked once the new places are known to be in the shape.
+  if not changed.all(triangle => is_upright(@corners(triangle), refined.layout.tolerance)) {
+    return false
+  }
+
+  for point in moved { @nodes[point].size = size_at(@nodes[point].place) }
+  changed.all(triangle => @is_allowed(triangle, refined, size_at))
+}
+
+// Does the same for one move, and takes it back if it fails. `fan` has the half-edges that leave
+// the point.
 fn Smoother.try_move(
   edit self,
   point: Size,
@@ -75,8 +114,6 @@ fn Smoother.try_move(
 ) {
   (before, place) = (@nodes[point], @average_around(fan))
   @nodes[point].place = place
-
-  // The sizing function is only asked once the new place is known to be in the shape.
   if fan.all(edge => is_upright(@corners(edge / 3), refined.layout.tolerance)) {
     @nodes[point].size = size_at(place)
     if fan.all(edge => @is_allowed(edge / 3, refined, size_at)) { return }
