@@ -142,3 +142,49 @@ test "a move is left out if its harm would last" {
   outcome = expect_as_modeled(random_job(seed))
   expect outcome.is_clash and outcome.harms.has(harm)
 }
+
+// Only at steep limits does a triangle that's blamed on a corner have a free point.
+fn wedge_job(seed: Int) -> Job {
+  var rng = random.new(seed)
+  Job {
+    domain: shape(box(-1, -1, 9, 5), lines: List.filled_by(2 + rng.below(3), _ => [
+      (0, 0),
+      (1.0 + 7.0 * rng.float(), 4.0 * rng.float()),
+    ])),
+    limits: Limits {
+      min_angle: 30.0 + 30.0 * rng.float(),
+      max_points: 100,
+      smoothing_passes: 1 + rng.below(4),
+    },
+    size: 0.5 + 8.0 * rng.float(),
+  }
+}
+
+test "a sharp corner is only blamed for what it still explains" (seed: u32) {
+  _ = expect_as_modeled(wedge_job(seed))
+}
+
+test "a triangle in a sharp corner may move, but not to under half of its angle" {
+  expect expect_as_modeled(wedge_job(489)).harms.has(:false_corner)
+}
+
+test "a point doesn't go where the sizing function means nothing, even if it's too coarse already" {
+  domain = shape([(0, 0), (6, 0), (4, 4), (0, 4)])
+  limits = Limits { min_angle: 25, max_points: 9, smoothing_passes: 1 }
+  (size, odd) = (each(4.0, 0.1), each(0.0, -1.0, F64.nan()))
+  (rough, usual) = checked_with_smoothing(domain, [], limits, _ => size)
+  spot = usual.points.first_where(place => not rough.points.has(place)) else panic("one has moved")
+  (_, mesh) = checked_with_smoothing(domain, [], limits, at => if at == spot { odd } else { size })
+  expect not mesh.points.has(spot)
+}
+
+// By the inner corner, the average of a point's neighbors is outside the shape.
+test "the sizing function is only asked about the shape" {
+  outline: Corners = [(-1.78, -0.19), (5, -0.19), (5, 0), (0, 0), (0, 5), (-1.78, 5)]
+  bracket = shape(outline, lines: [List.filled(2, (-0.0004, -0.01))])
+  limits = Limits { min_angle: 16, max_points: 21, smoothing_passes: 12 }
+  _ = checked_with_smoothing(bracket, [], limits, point => {
+    if point.x > 0.0 and point.y > 0.0 { panic("that's outside") }
+    0.22 + 8.76 * length(point, Point(0, 0))
+  })
+}

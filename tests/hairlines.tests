@@ -2,19 +2,22 @@
 // Every one of these shapes has to be meshed.
 
 import random
-import trimesh { Point }
-import ./rules { checked }
+import trimesh { Limits, Point }
+import ./rules { checked, checked_with_smoothing }
 import ./shapes { Corners, box, polar, shape }
 
 const blurs = [0.0, 1e-16, 1e-15, 5e-15, 1e-14, 2e-14, 5e-14, 1e-13, 1e-12, 1e-11]
 
-// Meshes the lines at a random angle, and perhaps very finely toward one spot.
+// Meshes the lines at a random angle, and perhaps very finely toward one spot, without
+// smoothing and then with it.
 fn refine_at(edit rng: random.Rng, lines: [Corners], spot: (F64, F64), max_points: Size) {
   min_angle = [0.0, 1e-12, 5.0, 20.0, 30.0][rng.below(5)]
   finest = F64(10).pow(-15.0 * rng.float())
   grade = [0.3, 1.0, 1e30][rng.below(3)]
   (domain, focus) = (shape(box(-1, -1, 1, 1), lines: lines), Point(spot.0, spot.1))
   _ = checked(domain, min_angle, max_points, point => finest + grade * point.distance(focus))
+  limits = Limits { min_angle, max_points, smoothing_passes: 2 }
+  _ = checked_with_smoothing(domain, [], limits, point => finest + grade * point.distance(focus))
 }
 
 test "a path that nearly retraces itself" (seed: u32) { try_retracing(seed) }

@@ -184,8 +184,9 @@ test "no shape or limit causes a panic" (
   min_angle: F64,
   budget: u8,
   size: F64,
+  smoothing_passes: Int,
 ) {
-  limits = Limits { min_angle: each(min_angle, 25.0), max_points: budget }
+  limits = Limits { min_angle: each(min_angle, 25.0), max_points: budget, smoothing_passes }
   _ = trimesh.generate(domain, limits, _ => size) catch _ { return }
 }
 
@@ -208,6 +209,11 @@ fn try_extremes(seed: Int) {
   limits = Limits { min_angle: 60.0 * rng.float(), max_points: 500 }
   domain = shape(box(-unit, -unit, unit, unit), lines: [path])
   _ = trimesh.generate(domain, limits, point => unit * erratic(point))
+  _ = trimesh.generate(
+    domain,
+    Limits { ..limits, smoothing_passes: 2 },
+    point => unit * erratic(point),
+  )
 }
 
 fn extreme(edit rng: random.Rng, unit: F64) -> F64 {
