@@ -285,6 +285,11 @@ pub spec fn is_on_chain<Label: Owned + Copy>(chains: [Chain<Label>], a: Int, b: 
   any chain in chains { has_link(chain.points, a, b) }
 }
 
+// The point is on no side or line. A pinned point is on a line of no length.
+pub spec fn is_free<Label: Owned + Copy>(chains: [Chain<Label>], point: Int) -> Bool {
+  every chain in chains { not chain.points.has(point) }
+}
+
 pub spec fn is_tiny_or_flat(corners: [Point; 3], scale: F64) -> Bool {
   opaque
   longest_side(corners) <= 3e-12 * scale or is_flat(corners, scale)

@@ -6,6 +6,7 @@
 
 import ./geometry { Point, cross, side_lengths }
 import ./mesh { Mesh }
+import ./promises { is_free }
 import ./refine { Leeway, Refiner }
 import ./triangulation { frame_size }
 
@@ -23,6 +24,15 @@ pub fn smooth<Label: Owned + Copy>(
   passes: Int,
   size_at: pure fn(Point) -> F64,
 ) {
+  // Nothing changes but the places of free points, and with no passes, nothing at all.
+  claim identical(made, Mesh { ..old made, points: made.points })
+  claim made.points.size == old made.points.size
+  claim every at, place in old made.points {
+    is_free(made.chains, at) or identical(made.points[at], place)
+  }
+
+  claim if passes <= 0 { identical(made, old made) }
+
   if passes <= 0 { return }
   movable = movable_points(made, refined)
   fans = Fans.of(made.triangles, made.points.size)
@@ -56,13 +66,28 @@ pub fn smooth<Label: Owned + Copy>(
 // Returns the free points in order, but for any that makes a flat triangle with a labeled edge.
 // That triangle may be the reason why the edge is crowded, or why another is left for `precision`.
 fn movable_points<Label: Owned + Copy>(made: Mesh<Label>, refined: Refiner) -> List<Size> {
+  claim every point in result { is_free(made.chains, point) }
+
   var is_held = List.filled(made.points.size, false)
-  for chain in made.chains {
-    for point in chain.points { is_held[point] = true }
+  for done, chain in made.chains {
+    invariant every point in 0..is_held.size {
+      is_held[point] or is_free(made.chains[..done], point)
+    }
+
+    for at, point in chain.points {
+      invariant every other in 0..is_held.size {
+        is_held[other]
+          or (is_free(made.chains[..done], other) and not chain.points[..at].has(other))
+      }
+
+      is_held[point] = true
+    }
   }
 
   built = refined.layout.mesh
   for edge in 0..built.edges.size {
+    invariant every point in 0..is_held.size { is_held[point] or is_free(made.chains, point) }
+
     if built.is_fixed(edge) and not is_upright(made.corners(edge / 3), refined.layout.tolerance) {
       is_held[built.apex(edge) - frame_size] = true
     }
