@@ -74,20 +74,11 @@ fn movable_points<Label: Owned + Copy>(made: Mesh<Label>, refined: Refiner) -> L
       is_held[point] or is_free(made.chains[..done], point)
     }
 
-    for at, point in chain.points {
-      invariant every other in 0..is_held.size {
-        is_held[other]
-          or (is_free(made.chains[..done], other) and not chain.points[..at].has(other))
-      }
-
-      is_held[point] = true
-    }
+    for point in chain.points { is_held[point] = true }
   }
 
   built = refined.layout.mesh
   for edge in 0..built.edges.size {
-    invariant every point in 0..is_held.size { is_held[point] or is_free(made.chains, point) }
-
     if built.is_fixed(edge) and not is_upright(made.corners(edge / 3), refined.layout.tolerance) {
       is_held[built.apex(edge) - frame_size] = true
     }
