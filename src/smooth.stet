@@ -124,27 +124,24 @@ fn Smoother.keeps_rules(
 fn Smoother.try_move(
   edit self,
   point: Size,
-  fan: [Size],
+  fan: [Spoke],
   refined: Refiner,
   size_at: pure fn(Point) -> F64,
 ) {
   (before, place) = (@nodes[point], @average_around(fan))
   @nodes[point].place = place
-  if fan.all(edge => is_upright(@corners(edge / 3), refined.layout.tolerance)) {
+  if fan.all(spoke => is_upright(@corners(spoke.triangle), refined.layout.tolerance)) {
     @nodes[point].size = size_at(place)
-    if fan.all(edge => @is_allowed(edge / 3, refined, size_at)) { return }
+    if fan.all(spoke => @is_allowed(spoke.triangle, refined, size_at)) { return }
   }
 
   @nodes[point] = before
 }
 
 // A free point has triangles all around it, so a half-edge leaves it for each of its neighbors.
-fn Smoother.average_around(self, fan: [Size]) -> Point {
+fn Smoother.average_around(self, fan: [Spoke]) -> Point {
   var sum = Point(0, 0)
-  for edge in fan {
-    sum = sum + @nodes[@cells[edge / 3].corners[(edge + 1) % 3]].place
-  }
-
+  for spoke in fan { sum = sum + @nodes[spoke.to].place }
   sum / F64(fan.size)
 }
 
@@ -174,7 +171,10 @@ fn is_upright(corners: [Point; 3], tolerance: F64) -> Bool {
 
 // The half-edges that leave each point. A pass reads these in order, where walking around a point
 // from twin to twin would wait for memory at each step.
-type Fans { starts: List<Size>, edges: List<Size> }
+type Fans { starts: List<Size>, spokes: List<Spoke> }
+
+// A half-edge, by the point that it leads to and the triangle on its left.
+type Spoke { to: Size, triangle: Size }
 
 fn Fans.of(triangles: [[Int; 3]], point_count: Size) -> Fans {
   var starts: List<Size> = List.filled(point_count + 1, 0)
@@ -184,15 +184,15 @@ fn Fans.of(triangles: [[Int; 3]], point_count: Size) -> Fans {
 
   // Each start begins at the end of its fan, and moves back as the fan is filled.
   for point in 1..starts.size { starts[point] += starts[point - 1] }
-  var edges: List<Size> = List.filled(3 * triangles.size, 0)
+  var spokes = List.filled(3 * triangles.size, Spoke { to: 0, triangle: 0 })
   for triangle, corners in triangles {
     for at, point in corners {
       starts[point] -= 1
-      edges[starts[point]] = 3 * triangle + at
+      spokes[starts[point]] = Spoke { to: corners[(at + 1) % 3], triangle }
     }
   }
 
-  Fans { starts, edges }
+  Fans { starts, spokes }
 }
 
-fn Fans.around(self, point: Size) -> [Size] { @edges[@starts[point]..@starts[point + 1]] }
+fn Fans.around(self, point: Size) -> [Spoke] { @spokes[@starts[point]..@starts[point + 1]] }
