@@ -39,8 +39,5 @@
 - The angle, the shape and the budget are judged before any marker, and the sizing function after them all. The earliest wrong marker is named, for the first of these that applies: its place isn't finite, its size isn't positive, it's on a segment, it's outside, or an earlier marker is in its region.
 - A marker is on a segment if it's on it as I drew it, or within eight tolerances of it as it has bent, even from outside the shape. A segment of no length is no obstacle.
 - A program that builds today still builds after a change, except that a record may gain a field with a default, so a pattern of all its fields may need `..`.
-- Smoothing comes after refinement. Each pass takes the free points in the mesh's order, and moves each to the average of the points that it's joined to, as they stand. More than 100 passes count as 100, and a negative number as none.
-- If that would end in a mesh that breaks a rule, the passes are made without each move that would break one as the mesh then stands. A point goes all the way to the average or stays, and is tried again in the next pass.
-- Smoothing never makes a triangle miss a limit that it met, even when the budget is used up, since the budget wouldn't be the reason. A listed triangle may change while its reason stays true, and leaves the list if it comes to meet the limits.
-- Smoothing leaves no triangle thinner than the tolerance that wasn't so already, and doesn't move a point that makes such a triangle with a labeled edge.
-- Smoothing causes no refusal. A move is left out if the sizing function has no positive size for it.
+- In a pass of smoothing, a point goes all the way to its average or stays. Whether a move breaks a rule is judged as the mesh then stands, but limits that a triangle missed before any smoothing it may miss again.
+- A triangle that smoothing would make poor isn't blamed on a budget that's used up, since that wouldn't be the reason.
