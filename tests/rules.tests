@@ -389,6 +389,10 @@ pub fn smallest_angle(corners: [Point; 3]) -> F64 {
   least([angle(a, b, c), angle(b, c, a), angle(c, a, b)])
 }
 
+pub fn smallest_in(mesh: Mesh<Int>) -> F64 {
+  least(List.filled_by(mesh.triangles.size, triangle => smallest_angle(mesh.corners(triangle))))
+}
+
 pub fn longest_side(corners: [Point; 3]) -> F64 {
   [a, b, c] = corners
   max(length(a, b), max(length(b, c), length(c, a)))

@@ -1,7 +1,7 @@
 // Where smoothing puts the free points.
 
 import trimesh { Domain, Limits, Marker, Mesh, Point, any_size }
-import ./rules { angle, checked_with_smoothing, length }
+import ./rules { angle, checked_with_smoothing, length, smallest_in }
 import ./shapes { box, marker, shape }
 
 const steel = 1
@@ -116,4 +116,22 @@ test "a mesh with no free point stays as it is" {
 test "what's refused without smoothing is refused with it" {
   expect bar([marker(1, 1, steel)], each(0, 5)) fails :on_segment(0, _)
   expect smoothed(shape([(0, 0), (2, 2), (2, 0), (0, 2)]), 1, 5) fails :sides_cross(_, _)
+}
+
+test "a triangle that the budget left poor doesn't become a sliver" {
+  domain = shape(box(0, 0, 4, 2), lines: [[(1, 1), (1.01, 1)]])
+  (rough, mesh) =
+    checked_with_smoothing(domain, [], Limits { ..limits(3), max_points: 100 }, _ => 0.2)
+  expect smallest_in(rough).to_fixed(3) == "9.167" and smallest_in(mesh) >= smallest_in(rough)
+  expect free_places(rough).size == 66
+  expect free_places(mesh).count(place => not rough.points.has(place)) > 33
+}
+
+test "points stay where moving would make a skinny triangle skinnier" {
+  domain = shape(box(0, 0, 10, 10), lines: [[(2, 7), (3, 7)]])
+  short = Limits { min_angle: 30, max_points: 11, smoothing_passes: 1 }
+  (rough, mesh) = checked_with_smoothing(domain, [], short, any_size)
+  expect free_places(rough).map(place => "{place.x.to_fixed(4)}, {place.y.to_fixed(4)}")
+    == ["2.5000, 3.0714", "2.5000, 5.0675"]
+  expect smallest_in(rough).to_fixed(2) == "10.31" and mesh == rough
 }
