@@ -17,7 +17,7 @@ data Job {
 
 fn Job.size_at(self, point: Point) -> F64 { @size + @grade * length(point, Point(1, 1)) }
 
-type Harm = inside_out | skinny | too_large | crowding | false_corner
+type Harm = inside_out | skinny | skinnier | too_large | crowding | false_corner
 
 // Says which rule a triangle breaks, now that smoothing has made `mesh` of `rough`.
 fn Job.harm(self, rough: Mesh<Int>, mesh: Mesh<Int>, triangle: Int) -> Harm? {
@@ -41,6 +41,10 @@ fn Job.harm(self, rough: Mesh<Int>, mesh: Mesh<Int>, triangle: Int) -> Harm? {
       else panic("there are three")
     opening = angle(mesh.points[corner], mesh.points[p], mesh.points[q])
     if is_free(mesh, p) or is_free(mesh, q) or smallest < opening / 2.0 { return :false_corner }
+  }
+
+  if is_skinny and smallest < smallest_angle(rough.corners(triangle)) * (1.0 - 1e-12) {
+    return :skinnier
   }
 
   is_crowding = sides.any(((p, q, tip)) => {

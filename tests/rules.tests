@@ -43,6 +43,7 @@ pub fn checked_with_smoothing(
     trimesh.generate_with_markers(shape, markers, Limits { ..limits, smoothing_passes: 0 }, size_at)
   expect_rules(shape, markers, limits, size_at, mesh)
   expect_only_smoothed(rough, mesh)
+  expect_no_skinnier(rough, mesh, limits.min_angle)
   (rough, mesh)
 }
 
@@ -59,6 +60,14 @@ fn expect_only_smoothed(rough: Mesh<Int>, mesh: Mesh<Int>) {
     before = listed.get(flaw.triangle)
     expect not flaw.is_skinny or before?.is_skinny == true
     expect not flaw.is_too_large or before?.is_too_large == true
+  }
+}
+
+// No triangle has an angle under both the limit and the smallest that it had.
+fn expect_no_skinnier(rough: Mesh<Int>, mesh: Mesh<Int>, min_angle: F64) {
+  for triangle in 0..mesh.triangles.size {
+    floor = min(min_angle, smallest_angle(rough.corners(triangle)))
+    expect smallest_angle(mesh.corners(triangle)) >= floor * (1.0 - 2e-12) - 1e-13
   }
 }
 
