@@ -1,7 +1,7 @@
 # Notes
 
 ## Open questions
-- May smoothing leave a point where it is? Moving every free point to its neighbors' average can break rules 2, 4, 6 and 8, as it does on most large meshes. Here it's taken that those rules come first, so such a move is left out.
+None.
 
 ## Rules that must always hold
 1. Every segment that I give comes back as an unbroken chain of mesh edges, with its label.
@@ -15,6 +15,7 @@
 9. Every triangle is in exactly one region, and has the material of the marker in that region, or none if there's no marker. That's so even when the budget runs out.
 10. Smoothing moves only free points, which are on no side or line and aren't pinned, and never changes which points are joined.
 11. With no passes of smoothing, I get just the mesh that refinement made, in the same time.
+12. Smoothing never leaves a triangle with an angle under both my limit and the smallest that it had, beyond rounding.
 
 ## Other rules
 - A triangle's size is its longest edge, which may not exceed the wanted size at any of its corners or at its centroid, nor its own region's size. A neighboring region's never counts.
@@ -39,5 +40,5 @@
 - The angle, the shape and the budget are judged before any marker, and the sizing function after them all. The earliest wrong marker is named, for the first of these that applies: its place isn't finite, its size isn't positive, it's on a segment, it's outside, or an earlier marker is in its region.
 - A marker is on a segment if it's on it as I drew it, or within eight tolerances of it as it has bent, even from outside the shape. A segment of no length is no obstacle.
 - A program that builds today still builds after a change, except that a record may gain a field with a default, so a pattern of all its fields may need `..`.
-- In a pass of smoothing, a point goes all the way to its average or stays. Whether a move breaks a rule is judged as the mesh then stands, but limits that a triangle missed before any smoothing it may miss again.
+- The rules come before smoothing, so a move that would break one is left out. In a pass, a point goes all the way to its average or stays. A move is judged as the mesh then stands, against what each triangle was before any smoothing.
 - A triangle that smoothing would make poor isn't blamed on a budget that's used up, since that wouldn't be the reason.

@@ -81,6 +81,11 @@ pub fn Quality.is_too_large(self) -> Bool { not @wanted_size >= @longest_side / 
 
 pub fn Quality.is_poor(self, min_sine: F64) -> Bool { @is_skinny(min_sine) or @is_too_large() }
 
+// Returns the limit, or the triangle's own sine, less rounding, if it misses that.
+pub fn Quality.sine_to_keep(self, min_sine: F64) -> F64 {
+  if @is_skinny(min_sine) { @sine * (1.0 - slack) } else { min_sine }
+}
+
 // Grows with the factor by which the triangle misses its limits. Mending the worst first spreads a
 // short budget evenly. An angle of over 30 degrees counts for least, as mending those may not end.
 pub fn Quality.urgency(self, min_sine: F64) -> F64 {

@@ -258,10 +258,10 @@ pub fn Refiner.reason(self, triangle: Size, corners: [Point; 3], quality: Qualit
 }
 
 // What a triangle is held to when smoothing moves it. It may only miss a limit that it missed
-// before, and only for a reason that's still true.
+// before, and only for a reason that's still true. A skinny one may get no skinnier.
 pub type Leeway {
   region_size: F64,
-  may_be_skinny: Bool,
+  min_sine: F64,
   may_be_too_large: Bool,
   is_budget_to_blame: Bool,
 }
@@ -270,7 +270,7 @@ pub fn Refiner.leeway(self, triangle: Size, size_at: pure fn(Point) -> F64) -> L
   quality = @quality(triangle, size_at) catch _ { panic("refinement has measured every triangle") }
   Leeway {
     region_size: @regions.size_for(triangle),
-    may_be_skinny: quality.is_skinny(@min_sine),
+    min_sine: quality.sine_to_keep(@min_sine),
     may_be_too_large: quality.is_too_large(),
     is_budget_to_blame: quality.is_poor(@min_sine)
       and @reason(triangle, @layout.mesh.corner_points(triangle), quality) is :point_budget,
@@ -291,7 +291,7 @@ pub fn Refiner.allows(
     Quality.of(corners, corner_sizes, size_at(centroid(corners))).held_to(leeway.region_size)
   if not quality.is_poor(@min_sine) { return true }
   if not quality.wanted_size > 0.0 { return false }
-  if quality.is_skinny(@min_sine) and not leeway.may_be_skinny { return false }
+  if quality.is_skinny(leeway.min_sine) { return false }
   if quality.is_too_large() and not leeway.may_be_too_large { return false }
   leeway.is_budget_to_blame or @excusing_corner(triangle, corners, quality) is not none
 }
