@@ -142,6 +142,10 @@ fn expect_uncrowded(shape: Domain<Int>, mesh: Mesh<Int>) {
   }
 }
 
+pub fn crowded_count(mesh: Mesh<Int>) -> Int {
+  facing_labels(mesh).count(([p, q, tip]) => angle(tip, p, q) > 90.000_001)
+}
+
 // Returns the ends of each labeled edge with a corner that faces it, once for each such corner.
 pub fn facing_labels(mesh: Mesh<Int>) -> List<[Point; 3]> {
   labeled = Set.of(mesh.labeled_edges().map(edge => undirected((edge.from, edge.to))))

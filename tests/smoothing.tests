@@ -1,7 +1,7 @@
 // Where smoothing puts the free points.
 
 import trimesh { Domain, Limits, Marker, Mesh, Point, any_size }
-import ./rules { angle, checked_with_smoothing, length, smallest_in }
+import ./rules { angle, checked_with_smoothing, crowded_count, length, smallest_in }
 import ./shapes { box, marker, shape }
 
 const steel = 1
@@ -123,6 +123,7 @@ test "a triangle that the budget left poor doesn't become a sliver" {
   (rough, mesh) =
     checked_with_smoothing(domain, [], Limits { ..limits(3), max_points: 100 }, _ => 0.2)
   expect smallest_in(rough).to_fixed(3) == "9.167" and smallest_in(mesh) >= smallest_in(rough)
+  expect crowded_count(rough) == 0 and crowded_count(mesh) == 0
   expect free_places(rough).size == 66
   expect free_places(mesh).count(place => not rough.points.has(place)) > 33
 }
@@ -134,4 +135,12 @@ test "points stay where moving would make a skinny triangle skinnier" {
   expect free_places(rough).map(place => "{place.x.to_fixed(4)}, {place.y.to_fixed(4)}")
     == ["2.5000, 3.0714", "2.5000, 5.0675"]
   expect smallest_in(rough).to_fixed(2) == "10.31" and mesh == rough
+}
+
+test "a budget that's just enough is smoothed as one with a point to spare is" {
+  domain = shape([(0, 0), (6, 0), (4, 4), (0, 4)])
+  (_, mesh) = checked_with_smoothing(domain, [], Limits { ..limits(3), max_points: 62 }, _ => 1)
+  (_, roomy) = checked_with_smoothing(domain, [], Limits { ..limits(3), max_points: 63 }, _ => 1)
+  expect mesh.points.size == 62 and mesh.flaws == [] and crowded_count(mesh) == 0
+  expect smallest_in(mesh).to_fixed(2) == "29.94" and mesh == roomy
 }
