@@ -35,7 +35,7 @@ fn Job.harm(self, rough: Mesh<Int>, mesh: Mesh<Int>, triangle: Int) -> Harm? {
   if is_too_large and flaw?.is_too_large != true { return :too_large }
 
   [i, j, k] = mesh.triangles[triangle]
-  sides = [(i, j, c), (j, k, a), (k, i, b)]
+  sides = [(i, j, k), (j, k, i), (k, i, j)]
   if is_skinny and flaw?.reason is some(:sharp_corner(corner)) {
     (p, q, _) = sides.min_by(((p, q, _)) => length(mesh.points[p], mesh.points[q]))
       else panic("there are three")
@@ -48,15 +48,16 @@ fn Job.harm(self, rough: Mesh<Int>, mesh: Mesh<Int>, triangle: Int) -> Harm? {
   }
 
   is_crowding = sides.any(((p, q, tip)) => {
-    angle(tip, mesh.points[p], mesh.points[q]) > 90.000_000_001
+    is_obtuse(mesh, tip, p, q)
+      and not is_obtuse(rough, tip, p, q)
       and mesh.labeled_edges().any(edge => [(p, q), (q, p)].has((edge.from, edge.to)))
   })
 
-  if is_crowding and @limits.min_angle > 0.0 and mesh.points.size < @limits.max_points {
-    :crowding
-  } else {
-    none
-  }
+  if is_crowding and @limits.min_angle > 0.0 { :crowding } else { none }
+}
+
+fn is_obtuse(mesh: Mesh<Int>, tip: Int, p: Int, q: Int) -> Bool {
+  angle(mesh.points[tip], mesh.points[p], mesh.points[q]) > 90.000_000_001
 }
 
 fn is_free(mesh: Mesh<Int>, point: Int) -> Bool {

@@ -44,6 +44,10 @@ pub fn checked_with_smoothing(
   expect_rules(shape, markers, limits, size_at, mesh)
   expect_only_smoothed(rough, mesh)
   expect_no_skinnier(rough, mesh, limits.min_angle)
+  if limits.min_angle > 0.0 {
+    expect_no_new_crowding(rough, mesh, largest_coordinate(shape))
+  }
+
   (rough, mesh)
 }
 
@@ -68,6 +72,14 @@ fn expect_no_skinnier(rough: Mesh<Int>, mesh: Mesh<Int>, min_angle: F64) {
   for triangle in 0..mesh.triangles.size {
     floor = min(min_angle, smallest_angle(rough.corners(triangle)))
     expect smallest_angle(mesh.corners(triangle)) >= floor * (1.0 - 2e-12) - 1e-13
+  }
+}
+
+// An angle that faces a labeled edge is only obtuse if it was before, whatever the budget.
+fn expect_no_new_crowding(rough: Mesh<Int>, mesh: Mesh<Int>, scale: F64) {
+  before = facing_labels(rough)
+  for at, facing in facing_labels(mesh) {
+    expect obtuseness(facing) <= 1.1e-14 * scale or obtuseness(before[at]) > 0.5e-14 * scale
   }
 }
 
@@ -137,9 +149,14 @@ fn expect_uncrowded(shape: Domain<Int>, mesh: Mesh<Int>) {
   scale = largest_coordinate(shape)
   stuck = indivisible_edges(mesh, scale)
   for [p, q, tip] in facing_labels(mesh) {
-    depth = -angle(tip, p, q).to_radians().cos() * length(tip, p) * length(tip, q) / length(p, q)
-    expect depth <= 1.1e-14 * scale or stuck.has((p, q)) or stuck.has((q, p))
+    expect obtuseness([p, q, tip]) <= 1.1e-14 * scale or stuck.has((p, q)) or stuck.has((q, p))
   }
+}
+
+// Returns about how far the last corner would have to move to make its angle right.
+fn obtuseness(corners: [Point; 3]) -> F64 {
+  [p, q, tip] = corners
+  -angle(tip, p, q).to_radians().cos() * length(tip, p) * length(tip, q) / length(p, q)
 }
 
 pub fn crowded_count(mesh: Mesh<Int>) -> Int {
