@@ -16,6 +16,7 @@ None.
 10. Smoothing moves only free points, which are on no side or line and aren't pinned, and never changes which points are joined.
 11. With no passes of smoothing, I get just the mesh that refinement made, in the same time.
 12. Smoothing never leaves a triangle with an angle under both my limit and the smallest that it had, beyond rounding.
+13. If I ask for an angle above 0, smoothing never leaves an obtuse angle facing a labeled edge where that angle wasn't obtuse, beyond rounding, whatever the budget.
 
 ## Other rules
 - A triangle's size is its longest edge, which may not exceed the wanted size at any of its corners or at its centroid, nor its own region's size. A neighboring region's never counts.

@@ -6,6 +6,7 @@
 // can take the whole budget, and leave the rest of the shape as it was. So here an edge that's in
 // no poor triangle's way has to wait until there's none left to mend.
 
+import arrays
 import ./constrain { Layout }
 import ./corners { Spans }
 import ./geometry { Point, centroid, circumcenter }
@@ -264,6 +265,7 @@ pub type Leeway {
   min_sine: F64,
   may_be_too_large: Bool,
   is_budget_to_blame: Bool,
+  may_face_obtuse: [Bool; 3],  // For each side. A fixed one only may if it did before.
 }
 
 pub fn Refiner.leeway(self, triangle: Size, size_at: pure fn(Point) -> F64) -> Leeway {
@@ -274,6 +276,9 @@ pub fn Refiner.leeway(self, triangle: Size, size_at: pure fn(Point) -> F64) -> L
     may_be_too_large: quality.is_too_large(),
     is_budget_to_blame: quality.is_poor(@min_sine)
       and @reason(triangle, @layout.mesh.corner_points(triangle), quality) is :point_budget,
+    may_face_obtuse: arrays.map(edges_of(triangle), edge => {
+      not (@do_angles_matter and @layout.mesh.is_fixed(edge)) or @is_crowded(edge)
+    }),
   }
 }
 
@@ -286,7 +291,7 @@ pub fn Refiner.allows(
   corner_sizes: [F64; 3],
   size_at: pure fn(Point) -> F64,
 ) -> Bool {
-  if @do_angles_matter and @layout.has_room() and @would_crowd(triangle, corners) { return false }
+  if @would_crowd(leeway, corners) { return false }
   quality =
     Quality.of(corners, corner_sizes, size_at(centroid(corners))).held_to(leeway.region_size)
   if not quality.is_poor(@min_sine) { return true }
@@ -296,10 +301,10 @@ pub fn Refiner.allows(
   leeway.is_budget_to_blame or @excusing_corner(triangle, corners, quality) is not none
 }
 
-fn Refiner.would_crowd(self, triangle: Size, corners: [Point; 3]) -> Bool {
-  edges_of(triangle).any(edge => {
-    (from, to, apex) = (corners[edge % 3], corners[(edge + 1) % 3], corners[(edge + 2) % 3])
-    @is_obtuse_at(apex, from, to) and @layout.mesh.is_fixed(edge)
+fn Refiner.would_crowd(self, leeway: Leeway, corners: [Point; 3]) -> Bool {
+  [0, 1, 2].any(side => {
+    (from, to, apex) = (corners[side], corners[(side + 1) % 3], corners[(side + 2) % 3])
+    not leeway.may_face_obtuse[side] and @is_obtuse_at(apex, from, to)
   })
 }
 
