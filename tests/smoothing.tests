@@ -144,3 +144,10 @@ test "a budget that's just enough is smoothed as one with a point to spare is" {
   expect mesh.points.size == 62 and mesh.flaws == [] and crowded_count(mesh) == 0
   expect smallest_in(mesh).to_fixed(2) == "29.94" and mesh == roomy
 }
+
+test "a point stays if its average would make an edge too long for the region" {
+  (domain, markers) = (shape(box(0, 0, 4, 3)), [marker(0.5, 0.25, steel, 2.5)])
+  mesh = smoothed(domain, F64.infinity(), each(0, 1), markers)
+  expect mesh.points.size == 9
+  expect_free_at(mesh, [(1.5625, 1.5)])
+}
