@@ -148,6 +148,27 @@ test "a move is left out if its harm would last" {
   expect outcome.is_clash and outcome.harms.has(harm)
 }
 
+// The sizing function allows anything, and the two regions have different sizes.
+fn two_region_job(seed: Int) -> Job {
+  var rng = random.new(seed)
+  border: Corners = [(1.0 + rng.float(), 0), (1.0 + rng.float(), 2)]
+  Job {
+    domain: shape(box(0, 0, 3, 2), lines: [border]),
+    markers: [0.5, 2.5].map(x => marker(x, 1, 0, 0.4 + 0.8 * rng.float())),
+    limits: Limits { min_angle: 20, max_points: 500, smoothing_passes: 1 + rng.below(3) },
+    size: F64.infinity(),
+  }
+}
+
+test "a move is judged by the size of each triangle's own region" (seed: u32) {
+  _ = expect_as_modeled(two_region_job(seed))
+}
+
+test "a region's size decides a move in many of those shapes" {
+  outcomes = List.filled_by(20, seed => expect_as_modeled(two_region_job(seed)))
+  expect outcomes.count(outcome => outcome.is_clash and outcome.harms.has(:too_large)) >= 5
+}
+
 // Only at steep limits does a triangle that's blamed on a corner have a free point.
 fn wedge_job(seed: Int) -> Job {
   var rng = random.new(seed)
