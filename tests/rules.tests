@@ -130,11 +130,13 @@ pub fn region_size(mesh: Mesh<Int>, markers: [Marker<Int>], triangle: Int) -> F6
 fn expect_reasons_true(shape: Domain<Int>, mesh: Mesh<Int>, limits: Limits) {
   scale = largest_coordinate(shape)
   (segments, stuck) = (segments_of(shape), indivisible_edges(mesh, scale))
+  var known = Map<Int, Arms>()
   for flaw in mesh.flaws {
     match flaw.reason {
       :sharp_corner(corner) => {
-        expect not flaw.is_too_large and spans_corner(mesh, flaw.triangle, corner, limits.min_angle)
-        expect is_drawn_sharp(segments, mesh, flaw.triangle, corner, limits.min_angle, scale)
+        arms = known.get_or_insert_by(corner, () => arms_of(segments, mesh, corner, scale))
+        expect not flaw.is_too_large and spans_corner(mesh, flaw.triangle, arms, limits.min_angle)
+        expect is_drawn_sharp(segments, mesh, flaw.triangle, arms, limits.min_angle, scale)
       }
       :point_budget => { expect mesh.points.size == limits.max_points }
       :precision => {
@@ -206,17 +208,58 @@ pub fn circle_center(corners: [Point; 3]) -> Point {
   (a + b + Point(-side.y, side.x) * cotangent) / 2
 }
 
-// Says whether a side of the triangle joins two segments that meet at the corner at under the
-// angle, and at no more than twice the triangle's own.
-fn spans_corner(mesh: Mesh<Int>, triangle: Int, corner: Int, min_angle: F64) -> Bool {
-  meeting = mesh.chains.filter(chain => chain.points.has(corner))
+// The chains that a sharp corner may be blamed along: those that have it, and those that go
+// straight on from one of them.
+data Arms { corner: Int, meeting: List<Int>, onward: List<Int> }
+
+fn arms_of(segments: [Segment<Int>], mesh: Mesh<Int>, corner: Int, scale: F64) -> Arms {
+  all = List.filled_by(mesh.chains.size, index => index)
+  meeting = all.filter(index => mesh.chains[index].points.has(corner))
+  var reached = copy meeting, pending = copy meeting
+  while pending.pop() is some(last) {
+    joints = Set.of(mesh.chains[last].points)
+    for index in all {
+      if reached.has(index) or not mesh.chains[index].points.any(at => joints.has(at)) { continue }
+      ends = [segments[last].from, segments[last].to, segments[index].from, segments[index].to]
+      tip = mesh.points[corner]
+      far = farthest(ends, tip)
+      if ends.all(end => 2.0 * area([tip, far, end]) <= 1e-13 * scale * length(tip, far)) {
+        reached.push(index)
+        pending.push(index)
+      }
+    }
+  }
+
+  Arms { corner, meeting, onward: reached[meeting.size..] }
+}
+
+fn farthest(places: [Point], from: Point) -> Point {
+  places.max_by(place => length(from, place)) else panic("there are places")
+}
+
+// Says whether a side of the triangle joins two arms that meet at under the angle, and at no more
+// than twice the triangle's own.
+fn spans_corner(mesh: Mesh<Int>, triangle: Int, arms: Arms, min_angle: F64) -> Bool {
   widest = min(min_angle, 2.0 * smallest_angle(mesh.corners(triangle)) + 1e-12)
   [a, b, c] = mesh.triangles[triangle]
   [[a, b], [b, c], [c, a]].any(
-    side => side.all(end => end != corner and meeting.any(chain => chain.points.has(end)))
-      and meeting.any(chain => side.count(end => chain.points.has(end)) == 1)
-      and angle(mesh.points[corner], mesh.points[side[0]], mesh.points[side[1]]) < widest
+    side => not side.has(arms.corner)
+      and joins_arms(mesh, side, arms)
+      and angle(mesh.points[arms.corner], mesh.points[side[0]], mesh.points[side[1]]) < widest
   )
+}
+
+// An edge along one arm doesn't join two, even where one of its chains gives way to the next.
+fn joins_arms(mesh: Mesh<Int>, side: [Int], arms: Arms) -> Bool {
+  [meeting, all] = [arms.meeting, arms.meeting + arms.onward].map(chains => {
+    chains.map(index => side.filter(end => mesh.chains[index].points.has(end)))
+  }) else panic("there are two")
+
+  if side.all(end => meeting.any(ends => ends.has(end))) and meeting.any(ends => ends.size == 1) {
+    return true
+  }
+
+  side.all(end => all.any(ends => ends.has(end))) and all.all(ends => ends.size < 2)
 }
 
 // Says the same of two segments as the caller drew them. Bending can take a few degrees off the
@@ -225,24 +268,28 @@ fn is_drawn_sharp(
   segments: [Segment<Int>],
   mesh: Mesh<Int>,
   triangle: Int,
-  corner: Int,
+  arms: Arms,
   min_angle: F64,
   scale: F64,
 ) -> Bool {
+  tip = mesh.points[arms.corner]
   var ways = List<(Int, Int, Point)>()
-  for index, chain in mesh.chains {
-    start = chain.points.find(corner) else continue
-    way = segments[index].to - segments[index].from
-    for at, point in chain.points {
-      if point != corner and mesh.triangles[triangle].has(point) {
-        ways.push((index, point, if at > start { way } else { way * -1 }))
+  for index in arms.meeting + arms.onward {
+    (path, Segment { from, to, .. }) = (mesh.chains[index].points, segments[index])
+    for at, point in path {
+      if point == arms.corner or not mesh.triangles[triangle].has(point) { continue }
+      way = match path.find(arms.corner) {
+        some(start) => if at > start { to - from } else { from - to }
+        none => farthest([from, to], tip) - tip
       }
+
+      ways.push((index, point, way))
     }
   }
 
   smallest = smallest_angle(mesh.corners(triangle))
   ways.any(((i, a, u)) => ways.any(((j, b, v)) => {
-    bend = (1e-13 * scale / length(mesh.points[corner], mesh.points[a])).to_degrees()
+    bend = (1e-13 * scale / length(tip, mesh.points[a])).to_degrees()
     i != j and a != b and angle(Point(0, 0), u, v) < min(min_angle + 5.0, 2.0 * smallest + bend)
   }))
 }

@@ -1,8 +1,9 @@
 // Thin wedges whose sides are crossed, or drawn in several pieces.
 
-import trimesh { Domain, Limits, Mesh, Point }
+import random
+import trimesh { Domain, Limits, Mesh, Point, any_size }
 import ./rules { checked, checked_with_smoothing, crowded_count, smallest_in }
-import ./shapes { Corners, box, shape }
+import ./shapes { Corners, box, polar, shape }
 
 fn is_all_for_tip(mesh: Mesh<Int>) -> Bool {
   mesh.flaws.all(flaw => flaw.reason is :sharp_corner(tip) and mesh.points[tip] == Point(0, 0))
@@ -38,4 +39,75 @@ test "a line may cut a thin spike in two" {
   expect mesh.points.size < 400 and is_all_for_tip(mesh)
   expect mesh.regions.map(region => region.area.to_fixed(12)).sorted()
     == ["0.000140000000", "0.000420000000"]
+}
+
+test "beyond a real bend, the gap is no longer the corner's" {
+  bent = layer([[(0, 0), (2, 0), (4, each(-1e-10, 1e-10, 1e-4))]])
+  mesh = checked(bent, 25, 3000, any_size)
+  expect mesh.points.size == 3000
+  for flaw in mesh.flaws {
+    expect flaw.reason == :point_budget or mesh.corners(flaw.triangle).all(at => at.x <= 2.0)
+  }
+}
+
+type Stroke = (Point, Point)
+
+fn along(stroke: Stroke, part: F64) -> Point { stroke.0 + (stroke.1 - stroke.0) * part }
+
+fn toward(length: F64, degrees: F64) -> Point {
+  (x, y) = polar(length, degrees)
+  Point(x, y)
+}
+
+fn path(points: [Point]) -> Corners { points.map(point => (point.x, point.y)) }
+
+// Returns the sides of some thin layers. Each starts where the one below it does, or further along.
+fn layers(edit rng: random.Rng, heading: F64) -> List<Stroke> {
+  var sides: List<Stroke> = [(Point(0, 0), toward(1.5, heading))], turned = heading
+  for _ in 0..1 + rng.below(4) {
+    below = sides[sides.size - 1]
+    start = along(below, [0.0, 0.05 + 0.1 * rng.float()][rng.below(2)])
+    turned += F64(10).pow(-1.0 - 5.0 * rng.float())
+    sides.push(
+      (start, start + toward((0.9 + 0.09 * rng.float()) * start.distance(below.1), turned))
+    )
+  }
+
+  sides
+}
+
+// Draws a side as one path of several segments, as lines that meet, or as lines that overlap.
+fn in_pieces(edit rng: random.Rng, side: Stroke) -> List<Corners> {
+  parts = List.filled_by(rng.below(5), _ => rng.float()).sorted_by(part => part)
+  stops = [side.0] + parts.map(part => along(side, part)) + [side.1]
+  pieces = match rng.below(3) {
+    0 => [path(stops)][..]
+    1 => List.filled_by(stops.size - 1, at => path(stops[at..at + 2]))
+    else => List.filled_by(stops.size - 1, at => path([stops[max(at - 1, 0)], stops[at + 1]]))
+  }
+
+  pieces.map(piece => if rng.below(2) == 0 { piece } else { piece.reversed() })
+}
+
+// Returns lines that cross the layers, squarely or at a slant, or that end on one of their sides.
+fn borders(edit rng: random.Rng, sides: [Stroke], heading: F64) -> List<Corners> {
+  List.filled_by(rng.below(4), at => {
+    spot = along(sides[rng.below(sides.size)], 0.2 + 0.25 * F64(at) + 0.1 * rng.float())
+    way = toward(0.3, heading + [90.0, 270.0, 5.0 + 170.0 * rng.float()][rng.below(3)])
+    path([spot - way * F64(rng.below(2)), spot + way])
+  })
+}
+
+test "thin layers end by themselves, whatever crosses or divides their sides" (seed: u32) {
+  try_layers(seed)
+}
+
+fn try_layers(seed: Int) {
+  var rng = random.new(seed)
+  heading = [0.0, 360.0 * rng.float()][rng.below(2)]
+  sides = layers(edit rng, heading)
+  lines = sides.flat_map(side => in_pieces(edit rng, side)) + borders(edit rng, sides, heading)
+  (min_angle, size) = ([10.0, 25.0, 30.0][rng.below(3)], [0.3, 9.0][rng.below(2)])
+  mesh = checked(shape(box(-2, -2, 2, 2), lines: lines), min_angle, 20_000, _ => size)
+  expect mesh.points.size < 20_000 and mesh.flaws.all(flaw => flaw.reason is :sharp_corner(_))
 }
