@@ -3,46 +3,55 @@
 // Where two segments meet at a small angle, each midpoint on one crowds the other, without end. So
 // both are split at the same distances from the corner (Ruppert's concentric shells), and a skinny
 // triangle whose shortest side joins two such points is left alone (Miller, Pav and Walkington).
+// The corner's sides are whole runs, so this holds however they're divided.
 //
 // That's unless its angle is under half of the corner's. Its circumradius is then more than the
 // shell's radius, so mending it doesn't lead to ever smaller triangles.
 
+import ./constrain { Layout }
 import ./geometry { Point, shortest_side }
+import ./runs { Runs }
 import ./triangulation { Triangulation, next, previous }
 
 // Two points are on one shell if their distances from the corner differ by less than this part of
 // the gap between them.
 const shell_width = 0.1
 
-// A *corner* is a vertex that was there before refinement, and a span is a fixed edge of that time.
-type Span = [Size; 2]
+// Knows which runs each vertex is in the middle of.
+pub type Spans { runs: Runs, of_added: Map<Size, Size> }
 
-// The span of each vertex that refinement has put on a segment.
-pub type Spans { of_vertex: Map<Size, Span> }
-
-pub fn Spans.new() -> Spans { Spans { of_vertex: Map() } }
+pub fn Spans.of(layout: Layout) -> Spans { Spans { runs: Runs.of(layout), of_added: Map() } }
 
 // Call this just before the edge is split.
 pub fn Spans.record_split(edit self, mesh: Triangulation, edge: Size) {
-  @of_vertex[mesh.points.size] = @of_edge(mesh, edge)
+  @of_added[mesh.points.size] = @of_edge(mesh, edge)
 }
 
-fn Spans.of_edge(self, mesh: Triangulation, edge: Size) -> Span {
+fn Spans.of_edge(self, mesh: Triangulation, edge: Size) -> Size {
   (from, to) = (mesh.from(edge), mesh.to(edge))
-  @of_vertex.get(from) else @of_vertex.get(to) else [from, to]
+  @of_added.get(from)
+    else @of_added.get(to)
+    else @runs.between(from, to)
+    else panic("the edge is fixed")
 }
 
-// Returns the corner where a span meets the one that the vertex is on.
-fn Spans.shared_corner(self, span: Span, vertex: Size) -> Size? {
-  other = try @of_vertex.get(vertex)
-  if span == other { none } else { span.first_where(corner => other.has(corner)) }
+// A run's own end doesn't count, since the triangles beyond a wedge's mouth can be mended.
+fn Spans.through(self, vertex: Size) -> List<Size> {
+  if @of_added.get(vertex) is some(run) { [run] } else { @runs.through(vertex) }
+}
+
+// Returns the corner where a run meets one that goes through the vertex. If there are several, it's
+// the farthest, whose wedge is the thinnest.
+fn Spans.shared_corner(self, mesh: Triangulation, run: Size, vertex: Size) -> Size? {
+  corners = @through(vertex).filter_map(other => @runs.meeting(mesh.points, run, other))
+  corners.max_by(corner => mesh.points[corner].distance(mesh.points[vertex]))
 }
 
 // Chooses where to split a fixed edge.
 pub fn Spans.split_point(self, mesh: Triangulation, edge: Size) -> Point {
   if @mirrored_apex(mesh, edge) is some(point) { return point }
   (from, to) = mesh.ends(edge)
-  match (@of_vertex.has(mesh.from(edge)), @of_vertex.has(mesh.to(edge))) {
+  match (@of_added.has(mesh.from(edge)), @of_added.has(mesh.to(edge))) {
     (false, true) => shell_point(from, to)
     (true, false) => shell_point(to, from)
     else => (from + to) / 2
@@ -53,7 +62,7 @@ pub fn Spans.split_point(self, mesh: Triangulation, edge: Size) -> Point {
 // the crowding vertex is. Halving would only line the two sides up once the edges were as short as
 // the gap between them, which takes a million points for an angle of a millionth of a radian.
 fn Spans.mirrored_apex(self, mesh: Triangulation, edge: Size) -> Point? {
-  corner = mesh.points[try @shared_corner(@of_edge(mesh, edge), mesh.apex(edge))]
+  corner = mesh.points[try @shared_corner(mesh, @of_edge(mesh, edge), mesh.apex(edge))]
   apex = mesh.points[mesh.apex(edge)]
   (from, to) = mesh.ends(edge)
   if not apex.crowds(from, to) { return none }
@@ -89,16 +98,17 @@ pub fn Spans.sharp_corner(
   base = 3 * triangle + shortest_side(corners)
   if mesh.is_fixed(next(base)) and mesh.is_fixed(previous(base)) { return mesh.apex(base) }
 
-  corner = try @shared_corner(try @of_vertex.get(mesh.from(base)), mesh.to(base))
   (from, to) = mesh.ends(base)
-  tip = mesh.points[corner]
+  apex = corners[previous(base) % 3]
+  @through(mesh.from(base))
+    .filter_map(run => @shared_corner(mesh, run, mesh.to(base)))
+    .first_where(corner => is_to_blame(mesh.points[corner], from, to, apex, min_sine))
+}
+
+// The triangle's shortest side is between `from` and `to`, which are on runs that meet at the tip.
+fn is_to_blame(tip: Point, from: Point, to: Point, apex: Point, min_sine: F64) -> Bool {
   is_on_one_shell = (tip.distance(from) - tip.distance(to)).abs() < shell_width * from.distance(to)
   corner_sine = tip.sine_between(from, to)
-  own_sine = corners[previous(base) % 3].sine_between(from, to)
   is_sharp = not tip.crowds(from, to) and corner_sine < min_sine
-  if is_on_one_shell and is_sharp and own_sine.asin() >= corner_sine.asin() / 2.0 {
-    corner
-  } else {
-    none
-  }
+  is_on_one_shell and is_sharp and apex.sine_between(from, to).asin() >= corner_sine.asin() / 2.0
 }

@@ -28,7 +28,7 @@ pub type Refiner {
   pub readonly regions: Regions,
   min_sine: F64,
   do_angles_matter: Bool,  // The sine can't say, since that of a tiny angle underflows.
-  spans: Spans = Spans.new(),
+  spans: Spans,
 
   // The wanted size at each vertex. The frame is outside the domain, so the caller isn't asked.
   pub readonly sizes: List<F64> = List.filled(frame_size, F64.infinity()),
@@ -59,9 +59,11 @@ pub fn refine(
   }
 
   var changed = List.filled_by(layout.mesh.triangle_count(), triangle => Size(triangle))
+  spans = Spans.of(layout)
   var refiner = Refiner {
     layout,
     regions,
+    spans,
     min_sine: limits.min_sine(),
     do_angles_matter: limits.min_angle > 0.0,
   }

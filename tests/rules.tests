@@ -278,9 +278,11 @@ fn is_drawn_sharp(
     (path, Segment { from, to, .. }) = (mesh.chains[index].points, segments[index])
     for at, point in path {
       if point == arms.corner or not mesh.triangles[triangle].has(point) { continue }
+      place = mesh.points[point]
       way = match path.find(arms.corner) {
         some(start) => if at > start { to - from } else { from - to }
-        none => farthest([from, to], tip) - tip
+        none =>
+          farthest([place] + [from, to].filter(end => angle(tip, end, place) < 90.0), tip) - tip
       }
 
       ways.push((index, point, way))

@@ -1,0 +1,122 @@
+// Finds the straight stretches of the input, however they were drawn and whatever crosses them.
+//
+// A *run* is a segment together with those that go straight on from it. Its *corners* are the
+// vertices that it has before refinement.
+
+import ./constrain { Layout }
+import ./exact { turn }
+import ./geometry { Point, dot }
+
+// A run is as straight as one line, which bends to take in a point that's this close.
+const width_in_tolerances = 2.0
+
+pub type Runs {
+  corners: List<List<Size>> = [],  // For each run, from one end to the other.
+  at_corner: List<List<Size>>,     // For each corner, its runs in rising order.
+}
+
+pub fn Runs.of(layout: Layout) -> Runs {
+  (points, strokes) = (layout.mesh.points, layout.strokes)
+  var ending_at = List.filled(points.size, List<Size>())
+  for segment, stroke in strokes {
+    for end in [stroke.from, stroke.to] { ending_at[end].push(segment) }
+  }
+
+  var runs = Runs { at_corner: List.filled(points.size, List<Size>()) }
+  var is_used = List.filled(strokes.size, false)
+  for first in longest_first(layout) {
+    if replace(edit is_used[first], true) { continue }
+    chain = layout.chain(strokes[first])
+    if not runs.covers(chain) { runs.follow(layout, chain, ending_at, edit is_used) }
+  }
+
+  runs
+}
+
+// A run grows from its longest segment, since a very short one is in line with almost anything.
+fn longest_first(layout: Layout) -> List<Size> {
+  points = layout.mesh.points
+  lengths = layout.strokes.map(stroke => points[stroke.from].distance(points[stroke.to]))
+  List.filled_by(lengths.size, segment => Size(segment)).sorted_by(segment => -lengths[segment])
+}
+
+fn Runs.covers(self, chain: [Size]) -> Bool {
+  for at in 1..chain.size {
+    if @between(chain[at - 1], chain[at]) is none { return false }
+  }
+
+  true
+}
+
+// Adds the run that starts as this chain, and lengthens it with any segments that aren't used yet.
+fn Runs.follow(
+  edit self,
+  layout: Layout,
+  take pending: List<Size>,
+  ending_at: [List<Size>],
+  edit is_used: [Bool],
+) {
+  (points, run, width) = (layout.mesh.points, @corners.size, width_in_tolerances * layout.tolerance)
+  var extent = Extent { from: points[pending[0]], to: points[pending[pending.size - 1]] }
+  var reached = List<Size>()
+  while pending.pop() is some(corner) {
+    if @at_corner[corner].last() == run { continue }
+    @at_corner[corner].push(run)
+    reached.push(corner)
+    for segment in ending_at[corner] {
+      if is_used[segment] { continue }
+      stroke = layout.strokes[segment]
+      extent = extent.lengthened(points[stroke.from], points[stroke.to], width) else continue
+      is_used[segment] = true
+      pending.append(layout.chain(stroke))
+    }
+  }
+
+  reached.sort_by(corner => extent.position(points[corner]))
+  @corners.push(reached)
+}
+
+// The ends of a run, as far as it has been followed.
+type Extent { from: Point, to: Point }
+
+fn Extent.position(self, point: Point) -> F64 { dot(point - @from, @to - @from) }
+
+// Takes in the segment from a to b, or returns none if that would bend the run or add nothing.
+fn Extent.lengthened(self, a: Point, b: Point, width: F64) -> Extent? {
+  ends = [@from, @to, a, b]
+  from = ends.min_by(end => @position(end)) else panic("there are four")
+  to = ends.max_by(end => @position(end)) else panic("there are four")
+  longer = Extent { from, to }
+  if longer != self and ends.all(end => end.is_near(from, to, width)) { longer } else { none }
+}
+
+// Returns the first run that has both corners. There's one for the ends of every fixed edge.
+pub fn Runs.between(self, a: Size, b: Size) -> Size? {
+  (few, many) = if @at_corner[a].size <= @at_corner[b].size { (a, b) } else { (b, a) }
+  @at_corner[few].first_where(run => @has(run, many))
+}
+
+// Returns the runs that go on to both sides of a vertex, which needn't be a corner.
+pub fn Runs.through(self, vertex: Size) -> List<Size> {
+  runs = @at_corner.get(vertex) else return []
+  runs.filter(run => @corners[run].first() != vertex and @corners[run].last() != vertex)
+}
+
+// Returns a corner that two different runs share. Either may have thousands, so this only looks at
+// the ends of the first, and at where it crosses the line of the second.
+pub fn Runs.meeting(self, points: [Point], one: Size, other: Size) -> Size? {
+  if one == other { return none }
+  (along, across) = (@corners[one], @corners[other])
+  last = along.size - 1
+  if [along[0], along[last]].first_where(end => @has(other, end)) is some(end) { return end }
+
+  (a, b) = (points[across[0]], points[across[across.size - 1]])
+  start = turn(a, b, points[along[0]])
+  before = along[1..last].partition_point(corner => turn(a, b, points[corner]) == start)
+  along[before..before + 2].first_where(corner => @has(other, corner))
+}
+
+fn Runs.has(self, run: Size, corner: Size) -> Bool {
+  runs = @at_corner[corner]
+  runs.get(runs.partition_point(each => each < run)) == run
+}
