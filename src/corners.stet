@@ -9,7 +9,7 @@
 // shell's radius, so mending it doesn't lead to ever smaller triangles.
 
 import ./constrain { Layout }
-import ./geometry { Point, shortest_side }
+import ./geometry { Point, cross, dot, shortest_side }
 import ./runs { Runs }
 import ./triangulation { Triangulation, next, previous }
 
@@ -50,6 +50,10 @@ fn Spans.shared_corner(self, mesh: Triangulation, run: Size, vertex: Size) -> Si
 // Chooses where to split a fixed edge.
 pub fn Spans.split_point(self, mesh: Triangulation, edge: Size) -> Point {
   if @mirrored_apex(mesh, edge) is some(point) { return point }
+  for half in mesh.halves(edge) {
+    if @mirrored_layer(mesh, half) is some(point) { return point }
+  }
+
   (from, to) = mesh.ends(edge)
   match (@of_added.has(mesh.from(edge)), @of_added.has(mesh.to(edge))) {
     (false, true) => shell_point(from, to)
@@ -67,8 +71,7 @@ fn Spans.mirrored_apex(self, mesh: Triangulation, edge: Size) -> Point? {
   (from, to) = mesh.ends(edge)
   if not apex.crowds(from, to) { return none }
 
-  (start, end) = (corner.distance(from), corner.distance(to))
-  point = from + (to - from) * ((corner.distance(apex) - start) / (end - start))
+  point = mirrored(apex, corner, (from, to))
 
   // An edge much shorter than the gap would need smaller triangles than anything else here does.
   if min(point.distance(from), point.distance(to)) < point.distance(apex) / 2.0 {
@@ -76,6 +79,58 @@ fn Spans.mirrored_apex(self, mesh: Triangulation, edge: Size) -> Point? {
   } else {
     point
   }
+}
+
+// Looks straight out from the middle of an edge, through any thin wedges that are stacked on it,
+// for a vertex to mirror. Where a line crosses them at a slant, sides that were split one by one
+// would just miss each other, and each miss would take small triangles and lead to more.
+fn Spans.mirrored_layer(self, mesh: Triangulation, edge: Size) -> Point? {
+  (from, to) = mesh.ends(edge)
+  length = from.distance(to)
+  sight = Sight { middle: (from + to) / 2, way: (to - from) / length, reach: length / 4.0 }
+  var wedges = List<Wedge>(), floor = edge
+  loop {
+    roof = try sight.roof_over(mesh, floor)
+    run = @of_edge(mesh, roof)
+    tip = try @runs.meeting(mesh.points, @of_edge(mesh, floor), run)
+    wedges.push(Wedge { tip: mesh.points[tip], floor: mesh.ends(floor) })
+    for end in [mesh.from(roof), mesh.to(roof)] {
+      var point = mesh.points[end]
+      if not (sight.is_near(point) and @through(end).has(run)) { continue }
+      for _, wedge in reverse wedges { point = mirrored(point, wedge.tip, wedge.floor) }
+      return if sight.is_near(point) { point } else { none }
+    }
+
+    floor = try mesh.edges[roof].twin
+  }
+}
+
+type Wedge { tip: Point, floor: (Point, Point) }
+
+// The line that goes square to the left from the middle of an edge, whose direction is `way`.
+type Sight { middle: Point, way: Point, reach: F64 }
+
+fn Sight.offset(self, point: Point) -> F64 { dot(point - @middle, @way) }
+
+fn Sight.is_near(self, point: Point) -> Bool { @offset(point).abs() <= @reach }
+
+// Follows the line from one fixed edge to the next, unless the gap is wider than its reach.
+fn Sight.roof_over(self, mesh: Triangulation, floor: Size) -> Size? {
+  var entry = floor
+  loop {
+    apex = mesh.points[mesh.apex(entry)]
+    if cross(@way, apex - mesh.ends(floor).0) > @reach { return none }
+    exit = if @offset(apex) > 0.0 { previous(entry) } else { next(entry) }
+    if mesh.is_fixed(exit) { return exit }
+    entry = mesh.twin(exit)
+  }
+}
+
+// Returns the point in line with an edge that's as far from the corner as another point is.
+fn mirrored(point: Point, corner: Point, edge: (Point, Point)) -> Point {
+  (from, to) = edge
+  (start, end) = (corner.distance(from), corner.distance(to))
+  from + (to - from) * ((corner.distance(point) - start) / (end - start))
 }
 
 // Returns the point in the middle third of an edge whose distance from the corner is a power of

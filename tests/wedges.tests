@@ -41,6 +41,17 @@ test "a line may cut a thin spike in two" {
     == ["0.000140000000", "0.000420000000"]
 }
 
+test "a slanted border across many equal layers takes few more points" {
+  (count, slope) = (each(4, 9), each(1e-5, 1e-7))
+  sides: List<Corners> = List.filled_by(count, at => [(0, 0), (4, 4.0 * slope * F64(at))])
+  border: Corners = [(each(1.0, 1.9), -1), (2.3, 1)]
+  [whole, crossed] = [sides, sides + [border]].map(lines => {
+    checked(shape(box(-1, -1, 5, 1), lines: lines), 25, 20_000, any_size)
+  }) else panic("there are two")
+
+  expect crossed.points.size < whole.points.size + 1500 and is_all_for_tip(crossed)
+}
+
 test "beyond a real bend, the gap is no longer the corner's" {
   bent = layer([[(0, 0), (2, 0), (4, each(-1e-10, 1e-10, 1e-4))]])
   mesh = checked(bent, 25, 3000, any_size)
