@@ -11,7 +11,7 @@ None.
 5. A shape that can't be meshed is refused with the place that's wrong. No input hangs or crashes my program.
 6. If I ask for an angle above 0 and the mesh has points to spare, no obtuse angle faces a labeled edge that floats could divide.
 7. The worst triangle is mended first. An edge is split only for being crowded when no poor triangle is left that could be mended.
-8. A triangle that's blamed on a sharp corner has no angle under half of that corner's, give or take rounding. Refinement at a sharp corner ends by itself at limits up to 30 degrees. But a wedge that's near the limit of floats for much of its length may use up the budget.
+8. A triangle that's blamed on a sharp corner has no angle under half of that corner's, give or take rounding. Refinement at a sharp corner ends by itself at limits up to 30 degrees, whatever crosses or divides its straight sides. But a wedge that's near the limit of floats for much of its length may use up the budget.
 9. Every triangle is in exactly one region, and has the material of the marker in that region, or none if there's no marker. That's so even when the budget runs out.
 10. Smoothing moves only free points, which are on no side or line and aren't pinned, and never changes which points are joined.
 11. With no passes of smoothing, I get just the mesh that refinement made, in the same time.
@@ -28,6 +28,8 @@ None.
 - A triangle meets a limit if it's within one part in 10^12 of it. Rounding adds up to about 1e-13 degrees, which only shows at tiny angles.
 - The worst triangle is the one that misses a limit by the largest factor, taking angles by their sines and counting none of the limit beyond 30 degrees.
 - An angle that faces a labeled edge is right but for rounding if its corner is no more than the tolerance inside the circle that has the edge as its diameter. Where the corner is only a few tolerances from an end of the edge, that can be many degrees.
+- At a sharp corner, segments that go straight on from one another count as one, whatever their labels. They do if they meet or overlap, and each joint is within twice the tolerance of a straight line, as a point that a line takes in is. Along many segments, that slack can add up.
+- Beyond a real bend, or beside a line that ends inside a wedge and meets only one of its sides, the gap is a hairline gap like any other.
 - A hole may not share part of a side with the outline or another hole, since no triangle could carry that segment. Nor may it lie in another hole.
 - A ring may double back to make a slit with the domain on both sides, but not along the boundary. It may not go around any place twice.
 - A repeated point makes a segment of no length, whose chain is one point.

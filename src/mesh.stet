@@ -20,7 +20,7 @@ pub data Region<Label: Owned + Copy> { area: F64, material: Label? }
 // Why a triangle was left as it is.
 pub type Reason =
   // Two segments meet at this point of the mesh, at less than `min_angle`. The triangle has no
-  // angle under half of theirs.
+  // angle under half of theirs. Segments that go straight on from one another count as one.
   | sharp_corner(Int)
   | point_budget  // The mesh has `max_points` points.
   | precision  // The triangle, or an edge in its way, is too small or flat to divide with floats.
