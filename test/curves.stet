@@ -1,0 +1,52 @@
+// Meshes finely drawn curves that lie along one long segment, and prints how long each took.
+
+import trimesh { Domain, Limits, Point, any_size }
+
+data WrongMesh { name: Text }
+data TooSlow { name: Text }
+
+const box = [Point(-2, -1), Point(2, -1), Point(2, 1), Point(-2, 1)]
+
+fn main() {
+  (fine, coarse, corner) = (hump(100_000), hump(50_000), [Point(0, 0)])
+  count = run("a hump", outline(fine), outline(fine + corner), 25)
+  if not 230_000 < count < 234_000 { fail WrongMesh { name: "a hump" } }
+  _ = run("a hump at no angle", outline(coarse), outline(coarse + corner), 0)
+  _ = run("a hump as a hole", hole(coarse), hole(coarse + corner), 25)
+}
+
+// `shape` may take three times as long as `easy`. The times are the best of up to four, since other
+// work on the machine can double one. Returns the number of points.
+fn run(name: Str, shape: Domain<Int>, easy: Domain<Int>, min_angle: F64) -> Int {
+  limits = Limits { min_angle, max_points: 1_000_000 }
+  var usual = 1h, taken = 1h
+  for _ in 0..4 {
+    start = Clock.monotonic()
+    _ = trimesh.generate(easy, limits, any_size)
+    between = Clock.monotonic()
+    mesh = trimesh.generate(shape, limits, any_size)
+    taken = min(taken, Clock.monotonic() - between)
+    usual = min(usual, between - start)
+
+    Console.print("{name}: {mesh.points.size} points in {taken}, against {usual}")
+    if not mesh.flaws.all(flaw => flaw.reason is :sharp_corner(_)) { fail WrongMesh { name } }
+    if taken <= usual * 3 { return mesh.points.size }
+  }
+
+  fail TooSlow { name }
+}
+
+fn hump(sides: Size) -> List<Point> { curve(sides, x => 0.1 * (1.0 - x * x)) }
+
+fn curve(sides: Size, height_at: fn(F64) -> F64) -> List<Point> {
+  List.filled_by(sides + 1, i => {
+    x = 2.0 * F64(i) / F64(sides) - 1.0
+    Point(x, height_at(x))
+  })
+}
+
+fn outline(corners: [Point]) -> Domain<Int> { Domain { outline: trimesh.ring(corners, 0) } }
+
+fn hole(corners: [Point]) -> Domain<Int> {
+  Domain { outline: trimesh.ring(box, 0), holes: [trimesh.ring(corners, 1)] }
+}
