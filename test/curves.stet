@@ -1,6 +1,7 @@
 // Meshes finely drawn curves that lie along one long segment, and prints how long each took.
 
-import trimesh { Domain, Limits, Point, any_size }
+import random
+import trimesh { Domain, Limits, Line, Point, any_size }
 
 data WrongMesh { name: Text }
 data TooSlow { name: Text }
@@ -13,6 +14,27 @@ fn main() {
   if not 230_000 < count < 234_000 { fail WrongMesh { name: "a hump" } }
   _ = run("a hump at no angle", outline(coarse), outline(coarse + corner), 0)
   _ = run("a hump as a hole", hole(coarse), hole(coarse + corner), 25)
+
+  // Whatever the curves on one side of a line or on both, the line adds little to their time.
+  axis = Line { points: [Point(-1.1, 0), Point(1.1, 0)], label: 1 }
+  for seed in 0..12 {
+    var rng = random.new(seed)
+    banks = [1.0, -1.0][..1 + seed % 2].map(side => bank(edit rng, side))
+    plain = Domain { outline: trimesh.ring(box, 0), lines: banks }
+    _ = run(
+      "a line by the curves of seed {seed}",
+      Domain { ..plain, lines: banks + [copy axis] },
+      plain,
+      0,
+    )
+  }
+}
+
+// Returns a shallow curve to one side of the x axis, which may bulge toward it, away, or both.
+fn bank(edit rng: random.Rng, side: F64) -> Line<Int> {
+  (height, pace, phase) = (0.002 + 0.05 * rng.float(), 3.0 * rng.float(), 6.3 * rng.float())
+  points = curve(15_000 + rng.below(15_000), x => side * height * (1.1 + (pace * x + phase).sin()))
+  Line { points, label: 1 }
 }
 
 // `shape` may take three times as long as `easy`. The times are the best of up to four, since other
