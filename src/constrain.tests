@@ -4,7 +4,7 @@ import ./geometry { Point }
 
 fn lay_out(corners: [Point], paths: [List<Point>]) -> Layout {
   lines = paths.map(points => Line { points, label: 0 })
-  Layout.of(Sketch.of(Domain { outline: ring(corners, 0), lines }), 100)
+  Layout.of(Sketch.of(Domain { outline: ring(corners, 0), lines }), 1000)
 }
 
 fn Layout.path(self, segment: Size) -> List<Point> {
@@ -15,6 +15,10 @@ fn expect_sound(layout: Layout) {
   mesh = layout.mesh
   for edge in 0..mesh.edges.size {
     expect mesh.side(edge, mesh.points[mesh.apex(edge)]) == 1 and mesh.is_delaunay(edge)
+    if mesh.edges[edge].twin is some(twin) {
+      expect mesh.edges[twin].twin == edge and mesh.to(twin) == mesh.from(edge)
+      expect mesh.edges[twin].segment == mesh.edges[edge].segment
+    }
   }
 
   for stroke in layout.strokes {
@@ -37,6 +41,30 @@ test "a long segment is laid through a crowd of points" (seed: u16) {
   layout = lay_out(square, paths)
   expect_sound(layout)
   expect layout.path(4) == paths[0]
+}
+
+// On a grid, many points share a line or a circle. Short lines hide points from each other, and
+// hang into the pockets that the long ones leave.
+test "long segments are laid past dots and short lines" (seed: u32) {
+  var rng = random.new(seed)
+  for _ in 0..20 {
+    (cells, squash) = ([4, 8, 16, 1 << 20][rng.below(4)], [1.0, 0.25, 1.0 / 64.0][rng.below(3)])
+    (count, step) = (3 + rng.below(60), 4.0 / F64(cells))
+    places = List.filled_by(count, _ => {
+      Point(step * F64(rng.below(cells + 1)), squash * step * F64(rng.below(cells + 1)))
+    })
+
+    var paths: List<List<Point>> = places.map(place => {
+      rise = squash * F64(rng.below(2) * rng.below(4)) / 2.0
+      [place, Point(place.x, max(place.y - rise, 0.0))]
+    })
+
+    for _ in 0..1 + rng.below(3) {
+      paths.push([0.0, 4.0].map(x => Point(x, squash * F64(rng.below(33)) / 8.0)))
+    }
+
+    expect_sound(lay_out(square, paths))
+  }
 }
 
 test "a side goes through a point that's on it but for rounding" {

@@ -13,11 +13,15 @@ const underflow_error = 1e-290
 
 // Returns 1 if c is to the left of the line from a to b, -1 if it's to the right, and 0 if it's on
 // it. The coordinates have to be finite.
-pub fn turn(a: Point, b: Point, c: Point) -> Int {
-  (u, v) = (a - c, b - c)
+pub fn turn(a: Point, b: Point, c: Point) -> Int { turn_between(c, a, c, b) }
+
+// Returns 1 if the way from c to d is to the left of the way from a to b, -1 if it's to the right,
+// and 0 if they're parallel.
+pub fn turn_between(a: Point, b: Point, c: Point, d: Point) -> Int {
+  (u, v) = (b - a, d - c)
   determinant = cross(u, v)
   error = turn_error * cross_magnitude(u, v) + underflow_error
-  if determinant > error { 1 } else if determinant < -error { -1 } else { whole_turn(a, b, c) }
+  if determinant > error { 1 } else if determinant < -error { -1 } else { whole_turn(a, b, c, d) }
 }
 
 // Says whether d is strictly inside the circle through a, b and c, which run counterclockwise.
@@ -32,10 +36,10 @@ pub fn is_in_circle(a: Point, b: Point, c: Point, d: Point) -> Bool {
 
 fn cross_magnitude(u: Point, v: Point) -> F64 { (u.x * v.y).abs() + (u.y * v.x).abs() }
 
-fn whole_turn(a: Point, b: Point, c: Point) -> Int {
-  unit = common_unit([a, b, c])
-  origin = WholePoint(c, unit)
-  WholePoint(a, unit).minus(origin).cross(WholePoint(b, unit).minus(origin)).sign()
+fn whole_turn(a: Point, b: Point, c: Point, d: Point) -> Int {
+  unit = common_unit([a, b, c, d])
+  u = WholePoint(b, unit).minus(WholePoint(a, unit))
+  u.cross(WholePoint(d, unit).minus(WholePoint(c, unit))).sign()
 }
 
 fn is_in_whole_circle(a: Point, b: Point, c: Point, d: Point) -> Bool {

@@ -24,6 +24,7 @@ test "both tests agree with integers at any scale" (a: Cell, b: Cell, c: Cell, d
   for exponent in exponents {
     (p, q, r, s) = (place(a, exponent), place(b, exponent), place(c, exponent), place(d, exponent))
     expect turn(p, q, r) == area(a, b, c).sign()
+    expect turn_between(p, q, r, s) == (area(a, b, d) - area(a, b, c)).sign()
     expect is_in_circle(p, q, r, s) == (volume > 0)
   }
 }

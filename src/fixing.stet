@@ -39,40 +39,15 @@ fn Triangulation.set_segment(edit self, edge: Size, segment: Size?) {
 // Joins two vertices by a fixed edge. `crossed` lists the edges that are in the way, none of which
 // may be fixed, and there mustn't be a vertex in the way.
 pub fn Triangulation.fix(edit self, from: Size, to: Size, segment: Size, crossed: [Size]) {
-  triangles: List<Size> = crossed.flat_map(edge => [edge / 3, @twin(edge) / 3])
-  @flip_aside(crossed, @points[from], @points[to])
+  if not crossed.is_empty() { @make_way(crossed) }
   edge = @edge_between(from, to)
   @set_segment(edge, min(segment, @edges[edge].segment else segment))
-  @restore_delaunay(triangles)
 }
 
 // Makes a fixed edge an ordinary one again.
 pub fn Triangulation.free(edit self, edge: Size) {
   @set_segment(edge, none)
   @restore_delaunay([edge / 3])
-}
-
-// Flips edges until none crosses the line from a to b, by Sloan's method. A flip renumbers
-// half-edges, so the queue names an edge by its ends. The later one is never a corner of the frame.
-fn Triangulation.flip_aside(edit self, crossed: [Size], a: Point, b: Point) {
-  var queue = Deque<(Size, Size)>()
-  for edge in crossed { queue.push_back(in_order(@from(edge), @to(edge))) }
-  while queue.pop_front() is some((earlier, later)) {
-    edge = @edge_between(later, earlier)
-    (left, right) = (@apex(edge), @apex(@twin(edge)))
-    if not @separates(@points[left], @points[right], earlier, later) {
-      queue.push_back((earlier, later))
-      continue
-    }
-
-    @flip(edge)
-    if @separates(a, b, left, right) { queue.push_back(in_order(left, right)) }
-  }
-}
-
-// Says whether the line through a and b passes strictly between two vertices.
-fn Triangulation.separates(self, a: Point, b: Point, one: Size, other: Size) -> Bool {
-  turn(a, b, @points[one]) * turn(a, b, @points[other]) < 0
 }
 
 // Flips each edge of the triangles that isn't Delaunay, and then any that those flips spoil.

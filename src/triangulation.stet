@@ -5,9 +5,10 @@
 // of an input segment. Between operations, every other edge is Delaunay: neither of its triangles
 // has the other's far corner inside its circumcircle.
 
-part cavity, fixing
+part cavity, fixing, pocket
 
-import ./exact { is_in_circle, turn }
+import random
+import ./exact { is_in_circle, turn, turn_between }
 import ./geometry { Point, squared }
 
 // The first vertices are the corners of a frame, which holds everything else until it's cut away.
