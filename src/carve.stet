@@ -69,7 +69,7 @@ fn find_zones(layout: Layout, borders: Borders) -> List<Zone?> fails Problem {
     for edge in edges_of(triangle) {
       twin = mesh.edges[edge].twin else continue
       var beyond = zone
-      if borders.get((mesh.from(edge), mesh.to(edge))) is some(crossed) {
+      if mesh.is_fixed(edge) and borders.get((mesh.from(edge), mesh.to(edge))) is some(crossed) {
         for border in crossed {
           beyond = beyond.across(layout.strokes[border.segment].id.feature)
         }
@@ -104,6 +104,7 @@ fn check_borders(layout: Layout, borders: Borders, is_kept: [Bool]) fails Proble
   mesh = layout.mesh
   var is_domain_on_left = Map<Feature, Bool>()
   for edge in 0..mesh.edges.size {
+    if not mesh.is_fixed(edge) { continue }
     along = borders.get((mesh.from(edge), mesh.to(edge))) else continue
     if is_kept[mesh.twin(edge) / 3] { continue }
     for border in along {

@@ -37,7 +37,8 @@ fn Spans.of_edge(self, mesh: Triangulation, edge: Size) -> Size {
 
 // A run's own end doesn't count, since the triangles beyond a wedge's mouth can be mended.
 fn Spans.through(self, vertex: Size) -> List<Size> {
-  if @of_added.get(vertex) is some(run) { [run] } else { @runs.through(vertex) }
+  if @runs.is_corner(vertex) { return @runs.through(vertex) }
+  if @of_added.get(vertex) is some(run) { [run] } else { [] }
 }
 
 // Returns the corner where a run meets one that goes through the vertex. If there are several, it's
@@ -66,11 +67,11 @@ pub fn Spans.split_point(self, mesh: Triangulation, edge: Size) -> Point {
 // the crowding vertex is. Halving would only line the two sides up once the edges were as short as
 // the gap between them, which takes a million points for an angle of a millionth of a radian.
 fn Spans.mirrored_apex(self, mesh: Triangulation, edge: Size) -> Point? {
-  corner = mesh.points[try @shared_corner(mesh, @of_edge(mesh, edge), mesh.apex(edge))]
   apex = mesh.points[mesh.apex(edge)]
   (from, to) = mesh.ends(edge)
   if not apex.crowds(from, to) { return none }
 
+  corner = mesh.points[try @shared_corner(mesh, @of_edge(mesh, edge), mesh.apex(edge))]
   point = mirrored(apex, corner, (from, to))
 
   // An edge much shorter than the gap would need smaller triangles than anything else here does.
@@ -153,11 +154,15 @@ pub fn Spans.sharp_corner(
   base = 3 * triangle + shortest_side(corners)
   if mesh.is_fixed(next(base)) and mesh.is_fixed(previous(base)) { return mesh.apex(base) }
 
-  (from, to) = mesh.ends(base)
-  apex = corners[previous(base) % 3]
-  @through(mesh.from(base))
-    .filter_map(run => @shared_corner(mesh, run, mesh.to(base)))
-    .first_where(corner => is_to_blame(mesh.points[corner], from, to, apex, min_sine))
+  for run in @through(mesh.from(base)) {
+    corner = @shared_corner(mesh, run, mesh.to(base)) else continue
+    (from, to) = mesh.ends(base)
+    if is_to_blame(mesh.points[corner], from, to, corners[previous(base) % 3], min_sine) {
+      return corner
+    }
+  }
+
+  none
 }
 
 // The triangle's shortest side is between `from` and `to`, which are on runs that meet at the tip.

@@ -37,6 +37,9 @@ pub fn is_in_circle(a: Point, b: Point, c: Point, d: Point) -> Bool {
 fn cross_magnitude(u: Point, v: Point) -> F64 { (u.x * v.y).abs() + (u.y * v.x).abs() }
 
 fn whole_turn(a: Point, b: Point, c: Point, d: Point) -> Int {
+  // Level and upright lines are common, and both of their products are exactly zero.
+  if (a.x == b.x or c.y == d.y) and (a.y == b.y or c.x == d.x) { return 0 }
+
   unit = common_unit([a, b, c, d])
   u = WholePoint(b, unit).minus(WholePoint(a, unit))
   u.cross(WholePoint(d, unit).minus(WholePoint(c, unit))).sign()

@@ -4,15 +4,15 @@
 // vertices that it has before refinement.
 
 import ./constrain { Layout }
-import ./exact { turn }
-import ./geometry { Point, dot }
+import ./geometry { Point, cross, dot }
 
 // A run is as straight as one line, which bends to take in a point that's this close.
 const width_in_tolerances = 2.0
 
 pub type Runs {
-  corners: List<List<Size>> = [],  // For each run, from one end to the other.
-  at_corner: List<List<Size>>,     // For each corner, its runs in rising order.
+  corners: List<List<Size>> = [],          // For each run, from one end to the other.
+  at_corner: List<List<Size>>,             // For each corner, its runs in rising order.
+  passing: Map<Size, List<Size>> = Map(),  // The same, but for the runs that end there.
 }
 
 pub fn Runs.of(layout: Layout) -> Runs {
@@ -73,6 +73,7 @@ fn Runs.follow(
   }
 
   reached.sort_by(corner => extent.position(points[corner]))
+  for corner in reached[1..reached.size - 1] { @passing.get_or_insert(corner, []).push(run) }
   @corners.push(reached)
 }
 
@@ -96,11 +97,10 @@ pub fn Runs.between(self, a: Size, b: Size) -> Size? {
   @at_corner[few].first_where(run => @has(run, many))
 }
 
-// Returns the runs that go on to both sides of a vertex, which needn't be a corner.
-pub fn Runs.through(self, vertex: Size) -> List<Size> {
-  runs = @at_corner.get(vertex) else return []
-  runs.filter(run => @corners[run].first() != vertex and @corners[run].last() != vertex)
-}
+pub fn Runs.is_corner(self, vertex: Size) -> Bool { vertex < @at_corner.size }
+
+// Returns the runs that go on to both sides of a corner.
+pub fn Runs.through(self, corner: Size) -> List<Size> { @passing.get(corner) else [] }
 
 // Returns a corner that two different runs share. Either may have thousands, so this only looks at
 // the ends of the first, and at where it crosses the line of the second.
@@ -111,8 +111,10 @@ pub fn Runs.meeting(self, points: [Point], one: Size, other: Size) -> Size? {
   if [along[0], along[last]].first_where(end => @has(other, end)) is some(end) { return end }
 
   (a, b) = (points[across[0]], points[across[across.size - 1]])
-  start = turn(a, b, points[along[0]])
-  before = along[1..last].partition_point(corner => turn(a, b, points[corner]) == start)
+  starts_left = cross(b - a, points[along[0]] - a) > 0.0
+  before = along[1..last].partition_point(
+    corner => (cross(b - a, points[corner] - a) > 0.0) == starts_left
+  )
   along[before..before + 2].first_where(corner => @has(other, corner))
 }
 
