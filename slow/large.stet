@@ -54,18 +54,28 @@ fn main() {
   specked = Domain { outline: plate, lines: speck.map(dot => line(dot, dot)) + [film] }
   run("a thin film, and a speck that floats can't divide", specked, 9, has_speck: true)
 
-  tasks.isolated(limits: tasks.Limits { cpu: :total(60s) }, () => mesh_sheaf(plate))
-}
-
-// These lines all but coincide, so thousands of flat triangles between them are set aside.
-fn mesh_sheaf(outline: [Side<Int>]) {
-  lines = [
+  // The lines of each sheaf all but coincide. In the second, thousands of flat triangles between
+  // them are set aside.
+  from_one_point = [
     Point(-0.19599027917950101, -0.33435647907346805),
     Point(-0.11686558946754629, -0.22623060288413804),
     Point(-0.2158565610893376, -0.36150425236557404),
     Point(-0.021654731492812745, -0.09612257366203006),
   ].map(end => line(Point(0.06284390317037265, 0.019346933302211468), end))
 
+  staggered = [
+    (-0.2937800000321088, 0.23592247515427475, 0.33685676215979515, -0.13507695272788128),
+    (-0.2928844893886068, 0.23539565217739422, 0.4268730199354139, -0.18803292062733554),
+    (-0.2932211256400425, 0.23559369305311909, 0.2942702001009099, -0.11002356049558226),
+    (-0.2946591273379679, 0.23643965992219879, 0.2022545075903067, -0.05589133839209965),
+  ].map(((x, y, to_x, to_y)) => line(Point(x, y), Point(to_x, to_y)))
+
+  for lines in [from_one_point, staggered] {
+    tasks.isolated(limits: tasks.Limits { cpu: :total(60s) }, () => mesh_sheaf(plate, lines))
+  }
+}
+
+fn mesh_sheaf(outline: [Side<Int>], lines: [Line<Int>]) {
   start = Clock.monotonic()
   limits = Limits { min_angle: 20, max_points: 30_000 }
   mesh = trimesh.generate(Domain { outline, lines }, limits, _ => 0.2)
