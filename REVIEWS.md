@@ -1,5 +1,7 @@
 # Reviews
 
+Both bugs below have since been mended, and so have the owner's items 1 and 4, except at an angle of 0, which asks nothing of angles. Item 3 is allowed.
+
 ## 2027-01-09, after smoothing was added
 One bug, which wastes points and time, though the mesh's flaws do say so. I found no panic, no hang, and no mesh that's wrong without warning.
 

@@ -3,10 +3,11 @@
 // Where two segments meet at a small angle, each midpoint on one crowds the other, without end. So
 // both are split at the same distances from the corner (Ruppert's concentric shells), and a skinny
 // triangle whose shortest side joins two such points is left alone (Miller, Pav and Walkington).
-// The corner's sides are whole runs, so this holds however they're divided.
 //
 // That's unless its angle is under half of the corner's. Its circumradius is then more than the
 // shell's radius, so mending it doesn't lead to ever smaller triangles.
+//
+// A corner's sides are whole runs, so all of this holds however they're divided.
 
 import ./constrain { Layout }
 import ./geometry { Point, cross, dot, shortest_side }
