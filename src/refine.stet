@@ -6,7 +6,6 @@
 // can take the whole budget, and leave the rest of the shape as it was. So here an edge that's in
 // no poor triangle's way has to wait until there's none left to mend.
 
-import arrays
 import ./constrain { Layout }
 import ./corners { Spans }
 import ./geometry { Point, centroid, circumcenter }
@@ -272,16 +271,19 @@ pub type Leeway {
 
 pub fn Refiner.leeway(self, triangle: Size, size_at: pure fn(Point) -> F64) -> Leeway {
   quality = @quality(triangle, size_at) catch _ { panic("refinement has measured every triangle") }
+  [a, b, c] = edges_of(triangle)
   Leeway {
     region_size: @regions.size_for(triangle),
     min_sine: quality.sine_to_keep(@min_sine),
     may_be_too_large: quality.is_too_large(),
     is_budget_to_blame: quality.is_poor(@min_sine)
       and @reason(triangle, @layout.mesh.corner_points(triangle), quality) is :point_budget,
-    may_face_obtuse: arrays.map(edges_of(triangle), edge => {
-      not (@do_angles_matter and @layout.mesh.is_fixed(edge)) or @is_crowded(edge)
-    }),
+    may_face_obtuse: [@may_face_obtuse(a), @may_face_obtuse(b), @may_face_obtuse(c)],
   }
+}
+
+fn Refiner.may_face_obtuse(self, edge: Size) -> Bool {
+  not (@do_angles_matter and @layout.mesh.is_fixed(edge)) or @is_crowded(edge)
 }
 
 // Says whether smoothing may move a triangle to these corners, which have to be in the shape.
