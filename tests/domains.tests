@@ -27,6 +27,14 @@ test "a ring may repeat a point, and double back along a slit" {
   _ = meshed(shape([(0, 0), (4, 0), (4, 0), (4, 4), (2, 3), (4, 4), (0, 4), (0, 0)]))
 }
 
+test "a repeated point has a chain of its own, and no edge" {
+  mesh = checked(shape([(0, 0), (4, 0), (4, 0), (4, 4), (0, 4)]), 25, 20_000, any_size)
+  expect mesh.points.size == 4 and mesh.triangles.size == 2 and mesh.chains.size == 5
+  expect mesh.chains[1].label == 1
+  expect mesh.chains[1].points.map(at => mesh.points[at]) == [Point(4, 0)]
+  expect mesh.labeled_edges().size == 4 and mesh.flanks.size == 4
+}
+
 test "a line may end on a side, run along one, or close" {
   lines = [box(5, 5, 6, 6) + [(5, 5)], [(0, 3), (2, 3), (2, 4)], [(7, 0), (1, 0)]]
   _ = meshed(shape(plate, [box(2, 2, 4, 4)], lines))

@@ -125,3 +125,34 @@ test "a material may be of any type, even an optional one" {
     trimesh.generate_with_markers(domain, markers, Limits { min_angle: 0, max_points: 3 }, any_size)
   expect mesh.material(0) is some(material) and material is none
 }
+
+// The top side passes through (1, 4/3).
+test "a border that's rounded short joins two regions, and one that's rounded long is refused" {
+  [exact, short, long] = [4.0 / 3.0, 1.333333, 1.333334].map(y => {
+    shape([(0, 0), (3, 0), (3, 2), (0, 1)], lines: [[(1, 0), (1, y)]])
+  }) else panic("there are three")
+
+  markers = [marker(0.5, 0.5, clay)]
+  expect_regions(marked(exact, markers), [region(clay, 7.0 / 6.0), region(none, 10.0 / 3.0)])
+  expect_regions(marked(short, markers), [region(clay, 4.5)])
+  expect marked(short, markers + [marker(2, 0.5, rock)]) fails :same_region(0, 1)
+  expect marked(long, markers) fails :outside(SegmentId { feature: :line(0), index: 0 })
+}
+
+fn expect_regions(mesh: Mesh<Int>, expected: [Region<Int>]) {
+  expect mesh.regions.map(each => each.material) == expected.map(each => each.material)
+  for at, each in expected { expect (mesh.regions[at].area - each.area).abs() < 1e-14 }
+}
+
+fn with_bad_sizing(x: F64, size: F64) -> Mesh<Int> {
+  checked_with_markers(shape(box(0, 0, 4, 4)), [marker(x, 1, steel, size)], 25, 20_000, _ => -1)
+}
+
+test "a marker is refused for its first fault, and before the sizing function is" {
+  left_side = SegmentId { feature: :outline, index: 3 }
+  expect with_bad_sizing(F64.nan(), 0) fails :place_not_finite(0)
+  expect with_bad_sizing(0, 0) fails :size_not_positive(0)
+  expect with_bad_sizing(0, 1) fails trimesh.MarkerProblem.on_segment(0, left_side)
+  expect with_bad_sizing(5, 1) fails :outside_shape(0)
+  expect with_bad_sizing(1, 1) fails :bad_size(_, _)
+}

@@ -31,10 +31,15 @@ fn expect_free_at(mesh: Mesh<Int>, places: [(F64, F64)]) {
   for at, (x, y) in places { expect length(found[at], Point(x, y)) < 1e-14 }
 }
 
+fn largest_angles(mesh: Mesh<Int>) -> List<F64> {
+  List.filled_by(mesh.triangles.size, triangle => {
+    [a, b, c] = mesh.corners(triangle)
+    max(angle(a, b, c), max(angle(b, c, a), angle(c, a, b)))
+  })
+}
+
 fn obtuse_count(mesh: Mesh<Int>) -> Int {
-  List
-    .filled_by(mesh.triangles.size, triangle => mesh.corners(triangle))
-    .count(([a, b, c]) => max(angle(a, b, c), max(angle(b, c, a), angle(c, a, b))) > 90.000_001)
+  largest_angles(mesh).count(degrees => degrees > 90.000_001)
 }
 
 test "a free point goes to the middle of its neighbors, and stays there" {
@@ -91,6 +96,24 @@ test "one pass mends most obtuse triangles, by either call" {
   expect mesh.points.size == 60 and mesh.triangles.size == 90
   expect obtuse_count(rough) == 11 and obtuse_count(mesh) == 2
   expect trimesh.generate(domain, limits(1), _ => 0.8) == mesh
+}
+
+test "a graded square has no obtuse triangle until it's smoothed" {
+  (rough, mesh) = checked_with_smoothing(shape(box(0, 0, 4, 4)), [], limits(3), point => {
+    0.05 + length(point, Point(0, 0)) / 5.0
+  })
+
+  expect rough.points.size == 296 and rough.triangles.size == 534 and obtuse_count(rough) == 0
+  expect obtuse_count(mesh) == 228 and mesh.flaws == []
+  expect smallest_in(mesh) >= 33.0 and largest_angles(mesh).all(degrees => degrees <= 99.0)
+}
+
+test "scaling by a power of two scales each point exactly, and changes nothing else" {
+  mesh = smoothed(shape([(0, 0), (6, 0), (4, 4), (0, 4)]), 1, 3)
+  scaled = smoothed(shape([(0, 0), (6144, 0), (4096, 4096), (0, 4096)]), 1024, 3)
+  expect mesh.points.size == 62 and mesh.triangles.size == 99
+  expect scaled.triangles == mesh.triangles and scaled.chains == mesh.chains
+  expect scaled.points == mesh.points.map(point => point * 1024)
 }
 
 fn bar(markers: [Marker<Int>], passes: Int) -> Mesh<Int> {

@@ -41,6 +41,15 @@ test "a line may cut a thin spike in two" {
     == ["0.000140000000", "0.000420000000"]
 }
 
+test "a thin spike's side may be drawn in two pieces, each with its own label" {
+  mesh = checked(shape([(0, 0), (2, 0), (4, 0), (4, 0.00028)]), 25, 20_000, _ => 0.2)
+  expect mesh.points.size == 81 and mesh.triangles.size == 79 and crowded_count(mesh) == 0
+  expect mesh.flaws.size == 75 and is_all_for_tip(mesh)
+
+  joint = mesh.points.find(Point(2, 0)) else panic("the joint is kept")
+  expect mesh.chains[0].points.last() == joint and mesh.chains[1].points[0] == joint
+}
+
 test "a slanted border across many equal layers takes few more points" {
   (count, slope) = (each(4, 9), each(1e-5, 1e-7))
   sides: List<Corners> = List.filled_by(count, at => [(0, 0), (4, 4.0 * slope * F64(at))])
