@@ -56,13 +56,14 @@ pub fn Mesh.labeled_edges(self) -> List<Edge<Label>> {
   claim identical(result, @chains.flat_map(edges_along))
 
   var edges = List<Edge<Label>>()
-  for at, chain in @chains {
-    for i in 1..chain.points.size {
-      invariant identical(edges, @chains[..at].flat_map(edges_along) + edges_along(chain)[..i - 1])
-
-      edges.push(Edge { from: chain.points[i - 1], to: chain.points[i], label: chain.label })
-    }
-  }
-
+  for chain in @chains { chain.add_edges_to(edit edges) }
   edges
+}
+
+fn Chain.add_edges_to(self, edit edges: List<Edge<Label>>) {
+  claim identical(edges, old edges + edges_along(self))
+
+  for i in 1..@points.size {
+    edges.push(Edge { from: @points[i - 1], to: @points[i], label: @label })
+  }
 }
