@@ -1,3 +1,5 @@
+// Fills drawn pockets, on their own. constrain.tests lays whole segments through them.
+
 // Each corner of a pocket can see the new edge, along a line that meets no other corner's. Here
 // those lines end on the x axis, and the corners are on a small grid, so many share a line or a
 // circle, and some are there twice.
