@@ -187,7 +187,7 @@ fn blocks(beside: [Point; 3], corners: [Point; 3], scale: F64) -> Bool {
   [a, b, _] = beside
   if not (a.distance(b) <= 3e-12 * scale or is_sliver(beside, scale)) { return false }
   (start, center) = (centroid(corners), circumcenter(corners))
-  center.crowds(a, b)
+  center.is_in_diametral_circle(a, b)
     or (turn(a, b, start) != turn(a, b, center)
       and turn(start, center, a) != turn(start, center, b))
 }

@@ -41,7 +41,7 @@ pub fn Triangulation.cavity(self, triangle: Size, point: Point) -> Cavity {
 // off the edge, so this returns none if the triangles beside it are too flat to allow for that.
 pub fn Triangulation.split_cavity(self, edge: Size, rounded: Point) -> Cavity? {
   (from, to) = @ends(edge)
-  if not rounded.crowds(from, to) { return none }
+  if not rounded.is_between(from, to) { return none }
   point = if @edges[edge].twin is none { @moved_inside(edge, rounded) } else { rounded }
 
   var cavity = Cavity { point, split: edge }

@@ -105,7 +105,7 @@ fn Layout.cross(edit self, piece: Piece, edge: Size) -> List<Piece> fails Proble
   (a, b) = @ends(other)
   (c, d) = @ends(piece)
   point = intersection(a, b, c, d)
-  if not (point.crowds(a, b) and point.crowds(c, d)) { fail :too_close(first, second) }
+  if not (point.is_between(a, b) and point.is_between(c, d)) { fail :too_close(first, second) }
 
   (triangle, lifted) = @clear_way(edge / 3, point)
   cavity = @mesh.cavity(triangle, point)

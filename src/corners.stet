@@ -70,7 +70,7 @@ pub fn Spans.split_point(self, mesh: Triangulation, edge: Size) -> Point {
 fn Spans.mirrored_apex(self, mesh: Triangulation, edge: Size) -> Point? {
   apex = mesh.points[mesh.apex(edge)]
   (from, to) = mesh.ends(edge)
-  if not apex.crowds(from, to) { return none }
+  if not apex.is_in_diametral_circle(from, to) { return none }
 
   corner = mesh.points[try @shared_corner(mesh, @of_edge(mesh, edge), mesh.apex(edge))]
   point = mirrored(apex, corner, (from, to))
@@ -170,6 +170,6 @@ pub fn Spans.sharp_corner(
 fn is_to_blame(tip: Point, from: Point, to: Point, apex: Point, min_sine: F64) -> Bool {
   is_on_one_shell = (tip.distance(from) - tip.distance(to)).abs() < shell_width * from.distance(to)
   corner_sine = tip.sine_between(from, to)
-  is_sharp = not tip.crowds(from, to) and corner_sine < min_sine
+  is_sharp = not tip.has_obtuse_angle(from, to) and corner_sine < min_sine
   is_on_one_shell and is_sharp and apex.sine_between(from, to).asin() >= corner_sine.asin() / 2.0
 }

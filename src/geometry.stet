@@ -14,12 +14,26 @@ pub fn cross(u: Point, v: Point) -> F64 { u.x * v.y - u.y * v.x }
 
 pub fn squared(u: Point) -> F64 { dot(u, u) }
 
-// Says whether the point is inside the circle that has the segment from a to b as its diameter.
-pub fn Point.crowds(self, a: Point, b: Point) -> Bool { dot(a - self, b - self) < 0.0 }
+// Says whether the angle at this point between the directions to a and b is over 90 degrees.
+pub fn Point.has_obtuse_angle(self, a: Point, b: Point) -> Bool { dot(a - self, b - self) < 0.0 }
+
+// Says whether a point on or near the line through a and b is between them, and isn't either one.
+pub fn Point.is_between(self, a: Point, b: Point) -> Bool { @has_obtuse_angle(a, b) }
+
+// Says whether the point is inside the circle that has the segment from a to b as its diameter, by
+// however little.
+pub fn Point.is_in_diametral_circle(self, a: Point, b: Point) -> Bool { @has_obtuse_angle(a, b) }
+
+// Says whether the point is more than the tolerance inside that circle. One that's only inside by
+// rounding doesn't crowd the segment, and in a thin wedge most are.
+pub fn Point.crowds(self, a: Point, b: Point, tolerance: F64) -> Bool {
+  depth = a.distance(b) / 2.0 - @distance((a + b) / 2)
+  depth > tolerance
+}
 
 // Says whether the point is between a and b, and within the tolerance of the line through them.
 pub fn Point.touches(self, a: Point, b: Point, tolerance: F64) -> Bool {
-  @crowds(a, b) and cross(b - a, self - a).abs() <= tolerance * a.distance(b)
+  @is_between(a, b) and cross(b - a, self - a).abs() <= tolerance * a.distance(b)
 }
 
 // Says whether the point is within `reach` of some part of the segment from a to b.

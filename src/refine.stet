@@ -1,6 +1,7 @@
 // Ruppert's method. A fixed edge is *crowded* if the circle that has it as its diameter holds a
-// vertex. The poorest triangle has any crowded side split. Otherwise it gets a vertex at its
-// circumcenter, unless that would crowd an edge, in which case the edge is split instead.
+// vertex, beyond rounding. The poorest triangle has any crowded side split. Otherwise it gets a
+// vertex at its circumcenter, unless that's inside such a circle at all or behind its edge, in
+// which case the edge is split instead.
 //
 // Ruppert splits every crowded edge before he looks at a triangle. But along a hairline gap that
 // can take the whole budget, and leave the rest of the shape as it was. So here an edge that's in
@@ -160,13 +161,7 @@ fn Refiner.is_crowded(self, edge: Size) -> Bool {
   mesh = @layout.mesh
   if not mesh.is_fixed(edge) { return false }
   (from, to) = mesh.ends(edge)
-  @is_obtuse_at(mesh.points[mesh.apex(edge)], from, to)
-}
-
-// A vertex that's only inside the circle by rounding doesn't count. In a thin wedge, most are.
-fn Refiner.is_obtuse_at(self, apex: Point, from: Point, to: Point) -> Bool {
-  depth = from.distance(to) / 2.0 - apex.distance((from + to) / 2)
-  depth > @layout.tolerance
+  mesh.points[mesh.apex(edge)].crowds(from, to, @layout.tolerance)
 }
 
 // Chooses the next point, or returns none if there's nothing more that a point would mend.
@@ -221,7 +216,7 @@ fn Refiner.plan_mend(self, triangle: Size) -> Cavity? {
 fn Refiner.is_in_way(self, edge: Size, center: Point) -> Bool {
   mesh = @layout.mesh
   (from, to) = mesh.ends(edge)
-  mesh.is_fixed(edge) and (center.crowds(from, to) or mesh.side(edge, center) <= 0)
+  mesh.is_fixed(edge) and (center.is_in_diametral_circle(from, to) or mesh.side(edge, center) <= 0)
 }
 
 // Returns the cavity of a triangle's circumcenter, or none if it's too small or flat to have one.
@@ -308,7 +303,7 @@ pub fn Refiner.allows(
 fn Refiner.would_crowd(self, leeway: Leeway, corners: [Point; 3]) -> Bool {
   [0, 1, 2].any(side => {
     (from, to, apex) = (corners[side], corners[(side + 1) % 3], corners[(side + 2) % 3])
-    not leeway.may_face_obtuse[side] and @is_obtuse_at(apex, from, to)
+    not leeway.may_face_obtuse[side] and apex.crowds(from, to, @layout.tolerance)
   })
 }
 
