@@ -53,6 +53,10 @@ pub fn Layout.chain(self, stroke: Stroke) -> List<Size> { @mesh.chain(stroke.fro
 
 pub fn Layout.has_room(self) -> Bool { @mesh.point_count() < @max_points }
 
+// A line bends to take in a point that's this close, where a side only goes by the tolerance. One
+// that runs along a side has to follow it, though the two may be off in opposite ways.
+pub fn Layout.line_width(self) -> F64 { 2.0 * @tolerance }
+
 // Fixes a piece, or else returns the shorter ones that have to be laid in its place.
 fn Layout.lay(edit self, piece: Piece) -> List<Piece> fails Problem {
   claim if fails {
@@ -177,8 +181,7 @@ fn Layout.touches(self, vertex: Size, piece: Piece) -> Bool {
   // No crossing could be placed in a gap that's only a few floats wide.
   if point.touches(start, end, @tolerance / 10.0) { return true }
 
-  // A line that runs along a side has to follow it, though the two may be off in opposite ways.
-  width = if stroke.id.feature is :line(_) { 2.0 * @tolerance } else { @tolerance }
+  width = if stroke.id.feature is :line(_) { @line_width() } else { @tolerance }
   if not point.touches(@mesh.points[stroke.from], @mesh.points[stroke.to], width) { return false }
 
   // The piece mustn't move far, since other strokes may share it, or turn so sharply that it comes

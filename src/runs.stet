@@ -6,9 +6,6 @@
 import ./constrain { Layout }
 import ./geometry { Point, cross, dot }
 
-// A run is as straight as one line, which bends to take in a point that's this close.
-const width_in_tolerances = 2.0
-
 pub type Runs {
   corners: List<List<Size>> = [],          // For each run, from one end to the other.
   at_corner: List<List<Size>>,             // For each corner, its runs in rising order.
@@ -49,6 +46,7 @@ fn Runs.covers(self, chain: [Size]) -> Bool {
 }
 
 // Adds the run that starts as this chain, and lengthens it with any segments that aren't used yet.
+// It stays as straight as one line would, which bends to take in points within its width.
 fn Runs.follow(
   edit self,
   layout: Layout,
@@ -56,7 +54,7 @@ fn Runs.follow(
   ending_at: [List<Size>],
   edit is_used: [Bool],
 ) {
-  (points, run, width) = (layout.mesh.points, @corners.size, width_in_tolerances * layout.tolerance)
+  (points, run, width) = (layout.mesh.points, @corners.size, layout.line_width())
   var extent = Extent { from: points[pending[0]], to: points[pending[pending.size - 1]] }
   var reached = List<Size>()
   while pending.pop() is some(corner) {
