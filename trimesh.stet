@@ -201,7 +201,7 @@ pub fn generate_with_markers<Label: Owned + Copy>(
   var layout = Layout.of(Sketch.of(shape), limits.max_points)
   is_kept = carve(layout)
   regions = Regions.of(layout, is_kept, markers)
-  layout.mesh.retain(is_kept)
+  layout.cut_out(is_kept)
   refined = refine(layout, regions, limits, size_at)
   finish(refined, shape.segments(), markers, limits, size_at)
 }

@@ -49,6 +49,17 @@ fn laying_order(strokes: [Stroke]) -> List<Size> {
   order.sorted_by(segment => strokes[segment].id.feature is :line(_))
 }
 
+// Cuts away the frame, and the triangles that aren't to be kept. From here on, a vertex has the
+// same number as its point does in the mesh that the caller gets.
+pub fn Layout.cut_out(edit self, is_kept: [Bool]) {
+  for edit stroke in @strokes {
+    stroke.from -= @mesh.frame_size
+    stroke.to -= @mesh.frame_size
+  }
+
+  @mesh.cut_out(is_kept)
+}
+
 pub fn Layout.chain(self, stroke: Stroke) -> List<Size> { @mesh.chain(stroke.from, stroke.to) }
 
 pub fn Layout.has_room(self) -> Bool { @mesh.point_count() < @max_points }

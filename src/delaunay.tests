@@ -1,5 +1,3 @@
-import ./triangulation { frame_size }
-
 // On so small a grid, many points share a line or a circle.
 type Coordinate = Int where 0 <= it <= 6
 
@@ -11,7 +9,7 @@ test "every point is a vertex, and none is in a circumcircle" (drawn: [(Coordina
 
   expect vertices.map(vertex => mesh.points[vertex]) == points
   expect mesh.triangle_count() == 2 * points.size + 2
-  expect mesh.edges.count(half => half.twin is none) == frame_size
+  expect mesh.edges.count(half => half.twin is none) == mesh.frame_size
   for edge, half in mesh.edges {
     expect mesh.side(edge, mesh.points[mesh.apex(edge)]) == 1
     expect not mesh.points.any(point => mesh.is_in_circumcircle(edge / 3, point))

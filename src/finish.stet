@@ -14,10 +14,9 @@ import ./promises {
 import ./quality { Limits, Quality }
 import ./refine { Refiner }
 import ./smooth { smooth }
-import ./triangulation { HalfEdge, Triangulation, edges_of, frame_size }
+import ./triangulation { HalfEdge, Triangulation, edges_of }
 
-// Drops the frame's corners, gives the chains their labels, smooths, and lists the regions and
-// flaws.
+// Gives the chains their labels, smooths, and lists the regions and flaws.
 pub fn finish<Label: Owned + Copy>(
   refined: Refiner,
   segments: [Segment<Label>],
@@ -28,17 +27,17 @@ pub fn finish<Label: Owned + Copy>(
   layout = refined.layout
   triangles = List.filled_by(layout.mesh.triangle_count(), triangle => {
     [a, b, c] = layout.mesh.corners(triangle)
-    [a - frame_size, b - frame_size, c - frame_size]
+    [Int(a), Int(b), Int(c)]
   })
 
   chains = List.filled_by(segments.size, at => Chain {
     segment: segments[at].id,
     label: segments[at].label,
-    points: layout.chain(layout.strokes[at]).map(vertex => vertex - frame_size),
+    points: layout.chain(layout.strokes[at]).map(vertex => Int(vertex)),
   })
 
   var made = Mesh {
-    points: layout.mesh.points[frame_size..],
+    points: layout.mesh.points,
     triangles,
     chains,
     flaws: [],
@@ -86,7 +85,7 @@ fn triangles_beside(built: Triangulation) -> Map<Ends, Size> {
   var beside = Map<Ends, Size>()
   for edge in 0..built.edges.size {
     if built.is_fixed(edge) {
-      beside[undirected(built.from(edge) - frame_size, built.to(edge) - frame_size)] = edge / 3
+      beside[undirected(built.from(edge), built.to(edge))] = edge / 3
     }
   }
 

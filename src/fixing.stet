@@ -18,7 +18,7 @@ pub fn Triangulation.edge_between(self, from: Size, to: Size) -> Size {
   var spoke = @outgoing[from], far_spoke = @outgoing[to]
   while @to(spoke) != to {
     if @to(far_spoke) == from { return @twin(far_spoke) }
-    if to >= frame_size { far_spoke = @twin(previous(far_spoke)) }
+    if to >= @frame_size { far_spoke = @twin(previous(far_spoke)) }
     spoke = @twin(previous(spoke))
     if spoke == @outgoing[from] { panic("the vertices are joined") }
   }

@@ -14,7 +14,7 @@ import ./mesh { Reason }
 import ./problem { Problem }
 import ./quality { Limits, Quality }
 import ./regions { Regions }
-import ./triangulation { Cavity, edges_of, frame_size }
+import ./triangulation { Cavity, edges_of }
 
 // Nothing is divided that's smaller than this many times the layout's tolerance, since rounding
 // would then decide its shape.
@@ -30,8 +30,7 @@ pub type Refiner {
   do_angles_matter: Bool,  // The sine can't say, since that of a tiny angle underflows.
   spans: Spans,
 
-  // The wanted size at each vertex. The frame is outside the domain, so the caller isn't asked.
-  pub readonly sizes: List<F64> = List.filled(frame_size, F64.infinity()),
+  pub readonly sizes: List<F64> = [],  // The wanted size at each vertex.
   versions: List<Size> = [],  // For each triangle, how many vertices there were when it was made.
   poor: Heap<Task> = Heap(),
   set_aside: Map<Size, Task> = Map(),  // The triangles that floats couldn't divide when last tried.
@@ -41,7 +40,8 @@ pub type Refiner {
   held_up: Map<Size, Set<Size>> = Map(),
 }
 
-// Adds points until nothing is left to mend, or the budget is spent.
+// Adds points to a layout that has been cut out, until nothing is left to mend or the budget is
+// spent.
 pub fn refine(
   take layout: Layout,
   take regions: Regions,
@@ -246,7 +246,7 @@ pub fn Refiner.reason(self, triangle: Size, corners: [Point; 3], quality: Qualit
   if @excusing_corner(triangle, corners, quality) is some(corner) {
     // So close to a corner, the segments' bends can make it look sharp when it isn't.
     if quality.longest_side < @min_length() { return :precision }
-    return :sharp_corner(corner - frame_size)
+    return :sharp_corner(corner)
   }
 
   if @set_aside.has(triangle) and @plan_mend(triangle) is none { return :precision }

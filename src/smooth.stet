@@ -8,7 +8,6 @@ import ./geometry { Point, cross, side_lengths }
 import ./mesh { Mesh }
 import ./promises { is_free }
 import ./refine { Leeway, Refiner }
-import ./triangulation { frame_size }
 
 const max_passes = 100
 
@@ -80,7 +79,7 @@ fn movable_points<Label: Owned + Copy>(made: Mesh<Label>, refined: Refiner) -> L
   built = refined.layout.mesh
   for edge in 0..built.edges.size {
     if built.is_fixed(edge) and not is_upright(made.corners(edge / 3), refined.layout.tolerance) {
-      is_held[built.apex(edge) - frame_size] = true
+      is_held[built.apex(edge)] = true
     }
   }
 
@@ -91,10 +90,7 @@ type Smoother { nodes: List<Node>, cells: List<Cell> }
 
 fn nodes_of(refined: Refiner) -> List<Node> {
   points = refined.layout.mesh.points
-  List.filled_by(points.size - frame_size, at => Node {
-    place: points[at + frame_size],
-    size: refined.sizes[at + frame_size],
-  })
+  List.filled_by(points.size, at => Node { place: points[at], size: refined.sizes[at] })
 }
 
 // Judges each triangle that has one of the moved points, whose sizes it brings up to date.

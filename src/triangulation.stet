@@ -11,9 +11,6 @@ import random
 import ./exact { is_in_circle, turn, turn_between }
 import ./geometry { Point, squared }
 
-// The first vertices are the corners of a frame, which holds everything else until it's cut away.
-pub const frame_size = 4
-
 pub data HalfEdge {
   from: Size,
   twin: Size? = none,     // The same edge in the triangle across it, if there is one.
@@ -25,6 +22,9 @@ pub type Triangulation {
   pub readonly edges: List<HalfEdge>,
   outgoing: List<Size>,  // For each vertex, one of the half-edges that leave it.
   divisions: Map<(Size, Size), Size> = Map(),  // Where each piece of a segment was divided.
+
+  // This many of the first vertices are a frame, which holds everything else until it's cut away.
+  pub readonly frame_size: Size = 0,
 }
 
 pub fn edges_of(triangle: Size) -> [Size; 3] { [3 * triangle, 3 * triangle + 1, 3 * triangle + 2] }
@@ -50,11 +50,12 @@ pub fn Triangulation.frame(low: Point, high: Point) -> Triangulation {
       HalfEdge { from: 3 },
     ],
     outgoing: [0, 1, 2, 5],
+    frame_size: 4,
   }
 }
 
 // Counts the points that the budget has to cover.
-pub fn Triangulation.point_count(self) -> Int { @points.size - frame_size }
+pub fn Triangulation.point_count(self) -> Int { @points.size - @frame_size }
 
 pub fn Triangulation.triangle_count(self) -> Size { @edges.size / 3 }
 
@@ -97,8 +98,16 @@ pub fn Triangulation.is_in_circumcircle(self, triangle: Size, point: Point) -> B
   is_in_circle(a, b, c, point)
 }
 
-// Keeps only the triangles that are marked. Vertices keep their numbers, and triangles don't.
-pub fn Triangulation.retain(edit self, is_kept: [Bool]) {
+// Drops the frame, and keeps only the triangles that are marked, which mustn't touch it. Triangles
+// and vertices keep their order, and are numbered from 0 again.
+pub fn Triangulation.cut_out(edit self, is_kept: [Bool]) {
+  dropped = replace(edit @frame_size, 0)
+  @points.remove_range(0, dropped)
+  @outgoing.remove_range(0, dropped)
+  divisions = replace(edit @divisions, Map())
+  @divisions.reserve(divisions.size)
+  for (from, to), via in divisions { @divide(from - dropped, to - dropped, via - dropped) }
+
   all = replace(edit @edges, [])
   var moved_to: List<Size?> = List.filled(all.size, none)
   for edge, half in all {
@@ -109,6 +118,7 @@ pub fn Triangulation.retain(edit self, is_kept: [Bool]) {
     // Two twins are linked when the second of them is moved.
     @put(@edges.size - 1, HalfEdge {
       ..half,
+      from: half.from - dropped,
       twin: if half.twin is some(twin) { moved_to[twin] } else { none },
     })
   }
