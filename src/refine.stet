@@ -26,8 +26,8 @@ type Task { urgency: F64, triangle: Size, version: Size }
 pub type Refiner {
   pub readonly layout: Layout,
   pub readonly regions: Regions,
-  min_sine: F64,
-  do_angles_matter: Bool,  // The sine can't say, since that of a tiny angle underflows.
+  pub readonly min_sine: F64,
+  pub readonly do_angles_matter: Bool,  // The sine can't say, as a tiny angle's underflows.
   spans: Spans,
 
   pub readonly sizes: List<F64> = [],  // The wanted size at each vertex.
@@ -138,7 +138,8 @@ fn Refiner.watch_obstacles(edit self, triangle: Size) {
 
 fn is_more_urgent(a: Task, b: Task) -> Bool { a.urgency > b.urgency }
 
-fn Refiner.quality(self, triangle: Size, size_at: pure fn(Point) -> F64) -> Quality fails Problem {
+pub fn Refiner.quality(self, triangle: Size, size_at: pure fn(Point) -> F64) -> Quality
+    fails Problem {
   [a, b, c] = @layout.mesh.corners(triangle)
   corners = @layout.mesh.corner_points(triangle)
   Quality.of(corners, [@sizes[a], @sizes[b], @sizes[c]], wanted_size(centroid(corners), size_at))
@@ -152,12 +153,17 @@ fn wanted_size(point: Point, size_at: pure fn(Point) -> F64) -> F64 fails Proble
 }
 
 // A sharp corner excuses a triangle's shape, but never its size.
-fn Refiner.excusing_corner(self, triangle: Size, corners: [Point; 3], quality: Quality) -> Size? {
+pub fn Refiner.excusing_corner(
+  self,
+  triangle: Size,
+  corners: [Point; 3],
+  quality: Quality,
+) -> Size? {
   if quality.is_too_large() { return none }
   @spans.sharp_corner(@layout.mesh, triangle, corners, @min_sine)
 }
 
-fn Refiner.is_crowded(self, edge: Size) -> Bool {
+pub fn Refiner.is_crowded(self, edge: Size) -> Bool {
   mesh = @layout.mesh
   if not mesh.is_fixed(edge) { return false }
   (from, to) = mesh.ends(edge)
@@ -241,7 +247,7 @@ fn Refiner.plan_split(self, edge: Size) -> Cavity? {
 
 fn Refiner.min_length(self) -> F64 { min_length_in_tolerances * @layout.tolerance }
 
-// Says why a poor triangle was left as it is. `corners` are its own, or ones that `allows` accepts.
+// Says why a poor triangle was left as it is. `corners` are where smoothing has left its own.
 pub fn Refiner.reason(self, triangle: Size, corners: [Point; 3], quality: Quality) -> Reason {
   if @excusing_corner(triangle, corners, quality) is some(corner) {
     // So close to a corner, the segments' bends can make it look sharp when it isn't.
@@ -252,59 +258,6 @@ pub fn Refiner.reason(self, triangle: Size, corners: [Point; 3], quality: Qualit
   if @set_aside.has(triangle) and @plan_mend(triangle) is none { return :precision }
   if @layout.has_room() { panic("a poor triangle was never tried") }
   :point_budget
-}
-
-// What a triangle is held to when smoothing moves it. It may only miss a limit that it missed
-// before, and only for a reason that's still true. A skinny one may get no skinnier.
-pub type Leeway {
-  region_size: F64,
-  min_sine: F64,
-  may_be_too_large: Bool,
-  is_budget_to_blame: Bool,
-  may_face_obtuse: [Bool; 3],  // For each side. A fixed one only may if it did before.
-}
-
-pub fn Refiner.leeway(self, triangle: Size, size_at: pure fn(Point) -> F64) -> Leeway {
-  quality = @quality(triangle, size_at) catch _ { panic("refinement has measured every triangle") }
-  [a, b, c] = edges_of(triangle)
-  Leeway {
-    region_size: @regions.size_for(triangle),
-    min_sine: quality.sine_to_keep(@min_sine),
-    may_be_too_large: quality.is_too_large(),
-    is_budget_to_blame: quality.is_poor(@min_sine)
-      and @reason(triangle, @layout.mesh.corner_points(triangle), quality) is :point_budget,
-    may_face_obtuse: [@may_face_obtuse(a), @may_face_obtuse(b), @may_face_obtuse(c)],
-  }
-}
-
-fn Refiner.may_face_obtuse(self, edge: Size) -> Bool {
-  not (@do_angles_matter and @layout.mesh.is_fixed(edge)) or @is_crowded(edge)
-}
-
-// Says whether smoothing may move a triangle to these corners, which have to be in the shape.
-pub fn Refiner.allows(
-  self,
-  triangle: Size,
-  leeway: Leeway,
-  corners: [Point; 3],
-  corner_sizes: [F64; 3],
-  size_at: pure fn(Point) -> F64,
-) -> Bool {
-  if @would_crowd(leeway, corners) { return false }
-  quality =
-    Quality.of(corners, corner_sizes, size_at(centroid(corners))).held_to(leeway.region_size)
-  if not quality.is_poor(@min_sine) { return true }
-  if not quality.wanted_size > 0.0 { return false }
-  if quality.is_skinny(leeway.min_sine) { return false }
-  if quality.is_too_large() and not leeway.may_be_too_large { return false }
-  leeway.is_budget_to_blame or @excusing_corner(triangle, corners, quality) is not none
-}
-
-fn Refiner.would_crowd(self, leeway: Leeway, corners: [Point; 3]) -> Bool {
-  [0, 1, 2].any(side => {
-    (from, to, apex) = (corners[side], corners[(side + 1) % 3], corners[(side + 2) % 3])
-    not leeway.may_face_obtuse[side] and apex.crowds(from, to, @layout.tolerance)
-  })
 }
 
 // Returns both halves of each edge that could be keeping a triangle from being mended.

@@ -3,11 +3,15 @@
 // That can turn a triangle inside out, or spoil what refinement achieved. If it ends in a mesh that
 // breaks a rule, the passes are made again, and each move that would break one is left out. They
 // aren't made that way at first, since one move often mends what another has spoiled.
+//
+// `is_upright` and `Smoother.is_allowed` have those rules, and judge each triangle that moves.
 
-import ./geometry { Point, cross, side_lengths }
+import ./geometry { Point, centroid, cross, side_lengths }
 import ./mesh { Mesh }
 import ./promises { is_free }
-import ./refine { Leeway, Refiner }
+import ./quality { Quality }
+import ./refine { Refiner }
+import ./triangulation { edges_of }
 
 const max_passes = 100
 
@@ -39,7 +43,7 @@ pub fn smooth<Label: Owned + Copy>(
     nodes: nodes_of(refined),
     cells: List.filled_by(made.triangles.size, at => Cell {
       corners: made.triangles[at],
-      leeway: refined.leeway(at, size_at),
+      leeway: Leeway.of(refined, at, size_at),
     }),
   }
 
@@ -146,6 +150,16 @@ fn Smoother.corners(self, triangle: Size) -> [Point; 3] {
   [@nodes[a].place, @nodes[b].place, @nodes[c].place]
 }
 
+// Says whether a triangle is counterclockwise and thicker than the tolerance, which is more than
+// rounding could account for.
+fn is_upright(corners: [Point; 3], tolerance: F64) -> Bool {
+  [a, b, c] = corners
+  [ab, bc, ca] = side_lengths(corners)
+  cross(b - a, c - a) > tolerance * max(ab, max(bc, ca))
+}
+
+// Says whether a triangle may be where it now is, which has to be in the shape. It may only miss a
+// limit that it missed before, and only for a reason that's still true.
 fn Smoother.is_allowed(
   self,
   triangle: Size,
@@ -153,16 +167,56 @@ fn Smoother.is_allowed(
   size_at: pure fn(Point) -> F64,
 ) -> Bool {
   Cell { corners: [a, b, c], leeway } = @cells[triangle]
-  sizes = [@nodes[a].size, @nodes[b].size, @nodes[c].size]
-  refined.allows(triangle, leeway, @corners(triangle), sizes, size_at)
+  (corners, sizes) = (@corners(triangle), [@nodes[a].size, @nodes[b].size, @nodes[c].size])
+  if leeway.would_crowd(corners, refined.layout.tolerance) { return false }
+
+  quality = Quality.of(corners, sizes, size_at(centroid(corners))).held_to(leeway.region_size)
+  if not quality.is_poor(refined.min_sine) { return true }
+  if not quality.wanted_size > 0.0 { return false }
+  if quality.is_skinny(leeway.min_sine) { return false }
+  if quality.is_too_large() and not leeway.may_be_too_large { return false }
+  leeway.is_budget_to_blame or refined.excusing_corner(triangle, corners, quality) is not none
 }
 
-// Says whether a triangle is counterclockwise and thicker than the tolerance, which is more than
-// rounding could account for.
-fn is_upright(corners: [Point; 3], tolerance: F64) -> Bool {
-  [a, b, c] = corners
-  [ab, bc, ca] = side_lengths(corners)
-  cross(b - a, c - a) > tolerance * max(ab, max(bc, ca))
+// What a triangle is held to, which depends on how refinement left it.
+type Leeway {
+  region_size: F64,
+  min_sine: F64,  // The limit's, or its own if it was skinny, so that it gets no skinnier.
+  may_be_too_large: Bool,
+  is_budget_to_blame: Bool,
+  may_face_obtuse: [Bool; 3],  // For each side.
+}
+
+fn Leeway.of(refined: Refiner, triangle: Size, size_at: pure fn(Point) -> F64) -> Leeway {
+  quality = refined.quality(triangle, size_at) catch _ {
+    panic("refinement has measured every triangle")
+  }
+
+  (mesh, [a, b, c]) = (refined.layout.mesh, edges_of(triangle))
+  Leeway {
+    region_size: refined.regions.size_for(triangle),
+    min_sine: quality.sine_to_keep(refined.min_sine),
+    may_be_too_large: quality.is_too_large(),
+    is_budget_to_blame: quality.is_poor(refined.min_sine)
+      and refined.reason(triangle, mesh.corner_points(triangle), quality) is :point_budget,
+    may_face_obtuse: [
+      may_face_obtuse(refined, a),
+      may_face_obtuse(refined, b),
+      may_face_obtuse(refined, c),
+    ],
+  }
+}
+
+// If angles matter, an obtuse one may only face a fixed edge that was crowded before.
+fn may_face_obtuse(refined: Refiner, edge: Size) -> Bool {
+  not (refined.do_angles_matter and refined.layout.mesh.is_fixed(edge)) or refined.is_crowded(edge)
+}
+
+fn Leeway.would_crowd(self, corners: [Point; 3], tolerance: F64) -> Bool {
+  [0, 1, 2].any(side => {
+    (from, to, apex) = (corners[side], corners[(side + 1) % 3], corners[(side + 2) % 3])
+    not @may_face_obtuse[side] and apex.crowds(from, to, tolerance)
+  })
 }
 
 // The half-edges that leave each point. A pass reads these in order, where walking around a point
