@@ -83,10 +83,8 @@ fn list_regions<Label: Owned + Copy>(
 // Returns a triangle beside each fixed edge.
 fn triangles_beside(built: Triangulation) -> Map<Ends, Size> {
   var beside = Map<Ends, Size>()
-  for edge in 0..built.edges.size {
-    if built.is_fixed(edge) {
-      beside[undirected(built.from(edge), built.to(edge))] = edge / 3
-    }
+  for edge in built.fixed_edges() {
+    beside[undirected(built.from(edge), built.to(edge))] = edge / 3
   }
 
   beside

@@ -81,8 +81,8 @@ fn movable_points<Label: Owned + Copy>(made: Mesh<Label>, refined: Refiner) -> L
   }
 
   built = refined.layout.mesh
-  for edge in 0..built.edges.size {
-    if built.is_fixed(edge) and not is_upright(made.corners(edge / 3), refined.layout.tolerance) {
+  for edge in built.fixed_edges() {
+    if not is_upright(made.corners(edge / 3), refined.layout.tolerance) {
       is_held[built.apex(edge)] = true
     }
   }

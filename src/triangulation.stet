@@ -68,6 +68,15 @@ pub fn Triangulation.apex(self, edge: Size) -> Size { @from(previous(edge)) }
 
 pub fn Triangulation.is_fixed(self, edge: Size) -> Bool { @edges[edge].segment is not none }
 
+pub fn Triangulation.fixed_edges(self) -> List<Size> {
+  var fixed = List<Size>()
+  for edge in 0..@edges.size {
+    if @is_fixed(edge) { fixed.push(edge) }
+  }
+
+  fixed
+}
+
 // Returns the half-edge, and its twin if it has one.
 pub fn Triangulation.halves(self, edge: Size) -> List<Size> {
   if @edges[edge].twin is some(twin) { [edge, twin] } else { [edge] }
