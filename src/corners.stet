@@ -9,7 +9,6 @@
 //
 // A corner's sides are whole runs, so all of this holds however they're divided.
 
-import ./constrain { Layout }
 import ./geometry { Point, cross, dot, shortest_side }
 import ./runs { Runs }
 import ./triangulation { Triangulation, next, previous }
@@ -18,46 +17,15 @@ import ./triangulation { Triangulation, next, previous }
 // the gap between them.
 const shell_width = 0.1
 
-// Knows which runs each vertex is in the middle of.
-pub type Spans { runs: Runs, of_added: Map<Size, Size> }
-
-pub fn Spans.of(layout: Layout) -> Spans { Spans { runs: Runs.of(layout), of_added: Map() } }
-
-// Call this just before the edge is split.
-pub fn Spans.record_split(edit self, mesh: Triangulation, edge: Size) {
-  @of_added[mesh.points.size] = @of_edge(mesh, edge)
-}
-
-fn Spans.of_edge(self, mesh: Triangulation, edge: Size) -> Size {
-  (from, to) = (mesh.from(edge), mesh.to(edge))
-  @of_added.get(from)
-    else @of_added.get(to)
-    else @runs.between(from, to)
-    else panic("the edge is fixed")
-}
-
-// A run's own end doesn't count, since the triangles beyond a wedge's mouth can be mended.
-fn Spans.through(self, vertex: Size) -> List<Size> {
-  if @runs.is_corner(vertex) { return @runs.through(vertex) }
-  if @of_added.get(vertex) is some(run) { [run] } else { [] }
-}
-
-// Returns the corner where a run meets one that goes through the vertex. If there are several, it's
-// the farthest, whose wedge is the thinnest.
-fn Spans.shared_corner(self, mesh: Triangulation, run: Size, vertex: Size) -> Size? {
-  corners = @through(vertex).filter_map(other => @runs.meeting(mesh.points, run, other))
-  corners.max_by(corner => mesh.points[corner].distance(mesh.points[vertex]))
-}
-
 // Chooses where to split a fixed edge.
-pub fn Spans.split_point(self, mesh: Triangulation, edge: Size) -> Point {
-  if @mirrored_apex(mesh, edge) is some(point) { return point }
+pub fn split_point(mesh: Triangulation, runs: Runs, edge: Size) -> Point {
+  if mirrored_apex(mesh, runs, edge) is some(point) { return point }
   for half in mesh.halves(edge) {
-    if @mirrored_layer(mesh, half) is some(point) { return point }
+    if mirrored_layer(mesh, runs, half) is some(point) { return point }
   }
 
   (from, to) = mesh.ends(edge)
-  match (@of_added.has(mesh.from(edge)), @of_added.has(mesh.to(edge))) {
+  match (runs.is_added(mesh.from(edge)), runs.is_added(mesh.to(edge))) {
     (false, true) => shell_point(from, to)
     (true, false) => shell_point(to, from)
     else => (from + to) / 2
@@ -67,12 +35,12 @@ pub fn Spans.split_point(self, mesh: Triangulation, edge: Size) -> Point {
 // If the edge is crowded from across a corner, returns its point that's as far from the corner as
 // the crowding vertex is. Halving would only line the two sides up once the edges were as short as
 // the gap between them, which takes a million points for an angle of a millionth of a radian.
-fn Spans.mirrored_apex(self, mesh: Triangulation, edge: Size) -> Point? {
+fn mirrored_apex(mesh: Triangulation, runs: Runs, edge: Size) -> Point? {
   apex = mesh.points[mesh.apex(edge)]
   (from, to) = mesh.ends(edge)
   if not apex.is_in_diametral_circle(from, to) { return none }
 
-  corner = mesh.points[try @shared_corner(mesh, @of_edge(mesh, edge), mesh.apex(edge))]
+  corner = mesh.points[try runs.wedge_tip(mesh.points, runs.of_edge(mesh, edge), mesh.apex(edge))]
   point = mirrored(apex, corner, (from, to))
 
   // An edge much shorter than the gap would need smaller triangles than anything else here does.
@@ -86,19 +54,19 @@ fn Spans.mirrored_apex(self, mesh: Triangulation, edge: Size) -> Point? {
 // Looks straight out from the middle of an edge, through any thin wedges that are stacked on it,
 // for a vertex to mirror. Where a line crosses them at a slant, sides that were split one by one
 // would just miss each other, and each miss would take small triangles and lead to more.
-fn Spans.mirrored_layer(self, mesh: Triangulation, edge: Size) -> Point? {
+fn mirrored_layer(mesh: Triangulation, runs: Runs, edge: Size) -> Point? {
   (from, to) = mesh.ends(edge)
   length = from.distance(to)
   sight = Sight { middle: (from + to) / 2, way: (to - from) / length, reach: length / 4.0 }
   var wedges = List<Wedge>(), floor = edge
   loop {
     roof = try sight.roof_over(mesh, floor)
-    run = @of_edge(mesh, roof)
-    tip = try @runs.meeting(mesh.points, @of_edge(mesh, floor), run)
+    run = runs.of_edge(mesh, roof)
+    tip = try runs.meeting(mesh.points, runs.of_edge(mesh, floor), run)
     wedges.push(Wedge { tip: mesh.points[tip], floor: mesh.ends(floor) })
     for end in [mesh.from(roof), mesh.to(roof)] {
       var point = mesh.points[end]
-      if not (sight.is_near(point) and @through(end).has(run)) { continue }
+      if not (sight.is_near(point) and runs.through(end).has(run)) { continue }
       for _, wedge in reverse wedges { point = mirrored(point, wedge.tip, wedge.floor) }
       return if sight.is_near(point) { point } else { none }
     }
@@ -145,9 +113,9 @@ fn shell_point(corner: Point, end: Point) -> Point {
 
 // Returns the corner that a skinny triangle owes its shape to, if there is one. `corners` are the
 // triangle's own, but for any that smoothing has moved, which are on no segment.
-pub fn Spans.sharp_corner(
-  self,
+pub fn sharp_corner(
   mesh: Triangulation,
+  runs: Runs,
   triangle: Size,
   corners: [Point; 3],
   min_sine: F64,
@@ -155,8 +123,8 @@ pub fn Spans.sharp_corner(
   base = 3 * triangle + shortest_side(corners)
   if mesh.is_fixed(next(base)) and mesh.is_fixed(previous(base)) { return mesh.apex(base) }
 
-  for run in @through(mesh.from(base)) {
-    corner = @shared_corner(mesh, run, mesh.to(base)) else continue
+  for run in runs.through(mesh.from(base)) {
+    corner = runs.wedge_tip(mesh.points, run, mesh.to(base)) else continue
     (from, to) = mesh.ends(base)
     if is_to_blame(mesh.points[corner], from, to, corners[previous(base) % 3], min_sine) {
       return corner

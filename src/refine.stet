@@ -8,12 +8,13 @@
 // no poor triangle's way has to wait until there's none left to mend.
 
 import ./constrain { Layout }
-import ./corners { Spans }
+import ./corners { sharp_corner, split_point }
 import ./geometry { Point, centroid, circumcenter }
 import ./mesh { Reason }
 import ./problem { Problem }
 import ./quality { Limits, Quality }
 import ./regions { Regions }
+import ./runs { Runs }
 import ./triangulation { Cavity, edges_of }
 
 // Nothing is divided that's smaller than this many times the layout's tolerance, since rounding
@@ -28,7 +29,7 @@ pub type Refiner {
   pub readonly regions: Regions,
   pub readonly min_sine: F64,
   pub readonly do_angles_matter: Bool,  // The sine can't say, as a tiny angle's underflows.
-  spans: Spans,
+  runs: Runs,
 
   pub readonly sizes: List<F64> = [],  // The wanted size at each vertex.
   versions: List<Size> = [],  // For each triangle, how many vertices there were when it was made.
@@ -59,11 +60,11 @@ pub fn refine(
   }
 
   var changed = List.filled_by(layout.mesh.triangle_count(), triangle => Size(triangle))
-  spans = Spans.of(layout)
+  runs = Runs.of(layout)
   var refiner = Refiner {
     layout,
     regions,
-    spans,
+    runs,
     min_sine: limits.min_sine(),
     do_angles_matter: limits.min_angle > 0.0,
   }
@@ -77,7 +78,7 @@ pub fn refine(
 
     if not refiner.layout.has_room() { break }
     cavity = refiner.next_cavity() else break
-    if cavity.split is some(edge) { refiner.spans.record_split(refiner.layout.mesh, edge) }
+    if cavity.split is some(edge) { refiner.runs.record_split(refiner.layout.mesh, edge) }
     changed = refiner.layout.mesh.fill(cavity)
     refiner.regions.record_fill(cavity, changed)
   }
@@ -160,7 +161,7 @@ pub fn Refiner.excusing_corner(
   quality: Quality,
 ) -> Size? {
   if quality.is_too_large() { return none }
-  @spans.sharp_corner(@layout.mesh, triangle, corners, @min_sine)
+  sharp_corner(@layout.mesh, @runs, triangle, corners, @min_sine)
 }
 
 pub fn Refiner.is_crowded(self, edge: Size) -> Bool {
@@ -241,7 +242,7 @@ fn Refiner.plan_split(self, edge: Size) -> Cavity? {
   if from.distance(to) < @min_length() { return none }
 
   // The triangles beside the edge are thinnest at its ends, so its middle may do if nothing else.
-  mesh.split_cavity(edge, @spans.split_point(mesh, edge))
+  mesh.split_cavity(edge, split_point(mesh, @runs, edge))
     else mesh.split_cavity(edge, (from + to) / 2)
 }
 
