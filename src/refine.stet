@@ -7,14 +7,15 @@
 // can take the whole budget, and leave the rest of the shape as it was. So here an edge that's in
 // no poor triangle's way has to wait until there's none left to mend.
 
+import ./blame { tip_to_blame }
 import ./constrain { Layout }
-import ./corners { sharp_corner, split_point }
 import ./geometry { Point, centroid, circumcenter }
 import ./mesh { Reason }
 import ./problem { Problem }
 import ./quality { Limits, Quality }
 import ./regions { Regions }
 import ./runs { Runs }
+import ./splits { split_point }
 import ./triangulation { Cavity, edges_of }
 
 // Nothing is divided that's smaller than this many times the layout's tolerance, since rounding
@@ -95,7 +96,7 @@ fn Refiner.inspect(edit self, triangles: [Size], size_at: pure fn(Point) -> F64)
     @versions[triangle] = mesh.points.size
     quality = @quality(triangle, size_at)
     if quality.is_poor(@min_sine)
-        and @excusing_corner(triangle, mesh.corner_points(triangle), quality) is none {
+        and @excusing_tip(triangle, mesh.corner_points(triangle), quality) is none {
       task = Task { urgency: quality.urgency(@min_sine), triangle, version: mesh.points.size }
       @poor.push(task, is_more_urgent)
     }
@@ -153,15 +154,10 @@ fn wanted_size(point: Point, size_at: pure fn(Point) -> F64) -> F64 fails Proble
   size
 }
 
-// A sharp corner excuses a triangle's shape, but never its size.
-pub fn Refiner.excusing_corner(
-  self,
-  triangle: Size,
-  corners: [Point; 3],
-  quality: Quality,
-) -> Size? {
+// Returns the tip of a sharp corner that excuses a triangle's shape. None excuses its size.
+pub fn Refiner.excusing_tip(self, triangle: Size, corners: [Point; 3], quality: Quality) -> Size? {
   if quality.is_too_large() { return none }
-  sharp_corner(@layout.mesh, @runs, triangle, corners, @min_sine)
+  tip_to_blame(@layout.mesh, @runs, triangle, corners, @min_sine)
 }
 
 pub fn Refiner.is_crowded(self, edge: Size) -> Bool {
@@ -250,10 +246,10 @@ fn Refiner.min_length(self) -> F64 { min_length_in_tolerances * @layout.toleranc
 
 // Says why a poor triangle was left as it is. `corners` are where smoothing has left its own.
 pub fn Refiner.reason(self, triangle: Size, corners: [Point; 3], quality: Quality) -> Reason {
-  if @excusing_corner(triangle, corners, quality) is some(corner) {
-    // So close to a corner, the segments' bends can make it look sharp when it isn't.
+  if @excusing_tip(triangle, corners, quality) is some(tip) {
+    // So close to its tip, the segments' bends can make a corner look sharp when it isn't.
     if quality.longest_side < @min_length() { return :precision }
-    return :sharp_corner(corner)
+    return :sharp_corner(tip)
   }
 
   if @set_aside.has(triangle) and @plan_mend(triangle) is none { return :precision }

@@ -1,8 +1,8 @@
 // Finds the straight stretches of the input, however they were drawn and whatever crosses them.
 //
 // A *run* is a segment together with those that go straight on from it. Its *joints* are the
-// vertices that it has before refinement, which then adds others between them. Two runs can only
-// meet at a joint.
+// vertices that it has before refinement, which then adds others between them. Two runs that meet
+// do so at a joint, which is the *tip* of the *wedge* between them.
 
 import ./constrain { Layout }
 import ./geometry { Point, cross, dot }

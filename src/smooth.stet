@@ -175,7 +175,7 @@ fn Smoother.is_allowed(
   if not quality.wanted_size > 0.0 { return false }
   if quality.is_skinny(leeway.min_sine) { return false }
   if quality.is_too_large() and not leeway.may_be_too_large { return false }
-  leeway.is_budget_to_blame or refined.excusing_corner(triangle, corners, quality) is not none
+  leeway.is_budget_to_blame or refined.excusing_tip(triangle, corners, quality) is not none
 }
 
 // What a triangle is held to, which depends on how refinement left it.
