@@ -7,11 +7,11 @@ import ./geometry { Point }
 import ./triangulation { Triangulation, edges_of }
 
 // The half-edges that the sweep has entered and not yet left, from the bottom up. Each has its
-// triangle above it. They're kept in runs, so that a change doesn't have to move them all.
-type Front { runs: List<List<Size>> = [[]], run_size: Size }
+// triangle above it. They're kept in blocks, so that a change doesn't have to move them all.
+type Front { blocks: List<List<Size>> = [[]], block_size: Size }
 
 // Returns a triangle that holds each place, or none for one that isn't inside the frame.
-pub fn locate(mesh: Triangulation, places: [Point], run_size: Size = 256) -> List<Size?> {
+pub fn locate(mesh: Triangulation, places: [Point], block_size: Size = 256) -> List<Size?> {
   var starting = List.filled(mesh.points.size, List<Size>())
   for edge in 0..mesh.edges.size {
     (from, to) = mesh.ends(edge)
@@ -19,7 +19,7 @@ pub fn locate(mesh: Triangulation, places: [Point], run_size: Size = 256) -> Lis
   }
 
   (low, high, vertices) = (mesh.points[0], mesh.points[2], sweep_order(mesh.points))
-  var homes: List<Size?> = List.filled(places.size, none), front = Front { run_size }, passed = 0
+  var homes: List<Size?> = List.filled(places.size, none), front = Front { block_size }, passed = 0
   for index in sweep_order(places) {
     place = places[index]
     if not (low.x < place.x < high.x and low.y < place.y < high.y) { continue }
@@ -28,8 +28,8 @@ pub fn locate(mesh: Triangulation, places: [Point], run_size: Size = 256) -> Lis
       passed += 1
     }
 
-    (run, at) = front.find(mesh, place)
-    homes[index] = front.runs[run][at - 1] / 3
+    (block, at) = front.find(mesh, place)
+    homes[index] = front.blocks[block][at - 1] / 3
   }
 
   homes
@@ -45,10 +45,10 @@ fn sweep_order(points: [Point]) -> List<Size> {
 
 fn is_sooner(a: Point, b: Point) -> Bool { a.x < b.x or (a.x == b.x and a.y < b.y) }
 
-// Returns the run that has the last edge under a point, and how many of its edges are under it.
+// Returns the block that has the last edge under a point, and how many of its edges are under it.
 fn Front.find(self, mesh: Triangulation, point: Point) -> (Size, Size) {
-  run = @runs[1..].partition_point(edges => is_under(mesh, edges[0], point))
-  (run, @runs[run].partition_point(edge => is_under(mesh, edge, point)))
+  block = @blocks[1..].partition_point(edges => is_under(mesh, edges[0], point))
+  (block, @blocks[block].partition_point(edge => is_under(mesh, edge, point)))
 }
 
 // The first test only saves time, as it takes big integers to find that three points are in line.
@@ -57,20 +57,20 @@ fn is_under(mesh: Triangulation, edge: Size, point: Point) -> Bool {
 }
 
 // Replaces the edges that end at a vertex by those that start there. Inside the frame there's
-// always one of those, so no run is emptied.
+// always one of those, so no block is emptied.
 fn Front.pass(edit self, mesh: Triangulation, vertex: Size, take starting: List<Size>) {
-  (run, at) = @find(mesh, mesh.points[vertex])
-  while run + 1 < @runs.size and mesh.to(@runs[run + 1][0]) == vertex {
-    following = @runs.remove(run + 1)
-    @runs[run].append(following)
+  (block, at) = @find(mesh, mesh.points[vertex])
+  while block + 1 < @blocks.size and mesh.to(@blocks[block + 1][0]) == vertex {
+    following = @blocks.remove(block + 1)
+    @blocks[block].append(following)
   }
 
-  ending = @runs[run][at..].partition_point(edge => mesh.to(edge) == vertex)
+  ending = @blocks[block][at..].partition_point(edge => mesh.to(edge) == vertex)
   starting.sort_with((a, b) => is_under(mesh, a, mesh.ends(b).1))
-  @runs[run].replace_range(at, at + ending, starting)
-  if @runs[run].size > 2 * @run_size {
-    shorter = @runs[run].chunks(@run_size).map(edges => copy edges)
-    @runs.replace_range(run, run + 1, shorter)
+  @blocks[block].replace_range(at, at + ending, starting)
+  if @blocks[block].size > 2 * @block_size {
+    shorter = @blocks[block].chunks(@block_size).map(edges => copy edges)
+    @blocks.replace_range(block, block + 1, shorter)
   }
 }
 
