@@ -2,9 +2,11 @@
 
 import random
 import trimesh { Domain, Limits, Marker, Mesh, Point }
-import ./rules { angle, checked_with_smoothing, length, longest_side, region_size, smallest_angle }
+import ./measures { angle, length, longest_side, smallest_angle }
+import ./rules { checked_with_smoothing }
 import ./shapes { Corners, box, marker, shape }
 import ./signs { orientation }
+import ./survey { region_size }
 
 // The wanted size grows by `grade` with the distance from a spot in the shape.
 data Job {

@@ -2,7 +2,8 @@
 
 import random
 import trimesh { Domain, Point, any_size }
-import ./rules { checked, smallest_angle }
+import ./measures { smallest_angle }
+import ./rules { checked }
 import ./shapes { Corners, box, polar, shape }
 
 // Two lines of different lengths, which meet at the origin.

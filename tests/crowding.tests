@@ -1,8 +1,9 @@
 // Obtuse angles that face labeled edges.
 
 import trimesh { Domain, Point, any_size }
-import ./rules { checked, crowded_count }
+import ./rules { checked }
 import ./shapes { box, shape }
+import ./survey { crowded_count }
 
 fn roof() -> Domain<Int> { shape([(0, 0), (4, 0), (2, 1)]) }
 

@@ -2,7 +2,7 @@
 
 import random
 import trimesh { Limits, Point, any_size }
-import ./rules { smallest_angle }
+import ./measures { smallest_angle }
 
 fn at_least(min_angle: F64) -> Limits { Limits { min_angle, max_points: 3 } }
 

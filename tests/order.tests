@@ -2,11 +2,10 @@
 
 import random
 import trimesh { Domain, Flaw, Marker, Mesh, Point, any_size }
-import ./rules {
-  angle, checked, checked_with_markers, circle_center, facing_labels, is_in_way, length,
-  longest_side, region_size, smallest_angle,
-}
+import ./measures { angle, circle_center, length, longest_side, smallest_angle }
+import ./rules { checked, checked_with_markers }
 import ./shapes { Corners, box, marker, shape }
+import ./survey { facing_labels, is_in_way, region_size }
 
 // The line is less than a millionth from the top side.
 fn hairline(others: [Corners] = []) -> Domain<Int> {

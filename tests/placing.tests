@@ -2,9 +2,11 @@
 
 import random
 import trimesh { Domain, Marker, MarkerProblem, Mesh, Point, Segment, any_size }
-import ./rules { checked, checked_with_markers, length, region_at, segments_of }
+import ./measures { length }
+import ./rules { checked, checked_with_markers }
 import ./shapes { Corners, box, marker, polar, shape }
 import ./signs { lies_on }
+import ./survey { region_at, segments_of }
 
 // Returns what's wrong with the earliest marker that's wrong, naming any segment that it's on.
 fn expected_problems(

@@ -4,8 +4,8 @@
 // It's for small whole coordinates, where nothing is within a millionth of touching unless it does.
 
 import trimesh { Domain, Feature, Line, Point, Problem, Segment, SegmentId, Side }
-import ./rules { segments_of }
 import ./signs { are_crossed, lies_on, orientation }
+import ./survey { segments_of }
 
 // Says whether the shape has this problem, at the place that it names.
 pub fn deserves(shape: Domain<Int>, problem: Problem) -> Bool {

@@ -1,8 +1,12 @@
 // Checks a mesh against the rules in NOTES.md. This shares no geometry with the package, so that
 // one slip can't fool both.
 
-import trimesh { Domain, Feature, Flanks, Limits, Marker, Mesh, Point, Segment, SegmentId, Side }
+import trimesh { Domain, Flanks, Limits, Marker, Mesh, Point, Segment }
+import ./measures { angle, area, least, length, longest_side, smallest_angle }
 import ./signs { are_crossed, lies_on, orientation }
+import ./survey {
+  facing_labels, is_in_way, largest_coordinate, region_at, region_size, segments_of, undirected,
+}
 
 // Meshes a shape, and checks the result before returning it.
 pub fn checked(
@@ -123,10 +127,6 @@ fn expect_flaws_listed(
   }
 }
 
-pub fn region_size(mesh: Mesh<Int>, markers: [Marker<Int>], triangle: Int) -> F64 {
-  markers.get(mesh.triangle_regions[triangle])?.size else F64.infinity()
-}
-
 fn expect_reasons_true(shape: Domain<Int>, mesh: Mesh<Int>, limits: Limits) {
   scale = largest_coordinate(shape)
   (segments, stuck) = (segments_of(shape), indivisible_edges(mesh, scale))
@@ -161,19 +161,6 @@ fn obtuseness(corners: [Point; 3]) -> F64 {
   -angle(tip, p, q).to_radians().cos() * length(tip, p) * length(tip, q) / length(p, q)
 }
 
-pub fn crowded_count(mesh: Mesh<Int>) -> Int {
-  facing_labels(mesh).count(([p, q, tip]) => angle(tip, p, q) > 90.000_001)
-}
-
-// Returns the ends of each labeled edge with a corner that faces it, once for each such corner.
-pub fn facing_labels(mesh: Mesh<Int>) -> List<[Point; 3]> {
-  labeled = Set.of(mesh.labeled_edges().map(edge => undirected((edge.from, edge.to))))
-  mesh.triangles
-    .flat_map(([a, b, c]) => [[a, b, c], [b, c, a], [c, a, b]])
-    .filter(([a, b, _]) => labeled.has(undirected((a, b))))
-    .map(([a, b, c]) => [mesh.points[a], mesh.points[b], mesh.points[c]])
-}
-
 fn is_indivisible(corners: [Point; 3], stuck: [(Point, Point)], scale: F64) -> Bool {
   longest_side(corners) < 2.1e-12 * scale
     or is_flat(corners, scale)
@@ -189,23 +176,6 @@ fn indivisible_edges(mesh: Mesh<Int>, scale: F64) -> List<(Point, Point)> {
 
 fn is_flat(corners: [Point; 3], scale: F64) -> Bool {
   2.0 * area(corners) / longest_side(corners) < 2e-15 * scale
-}
-
-// Says whether the edge from p to q keeps the triangle from getting a point at its circumcenter:
-// the center is in the circle that has the edge as its diameter, or the edge cuts the triangle off
-// from it.
-pub fn is_in_way(p: Point, q: Point, corners: [Point; 3]) -> Bool {
-  (center, middle) = (circle_center(corners), (corners[0] + corners[1] + corners[2]) / 3)
-  length(center, (p + q) / 2) <= 0.501 * length(p, q) or are_crossed(middle, center, p, q)
-}
-
-// Steps from the middle of the longest side along its perpendicular.
-pub fn circle_center(corners: [Point; 3]) -> Point {
-  [a, b, c] = corners
-  if length(a, b) < longest_side(corners) { return circle_center([b, c, a]) }
-  (u, v, side) = (a - c, b - c, b - a)
-  cotangent = (u.x * v.x + u.y * v.y) / (2.0 * area(corners))
-  (a + b + Point(-side.y, side.x) * cotangent) / 2
 }
 
 // The chains that a sharp corner may be blamed along: those that have it, and those that go
@@ -359,18 +329,6 @@ fn expect_materials(markers: [Marker<Int>], mesh: Mesh<Int>) {
   }
 }
 
-// Looks at every triangle until one holds the place.
-pub fn region_at(mesh: Mesh<Int>, place: Point) -> Int? {
-  for triangle, region in mesh.triangle_regions {
-    [a, b, c] = mesh.corners(triangle)
-    if not min(a.x, min(b.x, c.x)) <= place.x <= max(a.x, max(b.x, c.x)) { continue }
-    if not min(a.y, min(b.y, c.y)) <= place.y <= max(a.y, max(b.y, c.y)) { continue }
-    if [(a, b), (b, c), (c, a)].all(((p, q)) => orientation(p, q, place) >= 0) { return region }
-  }
-
-  none
-}
-
 fn triangles_on_left(mesh: Mesh<Int>) -> Map<(Int, Int), Int> {
   var on_left = Map<(Int, Int), Int>()
   for triangle, [a, b, c] in mesh.triangles {
@@ -426,72 +384,9 @@ fn expect_apart(points: [Point], edges: [(Int, Int)]) {
   }
 }
 
-pub fn segments_of(shape: Domain<Int>) -> List<Segment<Int>> {
-  var paths: List<(Feature, List<Side<Int>>)> = [(:outline, shape.outline + [shape.outline[0]])]
-  for index, hole in shape.holes { paths.push((:hole(index), hole + [hole[0]])) }
-  for index, line in shape.lines {
-    paths.push((:line(index), line.points.map(from => Side { from, label: line.label })))
-  }
-
-  var segments = List<Segment<Int>>()
-  for (feature, path) in paths {
-    for index in 0..path.size - 1 {
-      Side { from, label } = path[index]
-      id = SegmentId { feature, index }
-      segments.push(Segment { id, from, to: path[index + 1].from, label })
-    }
-  }
-
-  segments
-}
-
 fn directed_edges(mesh: Mesh<Int>) -> Set<(Int, Int)> {
   Set.of(mesh.triangles.flat_map(([a, b, c]) => [(a, b), (b, c), (c, a)]))
 }
 
-fn undirected(edge: (Int, Int)) -> (Int, Int) { (min(edge.0, edge.1), max(edge.0, edge.1)) }
-
 // How far a point of a chain may be from its segment.
 fn rounding(shape: Domain<Int>) -> F64 { 1e-13 * largest_coordinate(shape) }
-
-fn largest_coordinate(shape: Domain<Int>) -> F64 {
-  var largest = 0.0
-  for side in shape.outline {
-    largest = max(largest, max(side.from.x.abs(), side.from.y.abs()))
-  }
-
-  largest
-}
-
-pub fn smallest_angle(corners: [Point; 3]) -> F64 {
-  [a, b, c] = corners
-  least([angle(a, b, c), angle(b, c, a), angle(c, a, b)])
-}
-
-pub fn smallest_in(mesh: Mesh<Int>) -> F64 {
-  least(List.filled_by(mesh.triangles.size, triangle => smallest_angle(mesh.corners(triangle))))
-}
-
-pub fn longest_side(corners: [Point; 3]) -> F64 {
-  [a, b, c] = corners
-  max(length(a, b), max(length(b, c), length(c, a)))
-}
-
-pub fn angle(tip: Point, a: Point, b: Point) -> F64 {
-  (u, v) = (a - tip, b - tip)
-  (u.x * v.y - u.y * v.x).abs().atan2(u.x * v.x + u.y * v.y).to_degrees()
-}
-
-fn least(values: [F64]) -> F64 { values.min_by(value => value) else panic("there are values") }
-
-pub fn length(a: Point, b: Point) -> F64 { (a.x - b.x).hypot(a.y - b.y) }
-
-fn area(corners: [Point]) -> F64 {
-  var twice = 0.0
-  for i in 2..corners.size {
-    (u, v) = (corners[i - 1] - corners[0], corners[i] - corners[0])
-    twice += u.x * v.y - u.y * v.x
-  }
-
-  twice.abs() / 2.0
-}

@@ -1,8 +1,10 @@
 // Where smoothing puts the free points.
 
 import trimesh { Domain, Limits, Marker, Mesh, Point, any_size }
-import ./rules { angle, checked_with_smoothing, crowded_count, length, smallest_in }
+import ./measures { angle, length, smallest_in }
+import ./rules { checked_with_smoothing }
 import ./shapes { box, marker, shape }
+import ./survey { crowded_count }
 
 const steel = 1
 const copper = 2

@@ -2,8 +2,10 @@
 
 import random
 import trimesh { Domain, Limits, Mesh, Point, any_size }
-import ./rules { checked, checked_with_smoothing, crowded_count, smallest_in }
+import ./measures { smallest_in }
+import ./rules { checked, checked_with_smoothing }
 import ./shapes { Corners, box, polar, shape }
+import ./survey { crowded_count }
 
 fn is_all_for_tip(mesh: Mesh<Int>) -> Bool {
   mesh.flaws.all(flaw => flaw.reason is :sharp_corner(tip) and mesh.points[tip] == Point(0, 0))
