@@ -44,21 +44,32 @@ pub fn spans_corner(mesh: Mesh<Int>, triangle: Int, arms: Arms, min_angle: F64) 
   )
 }
 
-// An edge along one arm doesn't join two, even where one of its chains gives way to the next.
+// Says whether a side goes from one arm to another, and not along one. Neither test is enough. Only
+// the first allows for a chain that has bent through both ends, as one can in a hairline wedge, and
+// only the second reaches beyond the chains that have the corner.
 fn joins_arms(mesh: Mesh<Int>, side: [Int], arms: Arms) -> Bool {
-  [meeting, all] = [arms.meeting, arms.meeting + arms.onward].map(chains => {
-    chains.map(index => side.filter(end => mesh.chains[index].points.has(end)))
-  }) else panic("there are two")
-
-  if side.all(end => meeting.any(ends => ends.has(end))) and meeting.any(ends => ends.size == 1) {
-    return true
-  }
-
-  side.all(end => all.any(ends => ends.has(end))) and all.all(ends => ends.size < 2)
+  joins_at_corner(ends_on(mesh, side, arms.meeting), side)
+    or joins_further_on(ends_on(mesh, side, arms.meeting + arms.onward), side)
 }
 
-// Says the same of two segments as the caller drew them. Bending can take a few degrees off the
-// angle between them, close to the corner.
+// Returns the ends of the side that each of the chains has.
+fn ends_on(mesh: Mesh<Int>, side: [Int], chains: [Int]) -> List<List<Int>> {
+  chains.map(index => side.filter(end => mesh.chains[index].points.has(end)))
+}
+
+// These chains all have the corner, so one with just one end of the side shows that two arms part.
+fn joins_at_corner(held: [List<Int>], side: [Int]) -> Bool {
+  side.all(end => held.any(ends => ends.has(end))) and held.any(ends => ends.size == 1)
+}
+
+// Further on, that would also be true of an edge along one arm, where a chain gives way to the
+// next. So there no chain may have both ends.
+fn joins_further_on(held: [List<Int>], side: [Int]) -> Bool {
+  side.all(end => held.any(ends => ends.has(end))) and held.all(ends => ends.size < 2)
+}
+
+// Says what `spans_corner` does, of two segments as the caller drew them. Bending can take a few
+// degrees off the angle between them, close to the corner.
 pub fn is_drawn_sharp(
   segments: [Segment<Int>],
   mesh: Mesh<Int>,
