@@ -23,6 +23,9 @@ pub fn angle(tip: Point, a: Point, b: Point) -> F64 {
   (u.x * v.y - u.y * v.x).abs().atan2(u.x * v.x + u.y * v.y).to_degrees()
 }
 
+// Refinement makes many right angles, and rounding leaves them well within a millionth of a degree.
+pub fn is_obtuse(degrees: F64) -> Bool { degrees > 90.000_001 }
+
 pub fn least(values: [F64]) -> F64 { values.min_by(value => value) else panic("there are values") }
 
 pub fn length(a: Point, b: Point) -> F64 { (a.x - b.x).hypot(a.y - b.y) }

@@ -2,6 +2,7 @@
 // one slip can't fool both.
 
 import trimesh { Domain, Flanks, Limits, Marker, Mesh, Point, Segment }
+import ./margins
 import ./measures { angle, area, least, length, longest_side, smallest_angle }
 import ./sharpness { Arms, arms_of, is_drawn_sharp, spans_corner }
 import ./signs { are_crossed, lies_on, orientation }
@@ -76,7 +77,8 @@ fn expect_only_smoothed(rough: Mesh<Int>, mesh: Mesh<Int>) {
 fn expect_no_skinnier(rough: Mesh<Int>, mesh: Mesh<Int>, min_angle: F64) {
   for triangle in 0..mesh.triangles.size {
     floor = min(min_angle, smallest_angle(rough.corners(triangle)))
-    expect smallest_angle(mesh.corners(triangle)) >= floor * (1.0 - 2e-12) - 1e-13
+    allowed = floor * (1.0 - margins.angle_loss) - margins.angle_rounding
+    expect smallest_angle(mesh.corners(triangle)) >= allowed
   }
 }
 
@@ -84,7 +86,8 @@ fn expect_no_skinnier(rough: Mesh<Int>, mesh: Mesh<Int>, min_angle: F64) {
 fn expect_no_new_crowding(rough: Mesh<Int>, mesh: Mesh<Int>, scale: F64) {
   before = facing_labels(rough)
   for at, facing in facing_labels(mesh) {
-    expect obtuseness(facing) <= 1.1e-14 * scale or obtuseness(before[at]) > 0.5e-14 * scale
+    expect obtuseness(facing) <= margins.most_obtuseness * scale
+      or obtuseness(before[at]) > margins.least_crowding * scale
   }
 }
 
@@ -123,8 +126,8 @@ fn expect_flaws_listed(
     excess = longest_side([a, b, c]) / size - 1.0
     shortfall = min_angle - smallest_angle([a, b, c])
     flaw = listed.get(triangle)
-    expect (flaw?.is_skinny else false) == (shortfall > 0.0) or shortfall.abs() < 1e-9
-    expect (flaw?.is_too_large else false) == (excess > 0.0) or excess.abs() < 1e-11
+    expect (flaw?.is_skinny else false) == (shortfall > 0.0) or shortfall.abs() < margins.near_angle
+    expect (flaw?.is_too_large else false) == (excess > 0.0) or excess.abs() < margins.near_size
   }
 }
 
@@ -152,7 +155,9 @@ fn expect_uncrowded(shape: Domain<Int>, mesh: Mesh<Int>) {
   scale = largest_coordinate(shape)
   stuck = indivisible_edges(mesh, scale)
   for [p, q, tip] in facing_labels(mesh) {
-    expect obtuseness([p, q, tip]) <= 1.1e-14 * scale or stuck.has((p, q)) or stuck.has((q, p))
+    expect obtuseness([p, q, tip]) <= margins.most_obtuseness * scale
+      or stuck.has((p, q))
+      or stuck.has((q, p))
   }
 }
 
@@ -163,7 +168,7 @@ fn obtuseness(corners: [Point; 3]) -> F64 {
 }
 
 fn is_indivisible(corners: [Point; 3], stuck: [(Point, Point)], scale: F64) -> Bool {
-  longest_side(corners) < 2.1e-12 * scale
+  longest_side(corners) < margins.smallest_triangle * scale
     or is_flat(corners, scale)
     or stuck.any(((p, q)) => is_in_way(p, q, corners))
 }
@@ -171,12 +176,14 @@ fn is_indivisible(corners: [Point; 3], stuck: [(Point, Point)], scale: F64) -> B
 // Returns the edges of the chains that are too short to split, or have a flat triangle beside them.
 fn indivisible_edges(mesh: Mesh<Int>, scale: F64) -> List<(Point, Point)> {
   facing_labels(mesh)
-    .filter(([p, q, tip]) => length(p, q) < 1.1e-12 * scale or is_flat([p, q, tip], scale))
+    .filter(
+      ([p, q, tip]) => length(p, q) < margins.shortest_edge * scale or is_flat([p, q, tip], scale)
+    )
     .map(([p, q, _]) => (p, q))
 }
 
 fn is_flat(corners: [Point; 3], scale: F64) -> Bool {
-  2.0 * area(corners) / longest_side(corners) < 2e-15 * scale
+  2.0 * area(corners) / longest_side(corners) < margins.thinnest_triangle * scale
 }
 
 fn expect_chains(shape: Domain<Int>, mesh: Mesh<Int>) {
@@ -207,7 +214,7 @@ fn expect_flanks(mesh: Mesh<Int>) {
 // Spreads through each region of the finished mesh. The package does that before it refines.
 fn expect_regions(shape: Domain<Int>, mesh: Mesh<Int>) {
   labeled = Set.of(mesh.labeled_edges().map(edge => undirected((edge.from, edge.to))))
-  (on_left, slack) = (triangles_on_left(mesh), rounding(shape))
+  (on_left, shift) = (triangles_on_left(mesh), margins.split_rounding * largest_coordinate(shape))
   var is_reached = List.filled(mesh.triangles.size, false), found = List<Int>()
   expect mesh.triangle_regions.size == mesh.triangles.size
   for start, region in mesh.triangle_regions {
@@ -228,7 +235,8 @@ fn expect_regions(shape: Domain<Int>, mesh: Mesh<Int>) {
     }
 
     listed = mesh.regions[region].area
-    expect listed >= 0.0 and (listed - covered).abs() <= 1e-12 * covered + 0.01 * slack * perimeter
+    allowed = margins.region_area * covered + shift * perimeter
+    expect listed >= 0.0 and (listed - covered).abs() <= allowed
     found.push(region)
   }
 
@@ -279,7 +287,7 @@ fn expect_cover(shape: Domain<Int>, mesh: Mesh<Int>) {
 
   for hole in shape.holes { covered += area(hole.map(side => side.from)) }
   whole = area(shape.outline.map(side => side.from))
-  expect (covered - whole).abs() <= 1e-11 * whole + rounding(shape) * perimeter
+  expect (covered - whole).abs() <= margins.shape_area * whole + rounding(shape) * perimeter
 }
 
 // Edges may only meet at an end that they share. This is exact, so it allows nothing for rounding.
@@ -302,4 +310,4 @@ fn directed_edges(mesh: Mesh<Int>) -> Set<(Int, Int)> {
 }
 
 // How far a point of a chain may be from its segment.
-fn rounding(shape: Domain<Int>) -> F64 { 1e-13 * largest_coordinate(shape) }
+fn rounding(shape: Domain<Int>) -> F64 { margins.stray * largest_coordinate(shape) }

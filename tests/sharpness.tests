@@ -1,6 +1,7 @@
 // Judges whether the reason `sharp_corner` is true of a triangle.
 
 import trimesh { Mesh, Point, Segment }
+import ./margins
 import ./measures { angle, area, length, smallest_angle }
 
 // The chains that a sharp corner may be blamed along: those that have it, and those that go
@@ -18,7 +19,7 @@ pub fn arms_of(segments: [Segment<Int>], mesh: Mesh<Int>, corner: Int, scale: F6
       ends = [segments[last].from, segments[last].to, segments[index].from, segments[index].to]
       tip = mesh.points[corner]
       far = farthest(ends, tip)
-      if ends.all(end => 2.0 * area([tip, far, end]) <= 1e-13 * scale * length(tip, far)) {
+      if ends.all(end => 2.0 * area([tip, far, end]) <= margins.stray * scale * length(tip, far)) {
         reached.push(index)
         pending.push(index)
       }
@@ -35,7 +36,7 @@ fn farthest(places: [Point], from: Point) -> Point {
 // Says whether a side of the triangle joins two arms that meet at under the angle, and at no more
 // than twice the triangle's own.
 pub fn spans_corner(mesh: Mesh<Int>, triangle: Int, arms: Arms, min_angle: F64) -> Bool {
-  widest = min(min_angle, 2.0 * smallest_angle(mesh.corners(triangle)) + 1e-12)
+  widest = min(min_angle, 2.0 * smallest_angle(mesh.corners(triangle)) + margins.wedge_rounding)
   [a, b, c] = mesh.triangles[triangle]
   [[a, b], [b, c], [c, a]].any(
     side => not side.has(arms.corner)
@@ -97,7 +98,8 @@ pub fn is_drawn_sharp(
 
   smallest = smallest_angle(mesh.corners(triangle))
   ways.any(((i, a, u)) => ways.any(((j, b, v)) => {
-    bend = (1e-13 * scale / length(tip, mesh.points[a])).to_degrees()
-    i != j and a != b and angle(Point(0, 0), u, v) < min(min_angle + 5.0, 2.0 * smallest + bend)
+    bend = (margins.stray * scale / length(tip, mesh.points[a])).to_degrees()
+    widest = min(min_angle + margins.widest_bend, 2.0 * smallest + bend)
+    i != j and a != b and angle(Point(0, 0), u, v) < widest
   }))
 }

@@ -1,7 +1,7 @@
 // Where smoothing puts the free points.
 
 import trimesh { Domain, Limits, Marker, Mesh, Point, any_size }
-import ./measures { angle, length, smallest_in }
+import ./measures { angle, is_obtuse, length, smallest_in }
 import ./rules { checked_with_smoothing }
 import ./shapes { box, marker, shape }
 import ./survey { crowded_count }
@@ -41,7 +41,7 @@ fn largest_angles(mesh: Mesh<Int>) -> List<F64> {
 }
 
 fn obtuse_count(mesh: Mesh<Int>) -> Int {
-  largest_angles(mesh).count(degrees => degrees > 90.000_001)
+  largest_angles(mesh).count(degrees => is_obtuse(degrees))
 }
 
 test "a free point goes to the middle of its neighbors, and stays there" {

@@ -1,7 +1,8 @@
 // Finds things in a shape or a mesh by plain searches, with no help from the package.
 
 import trimesh { Domain, Feature, Marker, Mesh, Point, Segment, SegmentId, Side }
-import ./measures { angle, circle_center, length }
+import ./margins
+import ./measures { angle, circle_center, is_obtuse, length }
 import ./signs { are_crossed, orientation }
 
 pub fn segments_of(shape: Domain<Int>) -> List<Segment<Int>> {
@@ -49,7 +50,7 @@ pub fn region_size(mesh: Mesh<Int>, markers: [Marker<Int>], triangle: Int) -> F6
 }
 
 pub fn crowded_count(mesh: Mesh<Int>) -> Int {
-  facing_labels(mesh).count(([p, q, tip]) => angle(tip, p, q) > 90.000_001)
+  facing_labels(mesh).count(([p, q, tip]) => is_obtuse(angle(tip, p, q)))
 }
 
 // Returns the ends of each labeled edge with a corner that faces it, once for each such corner.
@@ -66,7 +67,8 @@ pub fn facing_labels(mesh: Mesh<Int>) -> List<[Point; 3]> {
 // from it.
 pub fn is_in_way(p: Point, q: Point, corners: [Point; 3]) -> Bool {
   (center, middle) = (circle_center(corners), (corners[0] + corners[1] + corners[2]) / 3)
-  length(center, (p + q) / 2) <= 0.501 * length(p, q) or are_crossed(middle, center, p, q)
+  length(center, (p + q) / 2) <= margins.circle_reach * length(p, q)
+    or are_crossed(middle, center, p, q)
 }
 
 pub fn undirected(edge: (Int, Int)) -> (Int, Int) { (min(edge.0, edge.1), max(edge.0, edge.1)) }
