@@ -2,8 +2,8 @@
 
 import random
 import trimesh { Domain, Limits, Marker, Mesh, Point }
+import ./checked { checked_with_smoothing }
 import ./measures { angle, length, longest_side, smallest_angle }
-import ./rules { checked_with_smoothing }
 import ./shapes { Corners, box, marker, shape }
 import ./signs { orientation }
 import ./survey { region_size }

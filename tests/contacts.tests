@@ -2,7 +2,7 @@
 
 import random
 import trimesh { Point, any_size }
-import ./rules { checked }
+import ./checked { checked }
 import ./shapes { Corners, box, polar, shape }
 
 test "a side that bends doesn't leave out a point that was inside it" {

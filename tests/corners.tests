@@ -2,8 +2,8 @@
 
 import random
 import trimesh { Domain, Point, any_size }
+import ./checked { checked }
 import ./measures { smallest_angle }
-import ./rules { checked }
 import ./shapes { Corners, box, polar, shape }
 
 // Two lines of different lengths, which meet at the origin.

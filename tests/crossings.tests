@@ -2,7 +2,7 @@
 
 import random
 import trimesh { Domain, Mesh, Point, SegmentId, any_size }
-import ./rules { checked }
+import ./checked { checked }
 import ./shapes { Corners, box, shape }
 
 type Coordinate = Int where 0 <= it <= 7

@@ -1,7 +1,7 @@
 // Obtuse angles that face labeled edges.
 
 import trimesh { Domain, Point, any_size }
-import ./rules { checked }
+import ./checked { checked }
 import ./shapes { box, shape }
 import ./survey { crowded_count }
 

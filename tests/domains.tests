@@ -1,7 +1,7 @@
 // Which shapes are accepted, and which are refused.
 
 import trimesh { Domain, Limits, Mesh, Point, SegmentId, any_size }
-import ./rules { checked }
+import ./checked { checked }
 import ./shapes { box, shape }
 
 const plate = box(0, 0, 8, 8)

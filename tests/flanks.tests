@@ -1,7 +1,7 @@
 // The triangles on either side of a labeled edge.
 
 import trimesh { Flanks, Mesh }
-import ./rules { checked }
+import ./checked { checked }
 import ./shapes { box, shape }
 
 pub fn flanks_of(mesh: Mesh<Int>, label: Int) -> List<Flanks> {

@@ -3,7 +3,7 @@
 
 import random
 import trimesh { Limits, Point }
-import ./rules { checked, checked_with_smoothing }
+import ./checked { checked, checked_with_smoothing }
 import ./shapes { Corners, box, polar, shape }
 
 const blurs = [0.0, 1e-16, 1e-15, 5e-15, 1e-14, 2e-14, 5e-14, 1e-13, 1e-12, 1e-11]

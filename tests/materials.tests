@@ -1,8 +1,8 @@
 // Markers that give regions their materials, and those that are refused.
 
 import trimesh { Domain, Limits, Marker, Mesh, Point, Region, SegmentId, any_size }
+import ./checked { checked, checked_with_markers }
 import ./flanks { flanks_of }
-import ./rules { checked, checked_with_markers }
 import ./shapes { Corners, box, marker, shape }
 
 const steel = 1

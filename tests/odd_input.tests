@@ -2,8 +2,8 @@
 
 import random
 import trimesh { Domain, Limits, Marker, Point, any_size }
+import ./checked { checked }
 import ./refusals { deserves, is_wrong, risks }
-import ./rules { checked }
 import ./shapes { Corners, box, marker, polar, shape }
 
 // From no error at all, through the tolerance, to a gap that can be meshed.

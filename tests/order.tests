@@ -2,8 +2,8 @@
 
 import random
 import trimesh { Domain, Flaw, Marker, Mesh, Point, any_size }
+import ./checked { checked, checked_with_markers }
 import ./measures { angle, circle_center, length, longest_side, smallest_angle }
-import ./rules { checked, checked_with_markers }
 import ./shapes { Corners, box, marker, shape }
 import ./survey { facing_labels, is_in_way, region_size }
 

@@ -2,8 +2,8 @@
 
 import random
 import trimesh { Domain, Marker, MarkerProblem, Mesh, Point, Segment, any_size }
+import ./checked { checked, checked_with_markers }
 import ./measures { length }
-import ./rules { checked, checked_with_markers }
 import ./shapes { Corners, box, marker, polar, shape }
 import ./signs { lies_on }
 import ./survey { region_at, segments_of }

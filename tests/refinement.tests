@@ -1,8 +1,8 @@
 // Angles, sizes and the budget, on shapes with no sharp corners.
 
 import trimesh { Domain, Point, any_size }
+import ./checked { checked }
 import ./measures { length, smallest_angle }
-import ./rules { checked }
 import ./shapes { box, shape }
 
 fn square() -> Domain<Int> { shape(box(0, 0, 1, 1)) }

@@ -2,7 +2,7 @@
 
 import random
 import trimesh { Domain, Region, any_size }
-import ./rules { checked }
+import ./checked { checked }
 import ./shapes { Corners, box, shape }
 
 fn areas(domain: Domain<Int>) -> List<F64> {

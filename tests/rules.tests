@@ -1,5 +1,5 @@
-// Checks a mesh against the rules in NOTES.md. This shares no geometry with the package, so that
-// one slip can't fool both.
+// A check for each rule in NOTES.md that a mesh can be judged by. This shares no geometry with the
+// package, so that one slip can't fool both.
 
 import trimesh { Domain, Flanks, Limits, Marker, Mesh, Point, Segment }
 import ./margins
@@ -10,88 +10,7 @@ import ./survey {
   facing_labels, is_in_way, largest_coordinate, region_at, region_size, segments_of, undirected,
 }
 
-// Meshes a shape, and checks the result before returning it.
-pub fn checked(
-  shape: Domain<Int>,
-  min_angle: F64,
-  max_points: Size,
-  size_at: pure fn(Point) -> F64,
-) -> Mesh<Int> {
-  limits = Limits { min_angle, max_points }
-  mesh = trimesh.generate(shape, limits, size_at)
-  expect_rules(shape, [], limits, size_at, mesh)
-  mesh
-}
-
-pub fn checked_with_markers(
-  shape: Domain<Int>,
-  markers: [Marker<Int>],
-  min_angle: F64,
-  max_points: Size,
-  size_at: pure fn(Point) -> F64,
-) -> Mesh<Int> {
-  limits = Limits { min_angle, max_points }
-  mesh = trimesh.generate_with_markers(shape, markers, limits, size_at)
-  expect_rules(shape, markers, limits, size_at, mesh)
-  mesh
-}
-
-// Meshes a shape with smoothing, and checks the result against the rules and against the mesh
-// without it. Returns that one first.
-pub fn checked_with_smoothing(
-  shape: Domain<Int>,
-  markers: [Marker<Int>],
-  limits: Limits,
-  size_at: pure fn(Point) -> F64,
-) -> (Mesh<Int>, Mesh<Int>) {
-  mesh = trimesh.generate_with_markers(shape, markers, limits, size_at)
-  rough =
-    trimesh.generate_with_markers(shape, markers, Limits { ..limits, smoothing_passes: 0 }, size_at)
-  expect_rules(shape, markers, limits, size_at, mesh)
-  expect_only_smoothed(rough, mesh)
-  expect_no_skinnier(rough, mesh, limits.min_angle)
-  if limits.min_angle > 0.0 {
-    expect_no_new_crowding(rough, mesh, largest_coordinate(shape))
-  }
-
-  (rough, mesh)
-}
-
-// Only free points have moved, and no triangle misses a limit that it met.
-fn expect_only_smoothed(rough: Mesh<Int>, mesh: Mesh<Int>) {
-  expect mesh.points.size == rough.points.size
-  expect Mesh { ..mesh, points: rough.points, flaws: rough.flaws } == rough
-  for chain in rough.chains {
-    expect chain.points.all(point => mesh.points[point] == rough.points[point])
-  }
-
-  listed = Map.of(rough.flaws, flaw => (flaw.triangle, flaw))
-  for flaw in mesh.flaws {
-    before = listed.get(flaw.triangle)
-    expect not flaw.is_skinny or before?.is_skinny == true
-    expect not flaw.is_too_large or before?.is_too_large == true
-  }
-}
-
-// No triangle has an angle under both the limit and the smallest that it had.
-fn expect_no_skinnier(rough: Mesh<Int>, mesh: Mesh<Int>, min_angle: F64) {
-  for triangle in 0..mesh.triangles.size {
-    floor = min(min_angle, smallest_angle(rough.corners(triangle)))
-    allowed = floor * (1.0 - margins.angle_loss) - margins.angle_rounding
-    expect smallest_angle(mesh.corners(triangle)) >= allowed
-  }
-}
-
-// An angle that faces a labeled edge is only obtuse if it was before, whatever the budget.
-fn expect_no_new_crowding(rough: Mesh<Int>, mesh: Mesh<Int>, scale: F64) {
-  before = facing_labels(rough)
-  for at, facing in facing_labels(mesh) {
-    expect obtuseness(facing) <= margins.most_obtuseness * scale
-      or obtuseness(before[at]) > margins.least_crowding * scale
-  }
-}
-
-fn expect_rules(
+pub fn expect_rules(
   shape: Domain<Int>,
   markers: [Marker<Int>],
   limits: Limits,
@@ -311,3 +230,46 @@ fn directed_edges(mesh: Mesh<Int>) -> Set<(Int, Int)> {
 
 // How far a point of a chain may be from its segment.
 fn rounding(shape: Domain<Int>) -> F64 { margins.stray * largest_coordinate(shape) }
+
+// Checks what smoothing has made of `rough`.
+pub fn expect_unspoiled(shape: Domain<Int>, min_angle: F64, rough: Mesh<Int>, mesh: Mesh<Int>) {
+  expect_only_smoothed(rough, mesh)
+  expect_no_skinnier(rough, mesh, min_angle)
+  if min_angle > 0.0 {
+    expect_no_new_crowding(rough, mesh, largest_coordinate(shape))
+  }
+}
+
+// Only free points have moved, and no triangle misses a limit that it met.
+fn expect_only_smoothed(rough: Mesh<Int>, mesh: Mesh<Int>) {
+  expect mesh.points.size == rough.points.size
+  expect Mesh { ..mesh, points: rough.points, flaws: rough.flaws } == rough
+  for chain in rough.chains {
+    expect chain.points.all(point => mesh.points[point] == rough.points[point])
+  }
+
+  listed = Map.of(rough.flaws, flaw => (flaw.triangle, flaw))
+  for flaw in mesh.flaws {
+    before = listed.get(flaw.triangle)
+    expect not flaw.is_skinny or before?.is_skinny == true
+    expect not flaw.is_too_large or before?.is_too_large == true
+  }
+}
+
+// No triangle has an angle under both the limit and the smallest that it had.
+fn expect_no_skinnier(rough: Mesh<Int>, mesh: Mesh<Int>, min_angle: F64) {
+  for triangle in 0..mesh.triangles.size {
+    floor = min(min_angle, smallest_angle(rough.corners(triangle)))
+    allowed = floor * (1.0 - margins.angle_loss) - margins.angle_rounding
+    expect smallest_angle(mesh.corners(triangle)) >= allowed
+  }
+}
+
+// An angle that faces a labeled edge is only obtuse if it was before, whatever the budget.
+fn expect_no_new_crowding(rough: Mesh<Int>, mesh: Mesh<Int>, scale: F64) {
+  before = facing_labels(rough)
+  for at, facing in facing_labels(mesh) {
+    expect obtuseness(facing) <= margins.most_obtuseness * scale
+      or obtuseness(before[at]) > margins.least_crowding * scale
+  }
+}

@@ -2,8 +2,8 @@
 
 import random
 import trimesh { Marker, Mesh, Point, any_size }
+import ./checked { checked, checked_with_markers }
 import ./measures { longest_side }
-import ./rules { checked, checked_with_markers }
 import ./shapes { Corners, box, marker, polar, shape }
 
 const steel = 1

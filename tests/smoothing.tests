@@ -1,8 +1,8 @@
 // Where smoothing puts the free points.
 
 import trimesh { Domain, Limits, Marker, Mesh, Point, any_size }
+import ./checked { checked_with_smoothing }
 import ./measures { angle, is_obtuse, length, smallest_in }
-import ./rules { checked_with_smoothing }
 import ./shapes { box, marker, shape }
 import ./survey { crowded_count }
 

@@ -2,8 +2,8 @@
 
 import random
 import trimesh { Domain, Limits, Mesh, Point, any_size }
+import ./checked { checked, checked_with_smoothing }
 import ./measures { smallest_in }
-import ./rules { checked, checked_with_smoothing }
 import ./shapes { Corners, box, polar, shape }
 import ./survey { crowded_count }
 
