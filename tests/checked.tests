@@ -4,13 +4,7 @@ import trimesh { Domain, Limits, Marker, Mesh, Point }
 import ./rules { expect_rules, expect_unspoiled }
 
 // Meshes a shape, and checks the result before returning it.
-pub fn checked(
-  shape: Domain<Int>,
-  min_angle: F64,
-  max_points: Size,
-  size_at: pure fn(Point) -> F64,
-) -> Mesh<Int> {
-  limits = Limits { min_angle, max_points }
+pub fn checked(shape: Domain<Int>, limits: Limits, size_at: pure fn(Point) -> F64) -> Mesh<Int> {
   mesh = trimesh.generate(shape, limits, size_at)
   expect_rules(shape, [], limits, size_at, mesh)
   mesh
@@ -19,11 +13,9 @@ pub fn checked(
 pub fn checked_with_markers(
   shape: Domain<Int>,
   markers: [Marker<Int>],
-  min_angle: F64,
-  max_points: Size,
+  limits: Limits,
   size_at: pure fn(Point) -> F64,
 ) -> Mesh<Int> {
-  limits = Limits { min_angle, max_points }
   mesh = trimesh.generate_with_markers(shape, markers, limits, size_at)
   expect_rules(shape, markers, limits, size_at, mesh)
   mesh

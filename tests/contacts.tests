@@ -3,28 +3,30 @@
 import random
 import trimesh { Point, any_size }
 import ./checked { checked }
-import ./shapes { Corners, box, polar, shape }
+import ./shapes { Corners, box, limits, polar, shape }
 
 test "a side that bends doesn't leave out a point that was inside it" {
   path: Corners = [(0.3, 0.9e-14), (0.31, 1.7e-14), (0.32, 0.1e-14)]
-  _ = checked(shape(box(0, 0, 1, 1), lines: [path]), 0, 100, any_size)
+  _ = checked(shape(box(0, 0, 1, 1), lines: [path]), limits(0, 100), any_size)
 }
 
 test "lines may end on a side, a little short of it and a little beyond" {
   lines: List<Corners> = [[(0.5, 0.5), (0.49, 0.9e-14)], [(0.5, 0.5), (0.51, -0.9e-14)]]
-  expect checked(shape(box(0, 0, 1, 1), lines: lines), 0, 100, any_size).chains[0].points.size == 4
+  mesh = checked(shape(box(0, 0, 1, 1), lines: lines), limits(0, 100), any_size)
+  expect mesh.chains[0].points.size == 4
 }
 
 test "a line may run along a side that bends away from it" {
   lines: List<Corners> = [[(0.2, -0.9e-14), (0.8, -0.9e-14)], [(0.5, 0.5), (0.5, 0.9e-14)]]
-  expect checked(shape(box(0, 0, 1, 1), lines: lines), 0, 100, any_size).chains[4].points.size == 3
+  mesh = checked(shape(box(0, 0, 1, 1), lines: lines), limits(0, 100), any_size)
+  expect mesh.chains[4].points.size == 3
 }
 
 test "a line doesn't double back to take in points that are side by side" {
   dots: Corners = [(4e-15, 18e-15), (-18e-15, -4e-15), (-11e-15, -17e-15)]
   var lines: List<Corners> = [[(-0.5, 0), (0.5, 0)]]
   for dot in dots { lines.push([dot, dot]) }
-  path = checked(shape(box(-1, -1, 1, 1), lines: lines), 0, 100, any_size).chains[4].points
+  path = checked(shape(box(-1, -1, 1, 1), lines: lines), limits(0, 100), any_size).chains[4].points
   expect Set.of(path).size == path.size
 }
 
@@ -51,7 +53,7 @@ fn try_near_side(seed: Int) {
 
   var lines: List<Corners> = spots.map(spot => [spot, spots[rng.below(spots.size)]])
   lines.push([spots[0], (-0.5 * y, 0.5 * x)])
-  mesh = checked(shape([(-x, -y), (x, y), (-y, x)], lines: lines), 0, 200, any_size)
+  mesh = checked(shape([(-x, -y), (x, y), (-y, x)], lines: lines), limits(0, 200), any_size)
   side = mesh.chains[0].points.map(at => mesh.points[at])
 
   // A point that only just misses the side can hide one that touches it.

@@ -3,13 +3,13 @@
 import random
 import trimesh { Domain, Mesh, Point, SegmentId, any_size }
 import ./checked { checked }
-import ./shapes { Corners, box, shape }
+import ./shapes { Corners, box, limits, shape }
 
 type Coordinate = Int where 0 <= it <= 7
 type Path = List<(Coordinate, Coordinate)> where 2 <= it.size <= 30
 
 fn crossed(lines: [Corners], max_points: Size = 2000) -> Mesh<Int> {
-  checked(shape(box(0, 0, 0.7, 0.7), lines: lines), 20, max_points, any_size)
+  checked(shape(box(0, 0, 0.7, 0.7), lines: lines), limits(20, max_points), any_size)
 }
 
 const cross: List<Corners> = [[(0, 0.25), (0.5, 0.25)], [(0.25, 0), (0.25, 0.5)]]
@@ -22,15 +22,15 @@ test "a crossing is a point of both chains, and counts against the budget" {
 
 test "a budget is refused only if the points and their crossings need more" (path: Path) {
   domain = shape(box(0, 0, 7, 7), lines: [path.map(((x, y)) => (F64(x), F64(y)))])
-  bare = checked(domain, 0, 2000, any_size)
+  bare = checked(domain, limits(0, 2000), any_size)
   needed = bare.points.size
   for at in 0..needed {
     is_given = bare.chains.any(chain => chain.points[0] == at or chain.points.last() == at)
     expect is_given or bare.chains.count(chain => chain.points.has(at)) > 1
   }
 
-  expect checked(domain, 30, needed, any_size).points == bare.points
-  expect checked(domain, 30, needed - 1, any_size) fails :over_budget(_)
+  expect checked(domain, limits(30, needed), any_size).points == bare.points
+  expect checked(domain, limits(30, needed - 1), any_size) fails :over_budget(_)
 }
 
 test "a line may not cross the outline" {

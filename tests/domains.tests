@@ -2,12 +2,12 @@
 
 import trimesh { Domain, Limits, Mesh, Point, SegmentId, any_size }
 import ./checked { checked }
-import ./shapes { box, shape }
+import ./shapes { box, limits, shape }
 
 const plate = box(0, 0, 8, 8)
 const twisted = "crosses itself, goes around twice, or doubles back along the boundary"
 
-fn meshed(domain: Domain<Int>) -> Mesh<Int> { checked(domain, 20, 5000, any_size) }
+fn meshed(domain: Domain<Int>) -> Mesh<Int> { checked(domain, limits(20, 5000), any_size) }
 
 fn refusal(domain: Domain<Int>) -> Text {
   _ = meshed(domain) catch problem { return "{problem}" }
@@ -28,7 +28,7 @@ test "a ring may repeat a point, and double back along a slit" {
 }
 
 test "a repeated point has a chain of its own, and no edge" {
-  mesh = checked(shape([(0, 0), (4, 0), (4, 0), (4, 4), (0, 4)]), 25, 20_000, any_size)
+  mesh = checked(shape([(0, 0), (4, 0), (4, 0), (4, 4), (0, 4)]), limits(25, 20_000), any_size)
   expect mesh.points.size == 4 and mesh.triangles.size == 2 and mesh.chains.size == 5
   expect mesh.chains[1].label == 1
   expect mesh.chains[1].points.map(at => mesh.points[at]) == [Point(4, 0)]
@@ -86,8 +86,8 @@ test "a ring may not go around more than once" {
 }
 
 test "the budget has to cover the input's own points" {
-  expect checked(shape(plate), 20, 4, any_size).triangles.size == 2
-  expect checked(shape(plate), 20, 3, any_size) fails :over_budget(3)
+  expect checked(shape(plate), limits(20, 4), any_size).triangles.size == 2
+  expect checked(shape(plate), limits(20, 3), any_size) fails :over_budget(3)
 }
 
 test "labels can be of any type, and reach every edge" {

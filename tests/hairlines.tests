@@ -2,9 +2,9 @@
 // Every one of these shapes has to be meshed.
 
 import random
-import trimesh { Limits, Point }
+import trimesh { Point }
 import ./checked { checked, checked_with_smoothing }
-import ./shapes { Corners, box, polar, shape }
+import ./shapes { Corners, box, limits, polar, shape }
 
 const blurs = [0.0, 1e-16, 1e-15, 5e-15, 1e-14, 2e-14, 5e-14, 1e-13, 1e-12, 1e-11]
 
@@ -15,9 +15,13 @@ fn refine_at(edit rng: random.Rng, lines: [Corners], spot: (F64, F64), max_point
   finest = F64(10).pow(-15.0 * rng.float())
   grade = [0.3, 1.0, 1e30][rng.below(3)]
   (domain, focus) = (shape(box(-1, -1, 1, 1), lines: lines), Point(spot.0, spot.1))
-  _ = checked(domain, min_angle, max_points, point => finest + grade * point.distance(focus))
-  limits = Limits { min_angle, max_points, smoothing_passes: 2 }
-  _ = checked_with_smoothing(domain, [], limits, point => finest + grade * point.distance(focus))
+  _ = checked(
+    domain,
+    limits(min_angle, max_points),
+    point => finest + grade * point.distance(focus),
+  )
+  smoothing = limits(min_angle, max_points, passes: 2)
+  _ = checked_with_smoothing(domain, [], smoothing, point => finest + grade * point.distance(focus))
 }
 
 test "a path that nearly retraces itself" (seed: u32) { try_retracing(seed) }

@@ -3,7 +3,7 @@
 import trimesh { Domain, Limits, Marker, Mesh, Point, Region, SegmentId, any_size }
 import ./checked { checked, checked_with_markers }
 import ./flanks { flanks_of }
-import ./shapes { Corners, box, marker, shape }
+import ./shapes { Corners, box, limits, marker, shape }
 
 const steel = 1
 const copper = 2
@@ -22,7 +22,7 @@ fn pipe() -> Domain<Int> {
 }
 
 fn marked(domain: Domain<Int>, markers: [Marker<Int>]) -> Mesh<Int> {
-  checked_with_markers(domain, markers, 25, 20_000, any_size)
+  checked_with_markers(domain, markers, limits(25, 20_000), any_size)
 }
 
 fn region(material: Int?, area: F64) -> Region<Int> { Region { area, material } }
@@ -38,7 +38,7 @@ fn materials_beside(mesh: Mesh<Int>, label: Int) -> List<(Int?, Int?)> {
 }
 
 test "a bar of two metals has the same mesh as without markers, and its regions in their order" {
-  (mesh, plain) = (marked(bar(), metals), checked(bar(), 25, 20_000, any_size))
+  (mesh, plain) = (marked(bar(), metals), checked(bar(), limits(25, 20_000), any_size))
   expect mesh.points.size == 6 and mesh.triangles.size == 4
   expect mesh.points == plain.points and mesh.triangles == plain.triangles
   expect mesh.regions == [region(steel, 6), region(copper, 2)]
@@ -111,8 +111,8 @@ test "a shape that's invalid is refused as it is without markers" {
   markers = [marker(F64.nan(), 1, steel)]
   expect marked(bar([(1, 0), (1, 3)]), markers) fails :outside(_)
   expect marked(bar([(9, 9), (9, 9)]), markers) fails :outside(_)
-  expect checked_with_markers(bar(), markers, 25, 5, any_size) fails :over_budget(5)
-  expect checked_with_markers(bar(), markers, 61, 99, any_size) fails :bad_angle(_)
+  expect checked_with_markers(bar(), markers, limits(25, 5), any_size) fails :over_budget(5)
+  expect checked_with_markers(bar(), markers, limits(61, 99), any_size) fails :bad_angle(_)
 }
 
 test "a material may be of any type, even an optional one" {
@@ -145,7 +145,8 @@ fn expect_regions(mesh: Mesh<Int>, expected: [Region<Int>]) {
 }
 
 fn with_bad_sizing(x: F64, size: F64) -> Mesh<Int> {
-  checked_with_markers(shape(box(0, 0, 4, 4)), [marker(x, 1, steel, size)], 25, 20_000, _ => -1)
+  markers = [marker(x, 1, steel, size)]
+  checked_with_markers(shape(box(0, 0, 4, 4)), markers, limits(25, 20_000), _ => -1)
 }
 
 test "a marker is refused for its first fault, and before the sizing function is" {

@@ -1,10 +1,10 @@
 // Shapes that nobody would draw on purpose. Each has to be refused or meshed by the rules.
 
 import random
-import trimesh { Domain, Limits, Marker, Point, any_size }
+import trimesh { Domain, Marker, Point, any_size }
 import ./checked { checked }
 import ./refusals { deserves, is_wrong, risks }
-import ./shapes { Corners, box, marker, polar, shape }
+import ./shapes { Corners, box, limits, marker, polar, shape }
 
 // From no error at all, through the tolerance, to a gap that can be meshed.
 const blurs = [0.0, 1e-16, 1e-15, 5e-15, 2e-14, 1e-13, 1e-12, 1e-10]
@@ -84,7 +84,7 @@ fn laps(edit rng: random.Rng, first: Corners, second: Corners) -> Corners {
 test "a ring closes at the point where it began" {
   first: Corners = [(0.2, 0.8), (0.1, 0.9), (0.2, 0.9)]
   second: Corners = [(0.2, 0.8 - 0.9e-14), (0.6, 0.6), (0.6, 0.4), (0.2, 0.8 - 1.5e-14)]
-  mesh = checked(shape(box(0, 0, 1, 1), [first, second]), 0, 300, any_size)
+  mesh = checked(shape(box(0, 0, 1, 1), [first, second]), limits(0, 300), any_size)
   expect mesh.chains[10].points.last() == mesh.chains[7].points[0]
 }
 
@@ -99,7 +99,7 @@ fn wander(edit rng: random.Rng, count: Size) -> Corners {
 fn expect_fair_answer(outline: Corners, holes: [Corners], lines: [Corners], blur: F64) {
   on_grid = shape(in_steps(outline), holes.map(in_steps), lines.map(in_steps))
   is_blurred = blur > 1e-16
-  _ = checked(shape(outline, holes, lines), 25, 300, any_size) catch problem {
+  _ = checked(shape(outline, holes, lines), limits(25, 300), any_size) catch problem {
     expect deserves(on_grid, problem) or (is_blurred and risks(on_grid, problem))
     return
   }
@@ -120,8 +120,7 @@ fn try_lines(seed: Int) {
   blur = blurs[rng.below(blurs.size)]
   _ = checked(
     shape(box(0, 0, 0.5, 0.5), lines: [near_grid(edit rng, 12, blur)]),
-    25,
-    each(300, 3000),
+    limits(25, each(300, 3000)),
     any_size,
   )
 }
@@ -131,7 +130,7 @@ test "a tiny crack at any slant leaves no flaw" (seed: u32) {
   (x, y) = polar(F64(10).pow(-6.0 - 4.0 * rng.float()), 360.0 * rng.float())
   cracked =
     shape(box(0, 0, 1, 1), lines: [[(0.3, 0.6), (0.3 + x, 0.6 + y), (0.3 + x - y, 0.6 + y + x)]])
-  expect checked(cracked, 28, 9000, any_size).flaws == []
+  expect checked(cracked, limits(28, 9000), any_size).flaws == []
 }
 
 // Near the tip, the notch is narrower than the gap between two floats.
@@ -143,7 +142,7 @@ fn try_notch(seed: Int) {
   var rng = random.new(seed)
   (x, y, mouth) = (0.2 + 0.6 * rng.float(), 0.2 + 0.6 * rng.float(), 0.2 + 0.6 * rng.float())
   notched = shape(box(0, 0, 1, 1) + [(0, mouth + 3e-14), (x, y), (0, mouth)])
-  _ = checked(notched, 20, 2000, point => 1e-6 + 0.5 * point.distance(Point(x, y)))
+  _ = checked(notched, limits(20, 2000), point => 1e-6 + 0.5 * point.distance(Point(x, y)))
 }
 
 // A line and a row of points, each of which is a step above the way from the last to the line's
@@ -159,19 +158,18 @@ fn arc(step: F64) -> Domain<Int> {
 }
 
 test "a line isn't drawn aside by points that are each within the tolerance of its last bend" {
-  _ = checked(arc(0.9e-14), 0, 1005, any_size)
+  _ = checked(arc(0.9e-14), limits(0, 1005), any_size)
 }
 
 // The arc rises to 3e-13, which is more than `checked` allows. The check on each call has to.
 test "a line is drawn aside by an arc of points, each of which is in its way but for rounding" {
-  mesh = trimesh.generate(arc(0.9e-15), Limits { min_angle: 0, max_points: 1005 }, any_size)
+  mesh = trimesh.generate(arc(0.9e-15), limits(0, 1005), any_size)
   expect mesh.chains[4].points.size == 1001
 }
 
 test "a marker on a line is refused, however far the line is drawn aside" {
-  limits = Limits { min_angle: 0, max_points: 1005 }
-  markers = [marker(0.6325, each(0.0, 3.3e-13), 1)]
-  expect trimesh.generate_with_markers(arc(0.9e-15), markers, limits, any_size) fails :on_segment(
+  (bent, markers) = (arc(0.9e-15), [marker(0.6325, each(0.0, 3.3e-13), 1)])
+  expect trimesh.generate_with_markers(bent, markers, limits(0, 1005), any_size) fails :on_segment(
     0,
     _,
   )
@@ -186,15 +184,14 @@ test "no shape or limit causes a panic" (
   size: F64,
   smoothing_passes: Int,
 ) {
-  limits = Limits { min_angle: each(min_angle, 25.0), max_points: budget, smoothing_passes }
-  _ = trimesh.generate(domain, limits, _ => size) catch _ { return }
+  drawn = limits(each(min_angle, 25.0), budget, smoothing_passes)
+  _ = trimesh.generate(domain, drawn, _ => size) catch _ { return }
 }
 
 test "no marker causes a panic" (markers: [Marker<Int>]) {
   reach = each(1e-50, 3.0, 1e50)
   domain = shape(box(-reach, -reach, reach, reach), lines: [[(-reach, -reach), (reach, reach)]])
-  limits = Limits { min_angle: 25, max_points: 50 }
-  _ = trimesh.generate_with_markers(domain, markers, limits, any_size) catch _ { return }
+  _ = trimesh.generate_with_markers(domain, markers, limits(25, 50), any_size) catch _ { return }
 }
 
 test "coordinates of very different sizes are meshed" (seed: u32) { try_extremes(seed) }
@@ -206,14 +203,11 @@ fn try_extremes(seed: Int) {
   unit = [1e-50, 1.0, 1e50][rng.below(3)]
   path: Corners =
     List.filled_by(2 + rng.below(12), _ => (extreme(edit rng, unit), extreme(edit rng, unit)))
-  limits = Limits { min_angle: 60.0 * rng.float(), max_points: 500 }
+  min_angle = 60.0 * rng.float()
   domain = shape(box(-unit, -unit, unit, unit), lines: [path])
-  _ = trimesh.generate(domain, limits, point => unit * erratic(point))
-  _ = trimesh.generate(
-    domain,
-    Limits { ..limits, smoothing_passes: 2 },
-    point => unit * erratic(point),
-  )
+  for passes in [0, 2] {
+    _ = trimesh.generate(domain, limits(min_angle, 500, passes), point => unit * erratic(point))
+  }
 }
 
 fn extreme(edit rng: random.Rng, unit: F64) -> F64 {

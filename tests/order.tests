@@ -4,7 +4,7 @@ import random
 import trimesh { Domain, Flaw, Marker, Mesh, Point, any_size }
 import ./checked { checked, checked_with_markers }
 import ./measures { angle, circle_center, length, longest_side, smallest_angle }
-import ./shapes { Corners, box, marker, shape }
+import ./shapes { Corners, box, limits, marker, shape }
 import ./survey { facing_labels, is_in_way, region_size }
 
 // The line is less than a millionth from the top side.
@@ -13,12 +13,12 @@ fn hairline(others: [Corners] = []) -> Domain<Int> {
 }
 
 test "a hairline gap costs few points if no angle is asked for" {
-  mesh = checked(hairline(), 0, 200_000, _ => 0.1)
+  mesh = checked(hairline(), limits(0, 200_000), _ => 0.1)
   expect mesh.flaws == [] and mesh.points.size == 1207
 }
 
 test "a hairline gap doesn't take the points that the rest of the shape needs more" {
-  mesh = checked(hairline(), 0.01, 2500, _ => 0.1)
+  mesh = checked(hairline(), limits(0.01, 2500), _ => 0.1)
   expect mesh.flaws == []
 }
 
@@ -27,8 +27,8 @@ test "one more point goes to the worst triangle, or to a segment in its way" (se
   scribble: Corners = List.filled_by(4, _ => (3.0 * rng.float(), rng.float()))
   (min_angle, size) = (each(0.0, 1e-4, 25.0), 0.02 + 0.1 * rng.float())
   (domain, max_points) = (hairline([scribble]), 11 + rng.below(150))
-  before = checked(domain, min_angle, max_points, _ => size)
-  after = checked(domain, min_angle, max_points + 1, _ => size)
+  before = checked(domain, limits(min_angle, max_points), _ => size)
+  after = checked(domain, limits(min_angle, max_points + 1), _ => size)
   expect_worst_mended(before, after, min_angle, size)
 }
 
@@ -37,8 +37,8 @@ test "a region's size counts toward which triangle is worst" (seed: u32) {
   domain = shape(box(0, 0, 3, 1), lines: [[(1, 0), (0.8, 1)], [(2, 0), (2.3, 1)]])
   markers = [0.5, 2.5].map(x => marker(x, 0.5, 0, 0.01 + 0.1 * rng.float()))
   (size, max_points) = (0.02 + 0.2 * rng.float(), 8 + rng.below(150))
-  before = checked_with_markers(domain, markers, 25, max_points, _ => size)
-  after = checked_with_markers(domain, markers, 25, max_points + 1, _ => size)
+  before = checked_with_markers(domain, markers, limits(25, max_points), _ => size)
+  after = checked_with_markers(domain, markers, limits(25, max_points + 1), _ => size)
   expect_worst_mended(before, after, 25, size, markers)
 }
 
@@ -46,9 +46,9 @@ test "an edge is only split for being crowded when no triangle is waiting" (seed
   var rng = random.new(seed)
   path: Corners = List.filled_by(3, _ => (rng.float(), rng.float()))
   (domain, min_angle) = (shape(box(0, 0, 1, 1), lines: [path]), 25.0 * rng.float())
-  var before = checked(domain, min_angle, 7, any_size)
+  var before = checked(domain, limits(min_angle, 7), any_size)
   for max_points in 8..40 {
-    after = checked(domain, min_angle, max_points, any_size)
+    after = checked(domain, limits(min_angle, max_points), any_size)
     if after.points.size < max_points { break }
     if before.flaws.any(flaw => flaw.reason == :point_budget) {
       expect_worst_mended(before, after, min_angle, F64.infinity())
@@ -72,7 +72,7 @@ test "a triangle whose way has been cleared goes before a crowded edge" {
   ]
 
   domain = shape(box(-1, -1, 1, 1), lines: [path])
-  meshes = List.filled_by(180, extra => checked(domain, 5, 20 + extra, any_size))
+  meshes = List.filled_by(180, extra => checked(domain, limits(5, 20 + extra), any_size))
   for at, before in meshes[..179] {
     waiting = before.flaws.filter(flaw => flaw.reason == :point_budget)
     expect waiting.is_empty() or waiting.any(flaw => is_for(before, flaw, meshes[at + 1]))
@@ -106,7 +106,11 @@ test "sizes that are out of reach count only by their ratios, in any units" (see
   unit = F64(1).ldexp(power)
   domain = shape([(0, 0), (3.0 * unit, 0), (2.0 * unit, unit), (0, 2.0 * unit)])
   [small, smaller] = [power - 30, rng.below(1000 + power) - 1074].map(exponent => {
-    checked(domain, 0, 60, at => F64(1).ldexp(exponent + if at.x < unit { 0 } else { 1 })).points
+    checked(
+      domain,
+      limits(0, 60),
+      at => F64(1).ldexp(exponent + if at.x < unit { 0 } else { 1 }),
+    ).points
   }) else panic("there are two")
 
   expect small == smaller

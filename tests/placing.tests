@@ -4,7 +4,7 @@ import random
 import trimesh { Domain, Marker, MarkerProblem, Mesh, Point, Segment, any_size }
 import ./checked { checked, checked_with_markers }
 import ./measures { length }
-import ./shapes { Corners, box, marker, polar, shape }
+import ./shapes { Corners, box, limits, marker, polar, shape }
 import ./signs { lies_on }
 import ./survey { region_at, segments_of }
 
@@ -38,7 +38,7 @@ test "the earliest wrong marker is named, and the others change nothing in the m
   path: Corners = List.filled_by(2 + rng.below(9), _ => (F64(rng.below(5)), F64(rng.below(5))))
   domain = shape(box(0, 0, 6, 4), [box(4, 1, 5, 3)], [path])
   (min_angle, max_points) = (30.0 * rng.float(), 50 + rng.below(100))
-  plain = checked(domain, min_angle, max_points, any_size)
+  plain = checked(domain, limits(min_angle, max_points), any_size)
   for _ in 0..5 {
     markers = List.filled_by(1 + rng.below(4), material => {
       x = if rng.below(30) == 0 { F64.nan() } else { F64(rng.below(26)) / 4.0 }
@@ -52,7 +52,10 @@ test "the earliest wrong marker is named, and the others change nothing in the m
 
     expected = expected_problems(domain, plain, markers)
     mesh = checked_with_markers(
-      domain, markers, min_angle, max_points, any_size,
+      domain,
+      markers,
+      limits(min_angle, max_points),
+      any_size,
     ) catch MarkerProblem(problem) {
       expect expected.has(problem)
       continue
@@ -83,7 +86,12 @@ test "a marker is refused on a segment, and not much over ten tolerances from on
     place = side.from + (side.to - side.from) * along + Point(dx, dy)
     gaps = segments.map(each => gap(place, each))
     markers = [marker(place.x, place.y, 0)]
-    _ = checked_with_markers(domain, markers, 20, 60, any_size) catch MarkerProblem(problem) {
+    _ = checked_with_markers(
+      domain,
+      markers,
+      limits(20, 60),
+      any_size,
+    ) catch MarkerProblem(problem) {
       match problem {
         :on_segment(0, id) => {
           expect any at, each in segments { each.id == id and gaps[at] < 1.2e-13 }

@@ -3,10 +3,10 @@
 import random
 import trimesh { Domain, Region, any_size }
 import ./checked { checked }
-import ./shapes { Corners, box, shape }
+import ./shapes { Corners, box, limits, shape }
 
 fn areas(domain: Domain<Int>) -> List<F64> {
-  regions = checked(domain, 25, 20_000, any_size).regions
+  regions = checked(domain, limits(25, 20_000), any_size).regions
   expect regions.all(region => region.material is none)
   regions.map(region => region.area).sorted_by(area => area)
 }
@@ -31,6 +31,6 @@ test "no limit changes the regions or their order" (seed: u32) {
   var rng = random.new(seed)
   path: Corners = List.filled_by(6, _ => (rng.float(), rng.float()))
   (domain, size) = (shape(box(0, 0, 1, 1), lines: [path]), rng.float() + 0.05)
-  refined = checked(domain, 35.0 * rng.float(), 16 + rng.below(300), _ => size)
-  expect refined.regions == checked(domain, 0, 16, any_size).regions
+  refined = checked(domain, limits(35.0 * rng.float(), 16 + rng.below(300)), _ => size)
+  expect refined.regions == checked(domain, limits(0, 16), any_size).regions
 }

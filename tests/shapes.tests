@@ -1,9 +1,10 @@
-// Short ways to write the shapes that tests use. Every side and line gets a different label.
+// Short ways to write the shapes and limits that tests use.
 
-import trimesh { Domain, Line, Marker, Point, Side }
+import trimesh { Domain, Limits, Line, Marker, Point, Side }
 
 pub type Corners = List<(F64, F64)>
 
+// Every side and line gets a different label.
 pub fn shape(outline: Corners, holes: [Corners] = [], lines: [Corners] = []) -> Domain<Int> {
   Domain {
     outline: sides(outline, 0),
@@ -18,6 +19,10 @@ pub fn box(left: F64, bottom: F64, right: F64, top: F64) -> Corners {
 
 pub fn marker(x: F64, y: F64, material: Int, size: F64 = F64.infinity()) -> Marker<Int> {
   Marker { place: Point(x, y), material, size }
+}
+
+pub fn limits(min_angle: F64, max_points: Size, passes: Int = 0) -> Limits {
+  Limits { min_angle, max_points, smoothing_passes: passes }
 }
 
 pub fn polar(radius: F64, degrees: F64) -> (F64, F64) {

@@ -4,7 +4,7 @@ import random
 import trimesh { Marker, Mesh, Point, any_size }
 import ./checked { checked, checked_with_markers }
 import ./measures { longest_side }
-import ./shapes { Corners, box, marker, polar, shape }
+import ./shapes { Corners, box, limits, marker, polar, shape }
 
 const steel = 1
 const copper = 2
@@ -14,8 +14,7 @@ fn bar(copper_size: F64, max_points: Size = 20_000) -> Mesh<Int> {
   checked_with_markers(
     shape(box(0, 0, 4, 2), lines: [[(1, 0), (1, 2)]]),
     markers,
-    25,
-    max_points,
+    limits(25, max_points),
     any_size,
   )
 }
@@ -50,7 +49,7 @@ test "a size that isn't positive is refused" {
 test "a sharp corner doesn't excuse a region's size, and a smaller sizing function still counts" {
   (size, most) = each((F64.infinity(), 0.2), (0.1, 0.1))
   wedge = shape([(0, 0), (10, 0), (10, 1)])
-  mesh = checked_with_markers(wedge, [marker(9, 0.5, steel, 0.2)], 25, 20_000, _ => size)
+  mesh = checked_with_markers(wedge, [marker(9, 0.5, steel, 0.2)], limits(25, 20_000), _ => size)
   tip = mesh.points.find(Point(0, 0)) else panic("the tip is kept")
   expect longest_in(mesh, steel) <= most
   expect not mesh.flaws.is_empty() and mesh.flaws.all(flaw => flaw.reason == :sharp_corner(tip))
@@ -58,8 +57,9 @@ test "a sharp corner doesn't excuse a region's size, and a smaller sizing functi
 
 test "one region's size gives the same mesh as that sizing function" {
   (domain, max_points) = (shape([(0, 0), (10, 0), (10, 1)]), each(40, 5000))
-  mesh = checked_with_markers(domain, [marker(9, 0.5, steel, 0.4)], 25, max_points, any_size)
-  plain = checked(domain, 25, max_points, _ => 0.4)
+  mesh =
+    checked_with_markers(domain, [marker(9, 0.5, steel, 0.4)], limits(25, max_points), any_size)
+  plain = checked(domain, limits(25, max_points), _ => 0.4)
   expect Mesh { ..mesh, regions: plain.regions } == plain
 }
 
@@ -68,8 +68,7 @@ test "a region's size doesn't hide a sizing function that means nothing" {
   expect checked_with_markers(
     shape(box(0, 0, 1, 1)),
     markers,
-    25,
-    99,
+    limits(25, 99),
     _ => F64.nan(),
   ) fails :bad_size(_, _)
 }
@@ -91,8 +90,7 @@ test "refinement ends by itself where regions of different sizes meet at sharp c
   mesh = checked_with_markers(
     shape(rim + [(0, 0)], lines: lines),
     markers,
-    30.0 * rng.float(),
-    20_000,
+    limits(30.0 * rng.float(), 20_000),
     any_size,
   )
   expect mesh.flaws.all(flaw => flaw.reason is :sharp_corner(_))

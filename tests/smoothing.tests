@@ -3,18 +3,14 @@
 import trimesh { Domain, Limits, Marker, Mesh, Point, any_size }
 import ./checked { checked_with_smoothing }
 import ./measures { angle, is_obtuse, length, smallest_in }
-import ./shapes { box, marker, shape }
+import ./shapes { box, limits, marker, shape }
 import ./survey { crowded_count }
 
 const steel = 1
 const copper = 2
 
-fn limits(passes: Int) -> Limits {
-  Limits { min_angle: 25, max_points: 20_000, smoothing_passes: passes }
-}
-
 fn smoothed(domain: Domain<Int>, size: F64, passes: Int, markers: [Marker<Int>] = []) -> Mesh<Int> {
-  (_, mesh) = checked_with_smoothing(domain, markers, limits(passes), _ => size)
+  (_, mesh) = checked_with_smoothing(domain, markers, limits(25, 20_000, passes), _ => size)
   expect mesh.flaws == []
   mesh
 }
@@ -97,11 +93,12 @@ test "one pass mends most obtuse triangles, by either call" {
   (rough, mesh) = (smoothed(domain, 0.8, 0), smoothed(domain, 0.8, 1))
   expect mesh.points.size == 60 and mesh.triangles.size == 90
   expect obtuse_count(rough) == 11 and obtuse_count(mesh) == 2
-  expect trimesh.generate(domain, limits(1), _ => 0.8) == mesh
+  expect trimesh.generate(domain, limits(25, 20_000, passes: 1), _ => 0.8) == mesh
 }
 
 test "a graded square has no obtuse triangle until it's smoothed" {
-  (rough, mesh) = checked_with_smoothing(shape(box(0, 0, 4, 4)), [], limits(3), point => {
+  square = shape(box(0, 0, 4, 4))
+  (rough, mesh) = checked_with_smoothing(square, [], limits(25, 20_000, passes: 3), point => {
     0.05 + length(point, Point(0, 0)) / 5.0
   })
 
@@ -145,8 +142,7 @@ test "what's refused without smoothing is refused with it" {
 
 test "a triangle that the budget left poor doesn't become a sliver" {
   domain = shape(box(0, 0, 4, 2), lines: [[(1, 1), (1.01, 1)]])
-  (rough, mesh) =
-    checked_with_smoothing(domain, [], Limits { ..limits(3), max_points: 100 }, _ => 0.2)
+  (rough, mesh) = checked_with_smoothing(domain, [], limits(25, 100, passes: 3), _ => 0.2)
   expect smallest_in(rough).to_fixed(3) == "9.167" and smallest_in(mesh) >= smallest_in(rough)
   expect crowded_count(rough) == 0 and crowded_count(mesh) == 0
   expect free_places(rough).size == 66
@@ -155,8 +151,7 @@ test "a triangle that the budget left poor doesn't become a sliver" {
 
 test "points stay where moving would make a skinny triangle skinnier" {
   domain = shape(box(0, 0, 10, 10), lines: [[(2, 7), (3, 7)]])
-  short = Limits { min_angle: 30, max_points: 11, smoothing_passes: 1 }
-  (rough, mesh) = checked_with_smoothing(domain, [], short, any_size)
+  (rough, mesh) = checked_with_smoothing(domain, [], limits(30, 11, passes: 1), any_size)
   expect free_places(rough).map(place => "{place.x.to_fixed(4)}, {place.y.to_fixed(4)}")
     == ["2.5000, 3.0714", "2.5000, 5.0675"]
   expect smallest_in(rough).to_fixed(2) == "10.31" and mesh == rough
@@ -164,8 +159,8 @@ test "points stay where moving would make a skinny triangle skinnier" {
 
 test "a budget that's just enough is smoothed as one with a point to spare is" {
   domain = shape([(0, 0), (6, 0), (4, 4), (0, 4)])
-  (_, mesh) = checked_with_smoothing(domain, [], Limits { ..limits(3), max_points: 62 }, _ => 1)
-  (_, roomy) = checked_with_smoothing(domain, [], Limits { ..limits(3), max_points: 63 }, _ => 1)
+  (_, mesh) = checked_with_smoothing(domain, [], limits(25, 62, passes: 3), _ => 1)
+  (_, roomy) = checked_with_smoothing(domain, [], limits(25, 63, passes: 3), _ => 1)
   expect mesh.points.size == 62 and mesh.flaws == [] and crowded_count(mesh) == 0
   expect smallest_in(mesh).to_fixed(2) == "29.94" and mesh == roomy
 }

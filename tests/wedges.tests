@@ -1,10 +1,10 @@
 // Thin wedges whose sides are crossed, or drawn in several pieces.
 
 import random
-import trimesh { Domain, Limits, Mesh, Point, any_size }
+import trimesh { Domain, Mesh, Point, any_size }
 import ./checked { checked, checked_with_smoothing }
 import ./measures { smallest_in }
-import ./shapes { Corners, box, polar, shape }
+import ./shapes { Corners, box, limits, polar, shape }
 import ./survey { crowded_count }
 
 fn is_all_for_tip(mesh: Mesh<Int>) -> Bool {
@@ -23,28 +23,27 @@ test "a thin wedge takes few more points if one of its sides is divided" {
     layer([[(0, 0), (2, 0), (4, 0)]]),
   )
 
-  limits = Limits { min_angle: 25, max_points: 20_000, smoothing_passes: each(0, 3) }
-  (_, mesh) = checked_with_smoothing(domain, [], limits, _ => 0.2)
+  (_, mesh) = checked_with_smoothing(domain, [], limits(25, 20_000, passes: each(0, 3)), _ => 0.2)
   expect mesh.points.size < 2500 and crowded_count(mesh) == 0
   expect is_all_for_tip(mesh) and smallest_in(mesh) >= 0.002
 }
 
 test "a line that's another in part, but rounded, may be crossed at a slant" {
   lines: List<Corners> = [[(0, 0), (3, 1)], [(0, 0), (2, 0.666667)], [(1, -1), (1, 2)]]
-  mesh = checked(shape(box(-1, -1, 4, 2), lines: lines), 25, 20_000, _ => 0.2)
+  mesh = checked(shape(box(-1, -1, 4, 2), lines: lines), limits(25, 20_000), _ => 0.2)
   expect mesh.points.size < 3000 and is_all_for_tip(mesh)
 }
 
 test "a line may cut a thin spike in two" {
   spike = shape([(0, 0), (4, 0), (4, 0.00028)], lines: [[(2, 0), (2, 0.00014)]])
-  mesh = checked(spike, 25, 20_000, _ => 0.2)
+  mesh = checked(spike, limits(25, 20_000), _ => 0.2)
   expect mesh.points.size < 400 and is_all_for_tip(mesh)
   expect mesh.regions.map(region => region.area.to_fixed(12)).sorted()
     == ["0.000140000000", "0.000420000000"]
 }
 
 test "a thin spike's side may be drawn in two pieces, each with its own label" {
-  mesh = checked(shape([(0, 0), (2, 0), (4, 0), (4, 0.00028)]), 25, 20_000, _ => 0.2)
+  mesh = checked(shape([(0, 0), (2, 0), (4, 0), (4, 0.00028)]), limits(25, 20_000), _ => 0.2)
   expect mesh.points.size == 81 and mesh.triangles.size == 79 and crowded_count(mesh) == 0
   expect mesh.flaws.size == 75 and is_all_for_tip(mesh)
 
@@ -57,7 +56,7 @@ test "a slanted border across many equal layers takes few more points" {
   sides: List<Corners> = List.filled_by(count, at => [(0, 0), (4, 4.0 * slope * F64(at))])
   border: Corners = [(each(1.0, 1.9), -1), (2.3, 1)]
   [whole, crossed] = [sides, sides + [border]].map(lines => {
-    checked(shape(box(-1, -1, 5, 1), lines: lines), 25, 20_000, any_size)
+    checked(shape(box(-1, -1, 5, 1), lines: lines), limits(25, 20_000), any_size)
   }) else panic("there are two")
 
   expect crossed.points.size < whole.points.size + 1500 and is_all_for_tip(crossed)
@@ -65,7 +64,7 @@ test "a slanted border across many equal layers takes few more points" {
 
 test "beyond a real bend, the gap is no longer the corner's" {
   bent = layer([[(0, 0), (2, 0), (4, each(-1e-10, 1e-10, 1e-4))]])
-  mesh = checked(bent, 25, 3000, any_size)
+  mesh = checked(bent, limits(25, 3000), any_size)
   expect mesh.points.size == 3000
   for flaw in mesh.flaws {
     expect flaw.reason == :point_budget or mesh.corners(flaw.triangle).all(at => at.x <= 2.0)
@@ -130,6 +129,6 @@ fn try_layers(seed: Int) {
   sides = layers(edit rng, heading)
   lines = sides.flat_map(side => in_pieces(edit rng, side)) + borders(edit rng, sides, heading)
   (min_angle, size) = ([10.0, 25.0, 30.0][rng.below(3)], [0.3, 9.0][rng.below(2)])
-  mesh = checked(shape(box(-2, -2, 2, 2), lines: lines), min_angle, 20_000, _ => size)
+  mesh = checked(shape(box(-2, -2, 2, 2), lines: lines), limits(min_angle, 20_000), _ => size)
   expect mesh.points.size < 20_000 and mesh.flaws.all(flaw => flaw.reason is :sharp_corner(_))
 }
