@@ -6,7 +6,7 @@ import ./checked { checked_with_smoothing }
 import ./measures { angle, length, longest_side, smallest_angle }
 import ./shapes { Corners, box, marker, shape }
 import ./signs { orientation }
-import ./survey { region_size }
+import ./survey { is_free, region_size }
 
 // The wanted size grows by `grade` with the distance from a spot in the shape.
 data Job {
@@ -60,10 +60,6 @@ fn Job.harm(self, rough: Mesh<Int>, mesh: Mesh<Int>, triangle: Int) -> Harm? {
 
 fn is_obtuse(mesh: Mesh<Int>, tip: Int, p: Int, q: Int) -> Bool {
   angle(mesh.points[tip], mesh.points[p], mesh.points[q]) > 90.000_000_001
-}
-
-fn is_free(mesh: Mesh<Int>, point: Int) -> Bool {
-  not mesh.chains.any(chain => chain.points.has(point))
 }
 
 fn all_triangles(mesh: Mesh<Int>) -> List<Int> { List.filled_by(mesh.triangles.size, at => at) }

@@ -3,18 +3,12 @@
 import trimesh { Domain, Limits, Marker, Mesh, Point, Region, SegmentId, any_size }
 import ./checked { checked, checked_with_markers }
 import ./flanks { flanks_of }
-import ./shapes { Corners, box, limits, marker, shape }
+import ./shapes { Corners, bar, box, copper, limits, marker, shape, steel }
 
-const steel = 1
-const copper = 2
 const lagging = 3
 const clay = 4
 const rock = 5
 const metals = [marker(3, 1, steel), marker(0.5, 1, copper)]
-
-fn bar(border: Corners = [(1, 0), (1, 2)]) -> Domain<Int> {
-  shape(box(0, 0, 4, 2), lines: [border])
-}
 
 fn pipe() -> Domain<Int> {
   closed: Corners = box(1, 1, 5, 5) + [(1, 1)]

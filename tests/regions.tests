@@ -3,7 +3,7 @@
 import random
 import trimesh { Domain, Region, any_size }
 import ./checked { checked }
-import ./shapes { Corners, box, limits, shape }
+import ./shapes { Corners, bar, box, limits, shape }
 
 fn areas(domain: Domain<Int>) -> List<F64> {
   regions = checked(domain, limits(25, 20_000), any_size).regions
@@ -12,8 +12,8 @@ fn areas(domain: Domain<Int>) -> List<F64> {
 }
 
 test "a line parts two regions only if it goes all the way across" {
-  expect areas(shape(box(0, 0, 4, 2), lines: [[(1, 0), (1, 2)]])) == [2.0, 6.0]
-  expect areas(shape(box(0, 0, 4, 2), lines: [[(1, 0), (1, 1.5)]])) == [8.0]
+  expect areas(bar()) == [2.0, 6.0]
+  expect areas(bar([(1, 0), (1, 1.5)])) == [8.0]
 }
 
 test "regions that touch at a point aren't joined" {

@@ -4,6 +4,9 @@ import trimesh { Domain, Limits, Line, Marker, Point, Side }
 
 pub type Corners = List<(F64, F64)>
 
+pub const steel = 1
+pub const copper = 2
+
 // Every side and line gets a different label.
 pub fn shape(outline: Corners, holes: [Corners] = [], lines: [Corners] = []) -> Domain<Int> {
   Domain {
@@ -15,6 +18,11 @@ pub fn shape(outline: Corners, holes: [Corners] = [], lines: [Corners] = []) -> 
 
 pub fn box(left: F64, bottom: F64, right: F64, top: F64) -> Corners {
   [(left, bottom), (right, bottom), (right, top), (left, top)]
+}
+
+// Two metals meet at the border. The tests put copper on its left and steel on its right.
+pub fn bar(border: Corners = [(1, 0), (1, 2)]) -> Domain<Int> {
+  shape(box(0, 0, 4, 2), lines: [border])
 }
 
 pub fn marker(x: F64, y: F64, material: Int, size: F64 = F64.infinity()) -> Marker<Int> {

@@ -4,19 +4,11 @@ import random
 import trimesh { Marker, Mesh, Point, any_size }
 import ./checked { checked, checked_with_markers }
 import ./measures { longest_side }
-import ./shapes { Corners, box, limits, marker, polar, shape }
+import ./shapes { Corners, bar, box, copper, limits, marker, polar, shape, steel }
 
-const steel = 1
-const copper = 2
-
-fn bar(copper_size: F64, max_points: Size = 20_000) -> Mesh<Int> {
+fn sized_bar(copper_size: F64, max_points: Size = 20_000) -> Mesh<Int> {
   markers = [marker(3, 1, steel), marker(0.5, 1, copper, copper_size)]
-  checked_with_markers(
-    shape(box(0, 0, 4, 2), lines: [[(1, 0), (1, 2)]]),
-    markers,
-    limits(25, max_points),
-    any_size,
-  )
+  checked_with_markers(bar(), markers, limits(25, max_points), any_size)
 }
 
 fn longest_in(mesh: Mesh<Int>, material: Int) -> F64 {
@@ -31,19 +23,19 @@ fn longest_in(mesh: Mesh<Int>, material: Int) -> F64 {
 }
 
 test "a size refines its own region, and not the next" {
-  mesh = bar(0.1)
+  mesh = sized_bar(0.1)
   expect mesh.flaws == [] and mesh.points.size < 1000
   expect longest_in(mesh, copper) <= 0.1 and longest_in(mesh, steel) > 0.5
 }
 
 test "a triangle isn't listed for the size of a region that it touches" {
-  mesh = bar(0.1, 6)
+  mesh = sized_bar(0.1, 6)
   expect mesh.flaws.map(flaw => mesh.material(flaw.triangle)) == [copper, copper]
   expect mesh.flaws.all(flaw => flaw.is_too_large and flaw.reason == :point_budget)
 }
 
 test "a size that isn't positive is refused" {
-  expect bar(each(0.0, -0.0, -1.0, F64.nan(), -F64.infinity())) fails :size_not_positive(1)
+  expect sized_bar(each(0.0, -0.0, -1.0, F64.nan(), -F64.infinity())) fails :size_not_positive(1)
 }
 
 test "a sharp corner doesn't excuse a region's size, and a smaller sizing function still counts" {

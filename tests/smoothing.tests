@@ -3,24 +3,13 @@
 import trimesh { Domain, Limits, Marker, Mesh, Point, any_size }
 import ./checked { checked_with_smoothing }
 import ./measures { angle, is_obtuse, length, smallest_in }
-import ./shapes { box, limits, marker, shape }
-import ./survey { crowded_count }
-
-const steel = 1
-const copper = 2
+import ./shapes { bar, box, copper, limits, marker, shape, steel }
+import ./survey { crowded_count, free_places }
 
 fn smoothed(domain: Domain<Int>, size: F64, passes: Int, markers: [Marker<Int>] = []) -> Mesh<Int> {
   (_, mesh) = checked_with_smoothing(domain, markers, limits(25, 20_000, passes), _ => size)
   expect mesh.flaws == []
   mesh
-}
-
-fn free_places(mesh: Mesh<Int>) -> List<Point> {
-  labeled = Set.of(mesh.chains.flat_map(chain => chain.points))
-  List
-    .filled_by(mesh.points.size, point => point)
-    .filter(point => not labeled.has(point))
-    .map(point => mesh.points[point])
 }
 
 fn expect_free_at(mesh: Mesh<Int>, places: [(F64, F64)]) {
@@ -115,13 +104,13 @@ test "scaling by a power of two scales each point exactly, and changes nothing e
   expect scaled.points == mesh.points.map(point => point * 1024)
 }
 
-fn bar(markers: [Marker<Int>], passes: Int) -> Mesh<Int> {
-  smoothed(shape(box(0, 0, 4, 2), lines: [[(1, 0), (1, 2)]]), F64.infinity(), passes, markers)
+fn smoothed_bar(markers: [Marker<Int>], passes: Int) -> Mesh<Int> {
+  smoothed(bar(), F64.infinity(), passes, markers)
 }
 
 test "each triangle keeps its material, and each region its area" {
   markers = [marker(3, 1, steel, 0.4), marker(0.5, 1, copper)]
-  (rough, mesh) = (bar(markers, 0), bar(markers, 3))
+  (rough, mesh) = (smoothed_bar(markers, 0), smoothed_bar(markers, 3))
   expect mesh.points.size == 129 and mesh.triangles.size == 216
   expect obtuse_count(rough) == 23 and obtuse_count(mesh) == 14
   expect mesh.points.size - free_places(mesh).size == 47
@@ -131,12 +120,12 @@ test "each triangle keeps its material, and each region its area" {
 }
 
 test "a mesh with no free point stays as it is" {
-  mesh = bar([], 5)
-  expect mesh.points.size == 6 and mesh.triangles.size == 4 and mesh == bar([], 0)
+  mesh = smoothed_bar([], 5)
+  expect mesh.points.size == 6 and mesh.triangles.size == 4 and mesh == smoothed_bar([], 0)
 }
 
 test "what's refused without smoothing is refused with it" {
-  expect bar([marker(1, 1, steel)], each(0, 5)) fails :on_segment(0, _)
+  expect smoothed_bar([marker(1, 1, steel)], each(0, 5)) fails :on_segment(0, _)
   expect smoothed(shape([(0, 0), (2, 2), (2, 0), (0, 2)]), 1, 5) fails :sides_cross(_, _)
 }
 

@@ -49,6 +49,18 @@ pub fn region_size(mesh: Mesh<Int>, markers: [Marker<Int>], triangle: Int) -> F6
   markers.get(mesh.triangle_regions[triangle])?.size else F64.infinity()
 }
 
+// A free point is on no side or line, and isn't pinned.
+pub fn is_free(mesh: Mesh<Int>, point: Int) -> Bool {
+  not mesh.chains.any(chain => chain.points.has(point))
+}
+
+pub fn free_places(mesh: Mesh<Int>) -> List<Point> {
+  List
+    .filled_by(mesh.points.size, point => point)
+    .filter(point => is_free(mesh, point))
+    .map(point => mesh.points[point])
+}
+
 pub fn crowded_count(mesh: Mesh<Int>) -> Int {
   facing_labels(mesh).count(([p, q, tip]) => is_obtuse(angle(tip, p, q)))
 }
