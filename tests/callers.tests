@@ -1,5 +1,6 @@
-// Code that a caller could have written before there were markers. A new case or field in any of
-// these types would keep it from building.
+// Code that a caller could have written before there were markers. It has to go on building, so
+// Problem can't gain a case, and a record can only gain a field that has a default, as Limits and
+// Mesh have. The patterns here for Domain and Chain name every field, and would then need `..`.
 
 import trimesh { Chain, Domain, Edge, Limits, Mesh, Problem, any_size }
 import ./shapes { box, shape }
