@@ -4,8 +4,7 @@
 import math { tau }
 import tasks
 import trimesh { Domain, Limits, Line, Point, Side }
-
-data WrongMesh { name: Text }
+import /test/timing { WrongMesh }
 
 fn main() {
   plate = trimesh.ring([Point(-1, -1), Point(1, -1), Point(1, 1), Point(-1, 1)], 0)

@@ -2,9 +2,7 @@
 
 import random
 import trimesh { Domain, Limits, Line, Point, any_size }
-
-data WrongMesh { name: Text }
-data TooSlow { name: Text }
+import ./timing { Allowance, WrongMesh, compare_times }
 
 const box = [Point(-2, -1), Point(2, -1), Point(2, 1), Point(-2, 1)]
 
@@ -37,25 +35,18 @@ fn bank(edit rng: random.Rng, side: F64) -> Line<Int> {
   Line { points, label: 1 }
 }
 
-// `shape` may take three times as long as `easy`. The times are the best of up to four, since other
-// work on the machine can double one. Returns the number of points.
+// `shape` may take three times as long as `easy`. Returns the number of points.
 fn run(name: Str, shape: Domain<Int>, easy: Domain<Int>, min_angle: F64) -> Int {
   limits = Limits { min_angle, max_points: 1_000_000 }
-  var usual = 1h, taken = 1h
-  for _ in 0..4 {
-    start = Clock.monotonic()
-    _ = trimesh.generate(easy, limits, any_size)
-    between = Clock.monotonic()
-    mesh = trimesh.generate(shape, limits, any_size)
-    taken = min(taken, Clock.monotonic() - between)
-    usual = min(usual, between - start)
+  (_, mesh) = compare_times(
+    name,
+    Allowance { factor: 3 },
+    () => trimesh.generate(easy, limits, any_size),
+    () => trimesh.generate(shape, limits, any_size),
+  )
 
-    Console.print("{name}: {mesh.points.size} points in {taken}, against {usual}")
-    if not mesh.flaws.all(flaw => flaw.reason is :sharp_corner(_)) { fail WrongMesh { name } }
-    if taken <= usual * 3 { return mesh.points.size }
-  }
-
-  fail TooSlow { name }
+  if not mesh.flaws.all(flaw => flaw.reason is :sharp_corner(_)) { fail WrongMesh { name } }
+  mesh.points.size
 }
 
 fn hump(sides: Size) -> List<Point> { curve(sides, x => 0.1 * (1.0 - x * x)) }

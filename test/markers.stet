@@ -1,12 +1,9 @@
 // Meshes shapes that have a marker in each of very many regions, and prints how long each took.
 
-import arrays
 import math { tau }
 import random
 import trimesh { Domain, Limits, Line, Marker, Mesh, Point, any_size }
-
-data WrongMesh { name: Text }
-data TooSlow { name: Text }
+import ./timing { Allowance, WrongMesh, compare_times }
 
 fn main() {
   var rng = random.new(1)
@@ -49,27 +46,20 @@ fn main() {
   )
 }
 
-// The times are the best of three, since other work on the machine can double one.
+// A marker at each place may double the time.
 fn run(name: Str, shape: Domain<Int>, places: [Point], min_angle: F64) -> Mesh<Int> {
   var markers = List.filled_by(places.size, at => Marker { place: places[at], material: at })
   var rng = random.new(2)
   rng.shuffle(edit markers)
 
   limits = Limits { min_angle, max_points: 200_000 }
-  var without = 1h, with_markers = 1h
-  for _ in 0..3 {
-    start = Clock.monotonic()
-    _ = trimesh.generate(shape, limits, any_size)
-    between = Clock.monotonic()
-    _ = trimesh.generate_with_markers(shape, markers, limits, any_size)
-    with_markers = min(with_markers, Clock.monotonic() - between)
-    without = min(without, between - start)
-  }
+  (_, mesh) = compare_times(
+    "{name} with {markers.size} markers",
+    Allowance { factor: 2, min_rounds: 3, max_rounds: 3 },
+    () => trimesh.generate(shape, limits, any_size),
+    () => trimesh.generate_with_markers(shape, markers, limits, any_size),
+  )
 
-  Console.print("{name}: {with_markers} with {markers.size} markers, and {without} without")
-  if with_markers > without * 2 { fail TooSlow { name } }
-
-  mesh = trimesh.generate_with_markers(shape, markers, limits, any_size)
   if not are_in_their_regions(mesh, markers) { fail WrongMesh { name } }
   mesh
 }
@@ -82,7 +72,8 @@ fn are_in_their_regions(mesh: Mesh<Int>, markers: [Marker<Int>]) -> Bool {
 
   var is_held = List.filled(markers.size, false)
   for triangle, region in mesh.triangle_regions {
-    [a, b, c] = arrays.map(mesh.corners(triangle), corner => corner - markers[region].place)
+    (corners, place) = (mesh.corners(triangle), markers[region].place)
+    (a, b, c) = (corners[0] - place, corners[1] - place, corners[2] - place)
     if [(a, b), (b, c), (c, a)].all(
       ((p, q)) => p.x * q.y - p.y * q.x >= -1e-15 * (p.x * q.y).abs()
     ) {

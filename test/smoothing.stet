@@ -1,9 +1,7 @@
 // Smooths meshes of a million points, and prints how long that took.
 
 import trimesh { Domain, Limits, Mesh, Point }
-
-data WrongMesh { name: Text }
-data TooSlow { name: Text }
+import ./timing { Allowance, WrongMesh, compare_times }
 
 const corners = [Point(-1, -1), Point(1.1, -0.9), Point(0.8, 1), Point(-0.9, 1.2)]
 
@@ -12,25 +10,18 @@ fn main() {
   run("a plate that has used up its budget", 1_000_000, _ => 1e-9)
 }
 
-// The times are the best of up to four, since other work on the machine can double one.
+// Three passes may double the time.
 fn run(name: Str, max_points: Size, size_at: pure fn(Point) -> F64) {
   plate = Domain { outline: trimesh.ring(corners, 0) }
   limits = Limits { min_angle: 25, max_points }
-  var without = 1h, with_passes = 1h
-  for _ in 0..4 {
-    start = Clock.monotonic()
-    rough = trimesh.generate(plate, limits, size_at)
-    between = Clock.monotonic()
-    mesh = trimesh.generate(plate, Limits { ..limits, smoothing_passes: 3 }, size_at)
-    with_passes = min(with_passes, Clock.monotonic() - between)
-    without = min(without, between - start)
+  (rough, mesh) = compare_times(
+    "{name}, with 3 passes",
+    Allowance { factor: 2 },
+    () => trimesh.generate(plate, limits, size_at),
+    () => trimesh.generate(plate, Limits { ..limits, smoothing_passes: 3 }, size_at),
+  )
 
-    Console.print("{name}: {mesh.points.size} points in {without}, or {with_passes} with 3 passes")
-    if mesh.points.size < 1_000_000 or not is_evened_out(rough, mesh) { fail WrongMesh { name } }
-    if with_passes <= without * 2 { return }
-  }
-
-  fail TooSlow { name }
+  if mesh.points.size < 1_000_000 or not is_evened_out(rough, mesh) { fail WrongMesh { name } }
 }
 
 fn is_evened_out(rough: Mesh<Int>, mesh: Mesh<Int>) -> Bool {
