@@ -1,6 +1,7 @@
 // Smooths meshes of a million points, and prints how long that took.
 
 import trimesh { Domain, Limits, Mesh, Point }
+import /tests/measures { obtuse_count }
 import ./timing { Allowance, WrongMesh, compare_times }
 
 const corners = [Point(-1, -1), Point(1.1, -0.9), Point(0.8, 1), Point(-0.9, 1.2)]
@@ -28,11 +29,4 @@ fn is_evened_out(rough: Mesh<Int>, mesh: Mesh<Int>) -> Bool {
   mesh.triangles == rough.triangles
     and mesh.flaws.size <= rough.flaws.size
     and obtuse_count(mesh) < obtuse_count(rough) / 3
-}
-
-fn obtuse_count(mesh: Mesh<Int>) -> Int {
-  mesh.triangles.count(([a, b, c]) => [(a, b, c), (b, c, a), (c, a, b)].any(((tip, p, q)) => {
-    (u, v) = (mesh.points[p] - mesh.points[tip], mesh.points[q] - mesh.points[tip])
-    u.x * v.x + u.y * v.y < -1e-9 * (u.x * v.y - u.y * v.x)
-  }))
 }

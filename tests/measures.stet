@@ -12,6 +12,15 @@ pub fn smallest_in(mesh: Mesh<Int>) -> F64 {
   least(List.filled_by(mesh.triangles.size, triangle => smallest_angle(mesh.corners(triangle))))
 }
 
+pub fn largest_angles(mesh: Mesh<Int>) -> List<F64> {
+  List.filled_by(mesh.triangles.size, triangle => {
+    [a, b, c] = mesh.corners(triangle)
+    max(angle(a, b, c), max(angle(b, c, a), angle(c, a, b)))
+  })
+}
+
+pub fn obtuse_count(mesh: Mesh<Int>) -> Int { largest_angles(mesh).count(is_obtuse) }
+
 pub fn longest_side(corners: [Point; 3]) -> F64 {
   [a, b, c] = corners
   max(length(a, b), max(length(b, c), length(c, a)))
@@ -43,6 +52,8 @@ pub fn area(corners: [Point]) -> F64 {
 // Steps from the middle of the longest side along its perpendicular.
 pub fn circle_center(corners: [Point; 3]) -> Point {
   [a, b, c] = corners
+
+  // allow(may-not-terminate): one of the three sides is the longest.
   if length(a, b) < longest_side(corners) { return circle_center([b, c, a]) }
   (u, v, side) = (a - c, b - c, b - a)
   cotangent = (u.x * v.x + u.y * v.y) / (2.0 * area(corners))

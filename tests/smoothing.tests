@@ -2,7 +2,7 @@
 
 import trimesh { Domain, Limits, Marker, Mesh, Point, any_size }
 import ./checked { checked_with_smoothing }
-import ./measures { angle, is_obtuse, length, smallest_in }
+import ./measures { largest_angles, length, obtuse_count, smallest_in }
 import ./shapes { bar, box, copper, limits, marker, shape, steel }
 import ./survey { crowded_count, free_places }
 
@@ -16,17 +16,6 @@ fn expect_free_at(mesh: Mesh<Int>, places: [(F64, F64)]) {
   found = free_places(mesh)
   expect found.size == places.size
   for at, (x, y) in places { expect length(found[at], Point(x, y)) < 1e-14 }
-}
-
-fn largest_angles(mesh: Mesh<Int>) -> List<F64> {
-  List.filled_by(mesh.triangles.size, triangle => {
-    [a, b, c] = mesh.corners(triangle)
-    max(angle(a, b, c), max(angle(b, c, a), angle(c, a, b)))
-  })
-}
-
-fn obtuse_count(mesh: Mesh<Int>) -> Int {
-  largest_angles(mesh).count(degrees => is_obtuse(degrees))
 }
 
 test "a free point goes to the middle of its neighbors, and stays there" {
