@@ -18,7 +18,6 @@ None.
 ## Other rules
 Shapes:
 - The tolerance is 1e-14 of the largest coordinate. Input points that close to each other become one.
-- The largest coordinate has to be from 1e-50 to 1e50, so that measuring a triangle can't overflow or underflow.
 - A side bends to go through a point that's within the tolerance of where I drew it, and a line through one that's within twice that, unless a point that just misses hides it. A segment that has bent also takes in a point within a tenth of the tolerance of its new course, and those bends can add up.
 - A hole may not share part of a side with the outline or another hole, since no triangle could carry that segment. Nor may it lie in another hole.
 - A ring may double back to make a slit with the domain on both sides, but not along the boundary. It may not go around any place twice.
