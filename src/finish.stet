@@ -82,8 +82,10 @@ fn list_regions<Label: Owned + Copy>(
 
 // Returns a triangle beside each fixed edge.
 fn triangles_beside(built: Triangulation) -> Map<Ends, Size> {
+  fixed = built.fixed_edges()
   var beside = Map<Ends, Size>()
-  for edge in built.fixed_edges() {
+  beside.reserve(fixed.size / 2)  // A line's edge is there as both of its halves.
+  for edge in fixed {
     beside[undirected(built.from(edge), built.to(edge))] = edge / 3
   }
 

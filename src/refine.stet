@@ -108,8 +108,9 @@ fn Refiner.queue_crowded(edit self, triangles: [Size]) {
   for triangle in triangles {
     for edge in edges_of(triangle) {
       if not @layout.mesh.is_fixed(edge) { continue }
-      for half in @layout.mesh.halves(edge) {
-        if @is_crowded(half) { @crowded.push_back(half) }
+      if @is_crowded(edge) { @crowded.push_back(edge) }
+      if @layout.mesh.edges[edge].twin is some(twin) and @is_crowded(twin) {
+        @crowded.push_back(twin)
       }
     }
   }
